@@ -1,0 +1,295 @@
+// Turns the text of a generator or a check into bytecode. README.md describes the instructions.
+//
+// In what it returns, every register is in its frame, every jump stays in its function, every call
+// has the right number of arguments, and every function ends with a return.
+import ./bytecode { Address, Function, Instruction, Program, Register }
+
+// Only a generator may draw and emit, and only a check may assert.
+pub type Role = generator | check
+
+pub data SyntaxError { line: Int, message: Text }
+
+data Line { number: Int, words: List<Str> }
+
+// A function's source, with the `fn` line taken apart.
+data Definition { line: Int, name: Str, parameters: List<Str>, body: List<Line> }
+
+pub fn assemble(source: Str, role: Role) -> Program {
+  var definitions = List<Definition>(), numbers = Map<Text, u32>(), shows_text = false
+  for index, text in source.lines() {
+    line = index + 1
+    words = split_words(text)
+    match words {
+      [] => {}
+      ["show", "text"] if role is :generator => shows_text = true
+      ["fn", name, ..] => {
+        check_name(name, line)
+        if numbers.has(name) { refuse(line, "there's already a function named {name}") }
+        numbers[name] = u32(definitions.size)
+        definitions.push(Definition { line, name, parameters: words[2..], body: [] })
+      }
+      else => {
+        edit current = definitions.last() else refuse(line, "expected a line such as: fn main")
+        current.body.push(Line { number: line, words })
+      }
+    }
+  }
+
+  main = numbers.get("main") else refuse(1, "there's no function named main")
+  if not definitions[main].parameters.is_empty() {
+    refuse(definitions[main].line, "main can't have parameters")
+  }
+
+  var assembler = Assembler {
+    role,
+    function_numbers: numbers,
+    parameter_counts: definitions.map(definition => definition.parameters.size),
+    program: Program { code: [], lines: [], arguments: [], functions: [], main, shows_text },
+  }
+
+  for definition in definitions { assembler.add_function(definition) }
+  assembler.program
+}
+
+fn refuse(line: Int, message: Str) -> never { fail SyntaxError { line, message } }
+
+const blank = ascii_set(" \t")
+const word_end = ascii_set(" \t#")
+
+// Splits a line at its blanks, and drops its comment. A quoted blank or # is a word.
+fn split_words(text: Str) -> List<Str> {
+  var words = List<Str>(), start = text.skip(0, blank)
+  while start < text.size and text[start] != '#' {
+    from = if character_at(text, start) is not none { start + 3 } else { start }
+    end = from + (text.bytes[from..].find_in(word_end) else text.size - from)
+    words.push(text[start..end])
+    start = text.skip(end, blank)
+  }
+
+  words
+}
+
+// Reads an ASCII character in single quotes.
+fn character_at(text: [u8], at: Int) -> Int? {
+  if text.slice(at, at + 3) is some(['\'', character, '\'']) { Int(character) } else { none }
+}
+
+fn constant_value(word: Str) -> Int? {
+  if word.size == 3 and character_at(word, 0) is some(code) { code } else { word.to_int() }
+}
+
+fn check_name(word: Str, line: Int) {
+  is_name = word.bytes.first() is some(first)
+    and not first.is_digit()
+    and word.bytes.all(byte => byte.is_letter() or byte.is_digit() or byte == '_')
+  if not is_name { refuse(line, "{word} isn't a name") }
+}
+
+// The registers and labels of one function.
+type Scope {
+  registers: List<Int> = [],
+  variables: Map<Text, Register> = Map(),
+  constants: Map<Int, Register> = Map(),
+  labels: Map<Text, Address> = Map(),
+  line: Int,  // The line that's being assembled.
+}
+
+fn Scope.add_register(edit self, value: Int) -> Register {
+  @registers.push(value)
+  u32(@registers.size - 1)
+}
+
+fn Scope.declare(edit self, name: Str) {
+  check_name(name, @line)
+  if name == "size" {
+    refuse(@line, "size is an instruction, so it can't be a variable")
+  }
+
+  if not @variables.has(name) { @variables[name] = @add_register(0) }
+}
+
+fn Scope.operand(edit self, word: Str) -> Register {
+  if constant_value(word) is some(value) {
+    if not @constants.has(value) { @constants[value] = @add_register(value) }
+    return @constants[value]
+  }
+
+  @variables.get(word)
+    else refuse(@line, "{word} isn't a 64-bit number, or a variable that this function sets")
+}
+
+fn Scope.label(self, name: Str) -> Address {
+  @labels.get(name) else refuse(@line, "this function has no label named {name}")
+}
+
+// Finds a function's variables and labels, so that a line can use one from further down.
+fn Scope.new(definition: Definition, entry: Address) -> Scope {
+  var scope = Scope { line: definition.line }, address = entry
+  for name in definition.parameters {
+    if scope.variables.has(name) { refuse(scope.line, "there are two parameters named {name}") }
+    scope.declare(name)
+  }
+
+  for line in definition.body {
+    scope.line = line.number
+    if label_name(line) is some(name) {
+      check_name(name, line.number)
+      if scope.labels.has(name) { refuse(line.number, "there's already a label named {name}") }
+      scope.labels[name] = address
+      continue
+    }
+
+    match line.words {
+      [name, "=", ..] => scope.declare(name)
+      ["call", ..] => scope.declare(unused_result)
+      ["assert" | "assume", ..] => address += 1  // These take two instructions.
+      else => {}
+    }
+
+    address += 1
+  }
+
+  scope
+}
+
+// The variable that gets the result of a call whose line doesn't name one.
+const unused_result = "_"
+
+fn label_name(line: Line) -> Str? {
+  if line.words is [word] { word.strip_suffix(":") } else { none }
+}
+
+type Assembler {
+  role: Role,
+  function_numbers: Map<Text, u32>,
+  parameter_counts: List<Size>,
+  program: Program,
+}
+
+fn Assembler.add_function(edit self, definition: Definition) {
+  entry = u32(@program.code.size)
+  var scope = Scope(definition, entry)
+  for line in definition.body {
+    scope.line = line.number
+    if label_name(line) is none { @add_line(line.words, edit scope) }
+  }
+
+  @add_line(["return"], edit scope)
+  @program.functions.push(Function {
+    name: definition.name,
+    entry,
+    parameter_count: definition.parameters.size,
+    registers: scope.registers,
+  })
+}
+
+fn Assembler.add_line(edit self, words: [Str], edit scope: Scope) {
+  if words is [keyword, left, comparison, right] and keyword is "assert" | "assume" {
+    // If the comparison holds, this jumps over the instruction that stops the run.
+    after = u32(@program.code.size + 2)
+    @add(conditional_jump(left, comparison, right, after, edit scope), scope.line)
+    if keyword == "assert" { @require_role(:check, keyword, scope.line) }
+    @add(if keyword == "assert" { :fail_assertion } else { :discard }, scope.line)
+    return
+  }
+
+  instruction: Instruction = match words {
+    [name, "=", ..] => @assignment(scope.operand(name), words[2..], edit scope)
+    ["call", name, ..] => @call(scope.operand(unused_result), name, words[2..], edit scope)
+    ["return"] => :leave(scope.operand("0"))
+    ["return", value] => :leave(scope.operand(value))
+    ["goto", label] => :jump(scope.label(label))
+    ["if", left, comparison, right, "goto", label] =>
+      conditional_jump(left, comparison, right, scope.label(label), edit scope)
+    ["store", cell, value] => :store(scope.operand(cell), scope.operand(value))
+    ["emit", value] => {
+      @require_role(:generator, "emit", scope.line)
+      :emit(scope.operand(value))
+    }
+    else => refuse(scope.line, "this isn't an instruction")
+  }
+
+  @add(instruction, scope.line)
+}
+
+fn Assembler.add(edit self, instruction: Instruction, line: Int) {
+  @program.code.push(instruction)
+  @program.lines.push(line)
+}
+
+fn Assembler.require_role(self, role: Role, keyword: Str, line: Int) {
+  if @role != role { refuse(line, "only a {role.name} can {keyword}") }
+}
+
+// Assembles the words that follow an equals sign.
+fn Assembler.assignment(edit self, to: Register, words: [Str], edit scope: Scope) -> Instruction {
+  match words {
+    ["size"] => :example_size(to)
+    [value] => :move(to, scope.operand(value))
+    ["call", name, ..] => @call(to, name, words[2..], edit scope)
+    ["item", index] => :example_item(to, scope.operand(index))
+    ["alloc", size] => :allocate(to, scope.operand(size))
+    ["load", cell] => :load(to, scope.operand(cell))
+    ["draw", limit] => {
+      @require_role(:generator, "draw", scope.line)
+      :draw(to, scope.operand(limit))
+    }
+    [left, operator, right] => arithmetic(to, scope.operand(left), operator, scope.operand(right))
+      else refuse(scope.line, "{operator} isn't one of + - * / % & | ^ << >>")
+    else => refuse(scope.line, "this isn't an instruction")
+  }
+}
+
+fn Assembler.call(
+  edit self,
+  to: Register,
+  name: Str,
+  arguments: [Str],
+  edit scope: Scope,
+) -> Instruction {
+  function = @function_numbers.get(name) else refuse(scope.line, "there's no function named {name}")
+  expected = @parameter_counts[function]
+  if arguments.size != expected {
+    refuse(scope.line, "{name} takes {expected.with_noun("argument")}")
+  }
+
+  first_argument = u32(@program.arguments.size)
+  for argument in arguments { @program.arguments.push(scope.operand(argument)) }
+  :call(to, function, first_argument)
+}
+
+fn arithmetic(to: Register, left: Register, operator: Str, right: Register) -> Instruction? {
+  match operator {
+    "+" => :add(to, left, right)
+    "-" => :subtract(to, left, right)
+    "*" => :multiply(to, left, right)
+    "/" => :divide(to, left, right)
+    "%" => :remainder(to, left, right)
+    "&" => :bit_and(to, left, right)
+    "|" => :bit_or(to, left, right)
+    "^" => :bit_xor(to, left, right)
+    "<<" => :shift_left(to, left, right)
+    ">>" => :shift_right(to, left, right)
+    else => none
+  }
+}
+
+fn conditional_jump(
+  left_word: Str,
+  comparison: Str,
+  right_word: Str,
+  target: Address,
+  edit scope: Scope,
+) -> Instruction {
+  left = scope.operand(left_word)
+  right = scope.operand(right_word)
+  match comparison {
+    "==" => :jump_if_equal(left, right, target)
+    "!=" => :jump_if_unequal(left, right, target)
+    "<" => :jump_if_less(left, right, target)
+    "<=" => :jump_if_at_most(left, right, target)
+    ">" => :jump_if_less(right, left, target)
+    ">=" => :jump_if_at_most(right, left, target)
+    else => refuse(scope.line, "{comparison} isn't one of == != < <= > >=")
+  }
+}
