@@ -1,0 +1,194 @@
+// Runs bytecode.
+//
+// A machine never sees a tape or a random number. It stops at each draw and waits to be given a
+// choice, so its state depends only on the choices that it has been given so far.
+import ./bytecode { Address, Program }
+
+pub table Problem  | text: Str {
+  assertion        | "an assertion failed"
+  overflow         | "a result didn't fit in 64 bits"
+  division_by_zero | "a number was divided by zero"
+  bad_shift        | "a shift wasn't from 0 to 63"
+  missing_item     | "the example has no such item"
+  missing_cell     | "a cell was used that hasn't been allocated"
+  negative_size    | "a negative number of cells was allocated"
+  negative_limit   | "a draw's limit was negative"
+}
+
+// How a program ended.
+pub type Ending = returned | discarded | out_of_steps | fault(Problem, line: Int)
+
+pub type Choice = Int where it >= 0
+
+// Why `run` came back. A draw waits for a choice from 0 to its limit.
+pub type Stop = draw(limit: Choice) | ended(Ending)
+
+pub data Frame {
+  function: u32,
+  base: Size,    // Where its registers begin.
+  result: Size,  // The caller's register for its result.
+  return_to: Address,
+}
+
+pub type Machine {
+  pub readonly frames: List<Frame>,
+  pub readonly steps_left: Int,
+  registers: List<Int>,
+  memory: List<Int> = [],
+  next: Address,
+}
+
+// Each instruction costs a step, and so does each register of a call and each cell allocated. So
+// the limit bounds a machine's memory as well as its time.
+pub fn Machine.new(program: Program, step_limit: Int) -> Machine {
+  main = program.functions[program.main]
+  Machine {
+    frames: [Frame { function: u32(program.main), base: 0, result: 0, return_to: 0 }],
+    steps_left: step_limit,
+    registers: main.registers,
+    next: main.entry,
+  }
+}
+
+// Runs until the program ends or comes to a draw. The draw isn't carried out, so until `choose` is
+// called, running again stops at the same one. A machine that has ended mustn't be run again.
+pub fn Machine.run(edit self, program: Program, edit example: List<Int>) -> Stop {
+  loop {
+    if @run_frame(program, edit example) is some(stop) { return stop }
+    match program.code[@next] {
+      :call(to, function, first_argument) => {
+        if not @enter(program, to, function, first_argument) { return :ended(:out_of_steps) }
+      }
+      :leave(value) => {
+        frame = @frames.pop() else panic("a machine that's running has a frame")
+        if @frames.is_empty() { return :ended(:returned) }
+        @registers[frame.result] = @registers[frame.base + value]
+        @registers.truncate(frame.base)
+        @next = frame.return_to
+      }
+      else => panic("only a call or a return leaves a frame")
+    }
+  }
+}
+
+// Carries out the draw at which `run` stopped.
+pub fn Machine.choose(edit self, program: Program, choice: Choice) {
+  :draw(to, _) = program.code[@next] else panic("the machine is waiting at a draw")
+  @registers[@base() + to] = choice
+  @steps_left -= 1
+  @next += 1
+}
+
+fn Machine.base(self) -> Size { @frames[@frames.size - 1].base }
+
+// Begins a call, or returns false if there aren't enough steps left to pay for its registers.
+inline fn Machine.enter(
+  edit self,
+  program: Program,
+  to: u32,
+  function: u32,
+  first_argument: u32,
+) -> Bool {
+  callee = program.functions[function]
+  if callee.registers.size > @steps_left { return false }
+  @steps_left -= callee.registers.size
+
+  caller_base = @base()
+  base = @registers.size
+  @registers.extend(callee.registers)
+  for i in 0..callee.parameter_count {
+    @registers[base + i] = @registers[caller_base + program.arguments[first_argument + i]]
+  }
+
+  @frames.push(Frame { function, base, result: caller_base + to, return_to: @next + 1 })
+  @next = callee.entry
+  true
+}
+
+// The inner loop. It returns none at a call or a return, with its step paid and `@next` still at
+// it.
+inline fn Machine.run_frame(edit self, program: Program, edit example: List<Int>) -> Stop? {
+  base = @base()
+  code = program.code[..]
+  edit r = @registers[base..]
+  var next = Int(@next), steps_left = @steps_left, stop: Stop? = none
+  loop {
+    if steps_left <= 0 {
+      stop = :ended(:out_of_steps)
+      break
+    }
+
+    at = next
+    next += 1
+    steps_left -= 1
+    match code[at] {
+      :move(to, from) => r[to] = r[from]
+      :add(to, a, b) => r[to] = r[a].checked_add(r[b]) else return fault(program, at, :overflow)
+      :subtract(to, a, b) =>
+        r[to] = r[a].checked_sub(r[b]) else return fault(program, at, :overflow)
+      :multiply(to, a, b) =>
+        r[to] = r[a].checked_mul(r[b]) else return fault(program, at, :overflow)
+      :divide(to, a, b) => {
+        if r[b] == 0 { return fault(program, at, :division_by_zero) }
+        r[to] = r[a].checked_div(r[b]) else return fault(program, at, :overflow)
+      }
+      :remainder(to, a, b) => {
+        if r[b] == 0 { return fault(program, at, :division_by_zero) }
+        r[to] = if r[b] == -1 { 0 } else { r[a] % r[b] }
+      }
+      :bit_and(to, a, b) => r[to] = r[a] & r[b]
+      :bit_or(to, a, b) => r[to] = r[a] | r[b]
+      :bit_xor(to, a, b) => r[to] = r[a] ^ r[b]
+      :shift_left(to, a, b) => {
+        if not 0 <= r[b] < 64 { return fault(program, at, :bad_shift) }
+        r[to] = Int.of(i128(r[a]) * (i128(1) << r[b])) else return fault(program, at, :overflow)
+      }
+      :shift_right(to, a, b) => {
+        if not 0 <= r[b] < 64 { return fault(program, at, :bad_shift) }
+        r[to] = r[a] >> r[b]
+      }
+      :jump(target) => next = target
+      :jump_if_equal(a, b, target) => if r[a] == r[b] { next = target }
+      :jump_if_unequal(a, b, target) => if r[a] != r[b] { next = target }
+      :jump_if_less(a, b, target) => if r[a] < r[b] { next = target }
+      :jump_if_at_most(a, b, target) => if r[a] <= r[b] { next = target }
+      :call(_, _, _) | :leave(_) => {
+        next = at
+        break
+      }
+      :draw(_, limit) => {
+        stop = :draw(Choice.of(r[limit]) else return fault(program, at, :negative_limit))
+        next = at
+        steps_left += 1
+        break
+      }
+      :emit(value) => example.push(r[value])
+      :example_size(to) => r[to] = example.size
+      :example_item(to, index) =>
+        r[to] = example.get(r[index]) else return fault(program, at, :missing_item)
+      :allocate(to, size) => {
+        cells = r[size]
+        if cells < 0 { return fault(program, at, :negative_size) }
+        if cells > steps_left { return :ended(:out_of_steps) }
+        steps_left -= cells
+        r[to] = @memory.size
+        @memory.grow_by(cells, 0)
+      }
+      :load(to, cell) => r[to] = @memory.get(r[cell]) else return fault(program, at, :missing_cell)
+      :store(cell, value) => {
+        edit stored = @memory.get(r[cell]) else return fault(program, at, :missing_cell)
+        stored = r[value]
+      }
+      :discard => return :ended(:discarded)
+      :fail_assertion => return fault(program, at, :assertion)
+    }
+  }
+
+  @next = u32(next)
+  @steps_left = steps_left
+  stop
+}
+
+fn fault(program: Program, at: Int, problem: Problem) -> Stop {
+  :ended(:fault(problem, program.lines[at]))
+}
