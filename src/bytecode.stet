@@ -50,5 +50,5 @@ pub data Program {
   arguments: List<Register>,  // The arguments of all the calls, one call's after another's.
   functions: List<Function>,
   main: Size,
-  shows_text: Bool,           // Whether a generator's examples are printed as characters.
+  shows_text: Bool,  // Whether a generator's examples are printed as characters.
 }

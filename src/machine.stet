@@ -3,6 +3,7 @@
 // A machine never sees a tape or a random number. It stops at each draw and waits to be given a
 // choice, so its state depends only on the choices that it has been given so far.
 import ./bytecode { Address, Program }
+import ./tapes { Choice }
 
 pub table Problem  | text: Str {
   assertion        | "an assertion failed"
@@ -17,8 +18,6 @@ pub table Problem  | text: Str {
 
 // How a program ended.
 pub type Ending = returned | discarded | out_of_steps | fault(Problem, line: Int)
-
-pub type Choice = Int where it >= 0
 
 // Why `run` came back. A draw waits for a choice from 0 to its limit.
 pub type Stop = draw(limit: Choice) | ended(Ending)

@@ -1,0 +1,44 @@
+// Words what happened in a run.
+import printf
+import ./machine { Problem }
+import ./property { Property, Run }
+import ./tapes
+
+pub data Source { name: Text, text: Text }
+
+// A property, and the files that it came from.
+pub data Subject { property: Property, generator: Source, check: Source }
+
+// The outcome, the example and the tape, each on a line of its own.
+pub fn Subject.describe(self, run: Run) -> Text {
+  steps = @property.step_limit.with_noun("step")
+  outcome: Text = match run.outcome {
+    :passed => "passed"
+    :failed(:fault(problem, line)) => "failed: {@check.locate(problem, line)}"
+    :failed(:out_of_steps) => "failed: the check didn't end within {steps}"
+    :discarded => "discarded: an assumption was false"
+    :unfinished => "discarded: the generator didn't end within {steps}"
+    :generator_fault(problem, line) => "the generator has a bug: {@generator.locate(problem, line)}"
+  }
+
+  example = if @property.generator.shows_text { quote(run.example) } else { "{run.example}" }
+  "{outcome}\nexample: {example}\ntape: {tapes.format(run.tape)}\n"
+}
+
+fn Source.locate(self, problem: Problem, line: Int) -> Text {
+  code = @text.lines()[line - 1].trim().replace("\t", " ")
+  "{problem.text}\n  {printf.replace_control_chars("{@name}:{line}: {code}")}"
+}
+
+// Shows printable ASCII as it is, and any other item as its number, as in \(10).
+fn quote(example: [Int]) -> Text {
+  var text = "\""
+  for item in example {
+    if item == '"' or item == '\\' { text.push('\\') }
+    if ' ' <= item <= '~' { text.push(u8(item)) } else { text.add("\\({item})") }
+  }
+
+  text + "\""
+}
+
+expect quote([97, 34, 92, 10, -1, 127]) == `"a\"\\\(10)\(-1)\(127)"`
