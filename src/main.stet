@@ -6,9 +6,10 @@ import ./assembler { Role }
 import ./bytecode { Program }
 import ./property { Outcome, Property, Run }
 import ./report { Source, Subject }
+import ./search
 import ./tapes
 
-type Positive = Int where it >= 1, "has to be at least 1"
+type Positive = Size where it >= 1, "has to be at least 1"
 
 // Runs a test generator and a check, and shrinks the failure that it finds.
 data Options {
@@ -17,7 +18,13 @@ data Options {
 }
 
 type Command =
+  | run(generator: cli.File, check: cli.File, SearchOptions)  // try random examples
   | replay(generator: cli.File, check: cli.File, tape: Text)  // run a tape (- reads standard input)
+
+data SearchOptions {
+  seed: Int?,             // repeat an earlier search
+  runs: Positive = 1000,  // how many examples to generate
+}
 
 Options is cli.Cli { command as "COMMAND" }
 
@@ -73,8 +80,19 @@ fn replay_argument(property: Property, argument: Str) -> Run {
   fail Refusal { message: "the tape doesn't fit the generator: {reason}" }
 }
 
+fn run_search(subject: Subject, options: SearchOptions) -> Report {
+  seed = options.seed else Random.below(1_000_000_000)
+  tally = search.search(subject.property, seed, options.runs)
+  summary = subject.describe_search(tally, seed)
+  found = tally.found
+    else return Report { text: summary, exit_code: if tally.passed > 0 { 0 } else { 3 } }
+  Report { text: summary + subject.describe(found), exit_code: exit_code(found.outcome) }
+}
+
 fn run_command_line(options: Options) -> Report {
   match options.command {
+    :run(generator, check, search_options) =>
+      run_search(read_subject(generator, check, options.steps), search_options)
     :replay(generator, check, tape) => {
       subject = read_subject(generator, check, options.steps)
       run = replay_argument(subject.property, tape)

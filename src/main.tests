@@ -7,6 +7,7 @@ fn with_tool(scene: fn()) {
   var files: List<(Str, [u8])> = [
     ("broken.gen", "fn main\nx = draw 3\nx = 6 / x\nemit x"),
     ("endless.gen", "fn main\nagain:\ngoto again"),
+    ("picky.check", "fn main\nassume 0 == 1"),
     ("endless.check", "fn main\nagain:\ngoto again"),
   ]
   for (name, bytes) in samples { files.push((name, bytes)) }
@@ -47,6 +48,35 @@ test "replay reports each outcome" with scenarios {
       "example: []",
       "tape: 0",
     ])
+  })
+}
+
+test "run passes only if something was tested" with scenarios {
+  with_tool(() => {
+    expect run_command("run counted.gen zigzag.check --seed 1 --runs 20")
+      == printed(0, ["seed 1: 20 examples passed"])
+    expect run_command("run endless.gen sort.check --seed 1 --runs 2 --steps 50") == printed(3, [
+      "seed 1: 0 examples passed, 2 took over 50 steps to generate, so nothing was tested",
+    ])
+    expect run_command("run list.gen picky.check --seed 1 --runs 2")
+      == printed(3, ["seed 1: 0 examples passed, 2 broke an assumption, so nothing was tested"])
+    expect run_command("run list.gen zigzag.check --runs 0").exit_code == 2
+  })
+}
+
+test "run stops at a bug in the generator" with scenarios {
+  with_tool(() => {
+    result = run_command("run broken.gen zigzag.check")
+    expect result.exit_code == 3
+    expect result.stdout.ends_with("  broken.gen:3: x = 6 / x\nexample: []\ntape: 0\n")
+  })
+}
+
+test "the seed that run prints repeats it" with scenarios {
+  with_tool(() => {
+    first = run_command("run list.gen sort.check")
+    seed = first.stdout.cut(':').0.trim_prefix("seed ")
+    expect first.exit_code == 1 and run_command("run list.gen sort.check --seed {seed}") == first
   })
 }
 

@@ -2,6 +2,7 @@
 import printf
 import ./machine { Problem }
 import ./property { Property, Run }
+import ./search { Search }
 import ./tapes
 
 pub data Source { name: Text, text: Text }
@@ -23,6 +24,21 @@ pub fn Subject.describe(self, run: Run) -> Text {
 
   example = if @property.generator.shows_text { quote(run.example) } else { "{run.example}" }
   "{outcome}\nexample: {example}\ntape: {tapes.format(run.tape)}\n"
+}
+
+pub fn Subject.describe_search(self, search: Search, seed: Int) -> Text {
+  var text = "seed {seed}: {search.passed.with_noun("example")} passed"
+  if search.discarded > 0 {
+    text.add(", {search.discarded.with_commas()} broke an assumption")
+  }
+
+  if search.unfinished > 0 {
+    steps = @property.step_limit.with_noun("step")
+    text.add(", {search.unfinished.with_commas()} took over {steps} to generate")
+  }
+
+  if search.found is none and search.passed == 0 { text.add(", so nothing was tested") }
+  text + "\n"
 }
 
 fn Source.locate(self, problem: Problem, line: Int) -> Text {
