@@ -27,11 +27,13 @@ pub data Frame {
   base: Size,    // Where its registers begin.
   result: Size,  // The caller's register for its result.
   return_to: Address,
+  first_choice: Size,  // How many choices had been made when it began.
 }
 
 pub type Machine {
   pub readonly frames: List<Frame>,
   pub readonly steps_left: Int,
+  pub readonly choice_count: Size = 0,
   registers: List<Int>,
   memory: List<Int> = [],
   next: Address,
@@ -42,7 +44,9 @@ pub type Machine {
 pub fn Machine.new(program: Program, step_limit: Int) -> Machine {
   main = program.functions[program.main]
   Machine {
-    frames: [Frame { function: u32(program.main), base: 0, result: 0, return_to: 0 }],
+    frames: [
+      Frame { function: u32(program.main), base: 0, result: 0, return_to: 0, first_choice: 0 },
+    ],
     steps_left: step_limit,
     registers: main.registers,
     next: main.entry,
@@ -75,8 +79,12 @@ pub fn Machine.choose(edit self, program: Program, choice: Choice) {
   :draw(to, _) = program.code[@next] else panic("the machine is waiting at a draw")
   @registers[@base() + to] = choice
   @steps_left -= 1
+  @choice_count += 1
   @next += 1
 }
+
+// The source line of the draw at which `run` stopped.
+pub fn Machine.line(self, program: Program) -> Int { program.lines[@next] }
 
 fn Machine.base(self) -> Size { @frames[@frames.size - 1].base }
 
@@ -99,7 +107,14 @@ inline fn Machine.enter(
     @registers[base + i] = @registers[caller_base + program.arguments[first_argument + i]]
   }
 
-  @frames.push(Frame { function, base, result: caller_base + to, return_to: @next + 1 })
+  @frames.push(Frame {
+    function,
+    base,
+    result: caller_base + to,
+    return_to: @next + 1,
+    first_choice: @choice_count,
+  })
+
   @next = callee.entry
   true
 }

@@ -14,6 +14,7 @@ type Positive = Size where it >= 1, "has to be at least 1"
 // Runs a test generator and a check, and shrinks the failure that it finds.
 data Options {
   steps: Positive = 10_000_000,  // how long the generator or the check may run for one example
+  calls: Bool,                   // list each choice under the call that made it
   command: Command,
 }
 
@@ -80,23 +81,28 @@ fn replay_argument(property: Property, argument: Str) -> Run {
   fail Refusal { message: "the tape doesn't fit the generator: {reason}" }
 }
 
-fn run_search(subject: Subject, options: SearchOptions) -> Report {
+fn report_run(subject: Subject, run: Run, heading: Str, shows_calls: Bool) -> Report {
+  var text = heading + subject.describe(run)
+  if shows_calls { text.add(subject.describe_calls(run.tape)) }
+  Report { text, exit_code: exit_code(run.outcome) }
+}
+
+fn run_search(subject: Subject, options: SearchOptions, shows_calls: Bool) -> Report {
   seed = options.seed else Random.below(1_000_000_000)
   tally = search.search(subject.property, seed, options.runs)
   summary = subject.describe_search(tally, seed)
   found = tally.found
     else return Report { text: summary, exit_code: if tally.passed > 0 { 0 } else { 3 } }
-  Report { text: summary + subject.describe(found), exit_code: exit_code(found.outcome) }
+  report_run(subject, found, summary, shows_calls)
 }
 
 fn run_command_line(options: Options) -> Report {
   match options.command {
     :run(generator, check, search_options) =>
-      run_search(read_subject(generator, check, options.steps), search_options)
+      run_search(read_subject(generator, check, options.steps), search_options, options.calls)
     :replay(generator, check, tape) => {
       subject = read_subject(generator, check, options.steps)
-      run = replay_argument(subject.property, tape)
-      Report { text: subject.describe(run), exit_code: exit_code(run.outcome) }
+      report_run(subject, replay_argument(subject.property, tape), "", options.calls)
     }
   }
 }

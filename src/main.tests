@@ -51,6 +51,22 @@ test "replay reports each outcome" with scenarios {
   })
 }
 
+test "--calls lists each choice under its call" with scenarios {
+  with_tool(() => {
+    expect run_command("replay counted.gen zigzag.check 1,5,1 --calls") == printed(0, [
+      "passed",
+      "example: [-5]",
+      "tape: 1,5,1",
+      "calls:",
+      "  main",
+      "    1 of 100 (line 3)",
+      "    signed",
+      "      5 of 1000 (line 13)",
+      "      1 of 1 (line 14)",
+    ])
+  })
+}
+
 test "run passes only if something was tested" with scenarios {
   with_tool(() => {
     expect run_command("run counted.gen zigzag.check --seed 1 --runs 20")

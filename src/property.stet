@@ -22,23 +22,37 @@ pub type Outcome =
 
 pub data Run { tape: List<Choice>, example: List<Int>, outcome: Outcome }
 
+// Runs a generator on from where it is to its end. `choose` is given the machine that's waiting at
+// each draw, and that draw's limit.
+pub fn Property.generate<E>(
+  self,
+  edit generator: Machine,
+  edit example: List<Int>,
+  choose: fn(Machine, Choice) -> Choice fails E,
+) -> Ending {
+  loop {
+    match generator.run(@generator, edit example) {
+      :draw(limit) => {
+        choice = choose(generator, limit)
+        generator.choose(@generator, choice)
+      }
+      :ended(ending) => return ending
+    }
+  }
+}
+
 // Runs the generator from the start and then the check. `choose` is given each draw's position on
 // the tape and its limit.
 pub fn Property.run(self, choose: fn(Size, Choice) -> Choice) -> Run {
   var generator = Machine(@generator, @step_limit), tape = List<Choice>(), example = List<Int>()
-  loop {
-    match generator.run(@generator, edit example) {
-      :draw(limit) => {
-        choice = choose(tape.size, limit)
-        tape.push(choice)
-        generator.choose(@generator, choice)
-      }
-      :ended(ending) => {
-        outcome = @judge(ending, edit example)
-        return Run { tape, example, outcome }
-      }
-    }
-  }
+  ending = @generate(edit generator, edit example, (_, limit) => {
+    choice = choose(tape.size, limit)
+    tape.push(choice)
+    choice
+  })
+
+  outcome = @judge(ending, edit example)
+  Run { tape, example, outcome }
 }
 
 // A full replay. The result's tape has the choices that were really made, so it equals `tape` only

@@ -2,8 +2,9 @@
 import printf
 import ./machine { Problem }
 import ./property { Property, Run }
+import ./recording { Recording }
 import ./search { Search }
-import ./tapes
+import ./tapes { Choice }
 
 pub data Source { name: Text, text: Text }
 
@@ -25,6 +26,33 @@ pub fn Subject.describe(self, run: Run) -> Text {
   example = if @property.generator.shows_text { quote(run.example) } else { "{run.example}" }
   "{outcome}\nexample: {example}\ntape: {tapes.format(run.tape)}\n"
 }
+
+// Lists a tape's choices, each indented under the call that made it.
+pub fn Subject.describe_calls(self, tape: [Choice]) -> Text {
+  recording = Recording(@property, tape)
+  var text = "calls:\n", next_call = 0
+  for position, draw in recording.draws {
+    while recording.calls.get(next_call) is some(call) and call.start == position {
+      text.add("{indent(call.depth + 1)}{@property.generator.functions[call.function].name}\n")
+      next_call += 1
+    }
+
+    margin = indent(recording.calls[draw.call].depth + 2)
+    text.add("{margin}{tape[position]} of {draw.limit} (line {draw.line})\n")
+  }
+
+  text
+}
+
+// A deeper level is shown as a number, or a long recursion would print little but spaces.
+const deepest_indent = 30
+
+fn indent(level: Int) -> Text {
+  spaces = "  ".repeat(min(level, deepest_indent))
+  if level > deepest_indent { "{spaces}[{level}] " } else { spaces }
+}
+
+expect indent(2) == "    " and indent(31) == " ".repeat(60) + "[31] "
 
 pub fn Subject.describe_search(self, search: Search, seed: Int) -> Text {
   var text = "seed {seed}: {search.passed.with_noun("example")} passed"
