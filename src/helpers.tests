@@ -1,6 +1,8 @@
 // What several modules' tests share.
+import random
 import ./assembler
 import ./property { Property }
+import ./tapes { Choice }
 
 const samples = embed "../samples/"
 
@@ -15,4 +17,83 @@ pub fn property_of(generator: Str, check: Str, step_limit: Int = 100_000) -> Pro
     check: assembler.assemble(check, :check),
     step_limit,
   }
+}
+
+// A generator and a check that were made up at random, as source text.
+pub data Sources { generator: Text, check: Text }
+
+// Each # in a line is replaced by a variable, $ by any operand, ? by a comparison and @ by an
+// operator. Lines that seldom stop a run are listed most often, so that runs get somewhere.
+const shared_lines: List<Text> = [
+  "# = $",
+  "# = $ + $",
+  "# = $ - $",
+  "# = $ ^ $",
+  "# = $ @ $",
+  "# = size",
+  "if $ ? $ goto out",
+  "# = alloc 2\nstore # $",
+  "# = alloc 3\n# = load 1",
+  "# = alloc 2\nstore 1 $",
+]
+
+const generator_lines: List<Text> = [
+  "# = draw 1",
+  "# = draw 9",
+  "# = draw 1000",
+  "a = draw 50\nemit a",
+  "b = draw 1000\nemit b",
+  "emit $",
+  "emit $\n# = item 0",
+  "a = draw 6\n# = draw a",
+  "a = draw 30\nassume a != 7",
+  "c = draw 3\nif c == 0 goto out\n# = call f $",
+  "c = draw 2\nif c == 0 goto out\ncall g $ $",
+]
+
+const check_lines: List<Text> = ["assert # ? $", "assert a < 900", "assert b != 3", "assume $ != 8"]
+
+fn random_lines(edit rng: random.Rng, choices: [Text], count: Int) -> Text {
+  var text = ""
+  for _ in 0..count {
+    for symbol in choices[rng.below(choices.size)].bytes {
+      words: Str = match symbol {
+        '#' => "a b c"
+        '$' => "a b c a b c 0 1 2 -1 63 'x' 9223372036854775807"
+        '?' => "== != < <= > >="
+        '@' => "+ - * / % & | ^ << >>"
+        else => {
+          text.push_char(Char(symbol))
+          continue
+        }
+      }
+
+      text.add(rng.choice(words.words().list()) else panic("there are words"))
+    }
+
+    text.add("\n")
+  }
+
+  text
+}
+
+pub fn random_sources(edit rng: random.Rng) -> Sources {
+  lines = shared_lines + generator_lines + generator_lines
+  var generator = "fn main\nagain:\n{random_lines(edit rng, lines, 2)}call f a\nout:\n"
+  generator.add("c = draw 7\nif c > 0 goto again\na = 0\nb = 0\n")
+  for heading in ["fn f a\nb = 0\nc = 0", "fn g b c\na = 0"] {
+    count = 1 + rng.below(5)
+    generator.add("{heading}\n{random_lines(edit rng, lines, count)}out:\nreturn a\n")
+  }
+
+  body = random_lines(edit rng, shared_lines + check_lines + check_lines, 4)
+  check = "fn main\nb = 0\nc = 0\nn = size\nagain:\nif i == n goto done\na = item i\n{body}"
+    + "out:\ni = i + 1\ngoto again\ndone:\nassert n < 12"
+  Sources { generator, check }
+}
+
+// Mostly small choices, since a large one is lowered to its draw's limit.
+pub fn random_tape(edit rng: random.Rng) -> List<Choice> {
+  size = rng.below(80)
+  List.filled_by(size, _ => Choice(if rng.below(4) == 0 { rng.below(1200) } else { rng.below(8) }))
 }

@@ -1,0 +1,51 @@
+import random
+import ./helpers { property_of, random_sources, random_tape, sample }
+import ./model { Span }
+import ./recording { Recording }
+
+// Compares the run and its recorded calls with the model's, and returns the outcome.
+fn compare(generator: Str, check: Str, step_limit: Int, tape: [Choice]) -> Outcome {
+  property = property_of(generator, check, step_limit)
+  (expected, spans) = model.replay(generator, check, step_limit, tape)
+  expect property.replay(tape) == expected
+
+  recorded = Recording(property, tape).calls.map(call => Span {
+    name: property.generator.functions[call.function].name,
+    start: call.start,
+    end: call.end,
+  })
+
+  expect recorded == spans
+  expected.outcome
+}
+
+fn compare_random_programs(edit rng: random.Rng) -> Outcome {
+  sources = random_sources(edit rng)
+  step_limit = if rng.below(3) == 0 { rng.below(200) } else { 1000 }
+  compare(sources.generator, sources.check, step_limit, random_tape(edit rng))
+}
+
+test "random programs run as they do in the plain interpreter" (seed: Int) {
+  var rng = random.new(seed)
+  for _ in 0..5 { _ = compare_random_programs(edit rng) }
+}
+
+test "those programs reach every kind of outcome" {
+  var rng = random.new(1)
+  outcomes = List.filled_by(500, _ => compare_random_programs(edit rng))
+  expect outcomes.count(outcome => outcome is :passed) >= 20
+  expect outcomes.count(outcome => outcome is :failed(_)) >= 100
+  expect outcomes.has(:discarded) and outcomes.has(:unfinished)
+  expect outcomes.any(outcome => outcome is :generator_fault(_, _))
+}
+
+test "the samples run as they do in the plain interpreter" (seed: Int) {
+  var rng = random.new(seed)
+  (generator, check) = each(
+    ("list.gen", "sort.check"),
+    ("counted.gen", "total.check"),
+    ("counted.gen", "zigzag.check"),
+    ("expression.gen", "calculator.check"),
+  )
+  _ = compare(sample(generator), sample(check), 5000, random_tape(edit rng))
+}
