@@ -7,3 +7,12 @@ test "a tape may have blanks around its numbers" {
 test "anything else isn't a tape" {
   expect parse(each("", "1,", "1 2", "-1", "x", "9223372036854775808")) is none
 }
+
+test is_simpler {
+  [9], [0, 0]    => true
+  [0, 0], [9]    => false
+  [1, 9], [2, 0] => true
+  [2, 0], [1, 9] => false
+  [1, 2], [1, 2] => false
+  [], []         => false
+}

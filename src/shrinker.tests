@@ -1,0 +1,33 @@
+import ./helpers { property_of, sample }
+
+// Fails one check if the first item is over 9, and another if it's 5.
+const two_checks = "fn main\nx = item 0\nassert x <= 9\nassert x != 5"
+
+fn shrinker_of(generator: Str, tape: [Choice], edit_limit: Size = 100) -> Shrinker {
+  property = property_of(generator, two_checks)
+  Shrinker(property, property.replay(tape), edit_limit)
+}
+
+test "an edit is kept only if it's simpler and fails the same check" {
+  var shrinker = shrinker_of(sample("list.gen"), [1, 50, 1, 7, 0])
+  expect not shrinker.attempt([1, 50, 1, 7, 0]) and not shrinker.attempt([1, 51, 1, 0, 0])
+  expect not shrinker.attempt([1, 3, 0])  // This passes.
+  expect not shrinker.attempt([1, 5, 0])  // This fails the other assertion.
+  expect not shrinker.attempt([0])        // This has no item 0.
+  expect shrinker.attempt([1, 49, 9, 900, 0])
+  expect shrinker.best.example == [49, 900] and shrinker.effort.tried == 4
+}
+
+test "the tape that's kept is the one that was used" {
+  var shrinker = shrinker_of(sample("list.gen"), [1, 50, 1, 7, 0])
+  expect not shrinker.attempt([1, 50, 2])  // This is shorter, but needs two more choices.
+  expect shrinker.attempt([20, 5000, 0, 4])
+  expect shrinker.best.tape == [19, 1000, 0] and shrinker.recording.draws.size == 3
+}
+
+test "it stops at the limit on edits" {
+  var shrinker = shrinker_of(sample("list.gen"), [1, 50, 0], edit_limit: 1)
+  expect shrinker.attempt([1, 40, 0])
+  expect shrinker.attempt([1, 30, 0]) fails OutOfEdits {}
+  expect shrinker.best.example == [40]
+}
