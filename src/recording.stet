@@ -26,6 +26,31 @@ pub fn Recording.new(property: Property, tape: [Choice]) -> Recording {
   recording
 }
 
+// The index just past a call and all the calls inside it.
+pub fn Recording.after(self, index: Size) -> Size {
+  end = @calls[index].end
+  @calls.partition_point(call => call.start < end)
+}
+
+// The next call that the same caller made.
+pub fn Recording.next_sibling(self, index: Size) -> Size? {
+  next = @after(index)
+  if (try @calls.get(next)).caller == @calls[index].caller { next } else { none }
+}
+
+// Finds a call of the same function inside `outer`, from the index `from` on.
+pub fn Recording.recursive_call(self, outer: Size, from: Size, skipping: Int = 0) -> Size? {
+  function = (try @calls.get(outer)).function
+  var left = skipping
+  for index in from..@after(outer) {
+    if @calls[index].function != function { continue }
+    if left == 0 { return index }
+    left -= 1
+  }
+
+  none
+}
+
 // The machine doesn't report calls, since most runs aren't recorded. They're worked out from its
 // frames at each draw: a frame is new if it began after the last choice.
 fn Recording.add_draw(edit self, generator: Machine, line: Int, limit: Choice) {

@@ -1,0 +1,165 @@
+// Edits that make a tape shorter.
+//
+// A kept edit replaces the shrinker's tape and recording, so these hold on to indexes and look them
+// up again after each attempt.
+import ./recording { Call }
+import ./shrinker { OutOfEdits, Shrinker }
+import ./tapes { Choice }
+
+// How many earlier choices are tried as the length of the list that's being shortened.
+const length_guesses = 2
+
+// The longest run of choices that's deleted without regard to calls, or put in place of a call.
+const longest_run = 6
+
+// Deletes each call's choices, along with those of as many of its later siblings as can go.
+pub fn delete_calls(edit shrinker: Shrinker) {
+  var index = 0
+  while index < shrinker.recording.calls.size {
+    in_batches(count => delete_siblings(edit shrinker, index, count))
+    index += 1
+  }
+}
+
+// Doubles the batch when it works and halves it when it doesn't, so that n things in a row are
+// deleted in about log n tries.
+fn in_batches(attempt: fn(Int) -> Bool fails OutOfEdits) {
+  var count = 1
+  while count > 0 {
+    count = if attempt(count) { count * 2 } else { count / 2 }
+  }
+}
+
+fn delete_siblings(edit shrinker: Shrinker, index: Size, count: Int) -> Bool {
+  first = shrinker.recording.calls.get(index) else return false
+  var last = index
+  for _ in 1..count {
+    last = shrinker.recording.next_sibling(last) else return false
+  }
+
+  end = shrinker.recording.calls[last].end
+
+  // The caller may make choices between its calls, such as whether to go on.
+  next_start =
+    shrinker.recording.next_sibling(last).map(next => shrinker.recording.calls[next].start)
+  if next_start is some(start)
+      and start > end
+      and shrinker.attempt(spliced(shrinker.best.tape, first.start, start)) {
+    return true
+  }
+
+  lengths = lengths_before_siblings(shrinker.recording.calls[..=index])
+  delete_items(edit shrinker, first.start, end, count, lengths)
+}
+
+// The positions that may hold the length of the list that the last of these calls is an item of.
+// They're the nearest earlier choices that weren't made for another item.
+fn lengths_before_siblings(calls: [Call]) -> List<Int> {
+  item = calls[calls.size - 1]
+  var positions = List<Int>(), end = item.start
+  for earlier in reverse calls[..calls.size - 1] {
+    if positions.size >= length_guesses or earlier.depth < item.depth { break }
+    if earlier.depth > item.depth or earlier.function != item.function { continue }
+    for position in reverse max(earlier.end, end - length_guesses)..end { positions.push(position) }
+    end = earlier.start
+  }
+
+  for position in reverse max(0, end - length_guesses)..end { positions.push(position) }
+  positions.first_items(length_guesses)
+}
+
+// Deletes the choices `start..end`, which made `count` items of a list. If the list's length was
+// drawn first, that has to go down too, so each of the positions in `lengths` is tried as it.
+fn delete_items(edit shrinker: Shrinker, start: Int, end: Int, count: Int, lengths: [Int]) -> Bool {
+  var edited = spliced(shrinker.best.tape, start, end)
+  if shrinker.attempt(edited) { return true }
+  for position in lengths {
+    length = edited[position]
+    if length < count { continue }
+    edited[position] = length - count
+    if shrinker.attempt(edited) { return true }
+    edited[position] = length
+  }
+
+  false
+}
+
+// Replaces a recursive call by one inside it, as a tree is replaced by a subtree.
+pub fn hoist_calls(edit shrinker: Shrinker) {
+  var index = 0
+  while index < shrinker.recording.calls.size {
+    // A recursive list is a chain of calls, of which many can go at once.
+    in_batches(count => {
+      inner =
+        shrinker.recording.recursive_call(index, index + 1, skipping: count - 1) else return false
+      hoist(edit shrinker, index, inner)
+    })
+
+    if not hoist_later_branch(edit shrinker, index) { index += 1 }
+  }
+}
+
+fn hoist_later_branch(edit shrinker: Shrinker, index: Size) -> Bool {
+  var inner = shrinker.recording.recursive_call(index, index + 1) else return false
+  loop {
+    inner =
+      shrinker.recording.recursive_call(index, shrinker.recording.after(inner)) else return false
+    if hoist(edit shrinker, index, inner) { return true }
+  }
+}
+
+fn hoist(edit shrinker: Shrinker, outer_index: Size, inner_index: Size) -> Bool {
+  outer = shrinker.recording.calls[outer_index]
+  inner = shrinker.recording.calls[inner_index]
+  tape = shrinker.best.tape[..]
+  edited = spliced(tape, outer.start, outer.end, tape[inner.start..inner.end])
+  shrinker.attempt(edited)
+}
+
+// Replaces a call's choices by a few zeros, which make the simplest thing that it can.
+pub fn empty_calls(edit shrinker: Shrinker) {
+  zeros = [Choice(0); longest_run]
+  var index = 0
+  while shrinker.recording.calls.get(index) is some(call) {
+    (start, end) = (call.start, call.end)
+    for size in 1..=min(end - start, longest_run) {
+      if shrinker.attempt(spliced(shrinker.best.tape, start, end, zeros[..size])) { break }
+    }
+
+    index += 1
+  }
+}
+
+// Deletes short runs of choices wherever they are. That shortens a list whose items aren't made by
+// calls, and joins two lists by deleting the end of one and the start of the next.
+pub fn delete_choices(edit shrinker: Shrinker) {
+  var start = 0
+  while start < shrinker.best.tape.size {
+    for size in 1..=longest_run {
+      in_batches(count => {
+        end = start + size * count
+        if end > shrinker.best.tape.size { return false }
+        delete_items(edit shrinker, start, end, count, length_before_run(shrinker, start, size))
+      })
+    }
+
+    start += 1
+  }
+}
+
+// A loop draws each item on the same lines, so its length is the last choice from any other line.
+fn length_before_run(shrinker: Shrinker, start: Int, size: Int) -> List<Int> {
+  draws = shrinker.recording.draws[..]
+  item = draws[start..start + size]
+  found = draws[..start].find_last_where(earlier => item.all(draw => draw.line != earlier.line))
+  if found is some(position) { [position] } else { [] }
+}
+
+fn spliced(tape: [Choice], start: Int, end: Int, middle: [Choice] = []) -> List<Choice> {
+  var edited = List<Choice>()
+  edited.reserve(tape.size)
+  edited.extend(tape[..start])
+  edited.extend(middle)
+  edited.extend(tape[end..])
+  edited
+}

@@ -1,0 +1,40 @@
+// Simplifies a failure, by trying each kind of edit until none of them helps.
+import ./deleting
+import ./property { Property, Run }
+import ./shrinker { Effort, Shrinker }
+import ./tapes { precedes }
+
+pub data Shrunk {
+  run: Run,
+  effort: Effort,
+  is_complete: Bool,  // False if it reached the limit on edits.
+}
+
+pub fn shrink(property: Property, failure: Run, edit_limit: Size) -> Shrunk {
+  claim result.run.outcome == failure.outcome
+  claim result.run.tape == failure.tape or precedes(result.run.tape, failure.tape)
+  claim result.run == property.replay(result.run.tape)
+
+  var shrinker = Shrinker(property, failure, edit_limit), is_complete = true
+  edit_until_stuck(edit shrinker) catch _ { is_complete = false }
+
+  if property.replay(shrinker.best.tape) != shrinker.best {
+    panic("a full replay of the simplest tape gave another result")
+  }
+
+  Shrunk { run: shrinker.best, effort: shrinker.effort, is_complete }
+}
+
+fn edit_until_stuck(edit shrinker: Shrinker) {
+  loop {
+    kept = shrinker.effort.kept
+    deleting.delete_calls(edit shrinker)
+    deleting.hoist_calls(edit shrinker)
+    if shrinker.effort.kept > kept { continue }
+
+    // These take more tries, so they wait until the tape is short.
+    deleting.empty_calls(edit shrinker)
+    deleting.delete_choices(edit shrinker)
+    if shrinker.effort.kept == kept { return }
+  }
+}
