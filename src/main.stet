@@ -7,6 +7,7 @@ import ./bytecode { Program }
 import ./property { Outcome, Property, Run }
 import ./report { Source, Subject }
 import ./search
+import ./shrink
 import ./tapes
 
 type Positive = Size where it >= 1, "has to be at least 1"
@@ -14,12 +15,14 @@ type Positive = Size where it >= 1, "has to be at least 1"
 // Runs a test generator and a check, and shrinks the failure that it finds.
 data Options {
   steps: Positive = 10_000_000,  // how long the generator or the check may run for one example
+  edits: Size = 100_000,         // how many edits to try on a failure
   calls: Bool,                   // list each choice under the call that made it
   command: Command,
 }
 
 type Command =
   | run(generator: cli.File, check: cli.File, SearchOptions)  // try random examples
+  | shrink(generator: cli.File, check: cli.File, tape: Text)  // simplify a tape that fails
   | replay(generator: cli.File, check: cli.File, tape: Text)  // run a tape (- reads standard input)
 
 data SearchOptions {
@@ -87,19 +90,30 @@ fn report_run(subject: Subject, run: Run, heading: Str, shows_calls: Bool) -> Re
   Report { text, exit_code: exit_code(run.outcome) }
 }
 
-fn run_search(subject: Subject, options: SearchOptions, shows_calls: Bool) -> Report {
-  seed = options.seed else Random.below(1_000_000_000)
-  tally = search.search(subject.property, seed, options.runs)
+// Shrinks the run first, if it failed the check.
+fn report_simplest(subject: Subject, run: Run, heading: Str, options: Options) -> Report {
+  if run.outcome is not :failed(_) { return report_run(subject, run, heading, options.calls) }
+  shrunk = shrink.shrink(subject.property, run, options.edits)
+  report_run(subject, shrunk.run, heading + report.describe_shrinking(run, shrunk), options.calls)
+}
+
+fn run_search(subject: Subject, search_options: SearchOptions, options: Options) -> Report {
+  seed = search_options.seed else Random.below(1_000_000_000)
+  tally = search.search(subject.property, seed, search_options.runs)
   summary = subject.describe_search(tally, seed)
   found = tally.found
     else return Report { text: summary, exit_code: if tally.passed > 0 { 0 } else { 3 } }
-  report_run(subject, found, summary, shows_calls)
+  report_simplest(subject, found, summary, options)
 }
 
 fn run_command_line(options: Options) -> Report {
   match options.command {
     :run(generator, check, search_options) =>
-      run_search(read_subject(generator, check, options.steps), search_options, options.calls)
+      run_search(read_subject(generator, check, options.steps), search_options, options)
+    :shrink(generator, check, tape) => {
+      subject = read_subject(generator, check, options.steps)
+      report_simplest(subject, replay_argument(subject.property, tape), "", options)
+    }
     :replay(generator, check, tape) => {
       subject = read_subject(generator, check, options.steps)
       report_run(subject, replay_argument(subject.property, tape), "", options.calls)

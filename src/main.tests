@@ -96,6 +96,38 @@ test "the seed that run prints repeats it" with scenarios {
   })
 }
 
+test "the tape that run prints replays what it reported" (seed: u16) with scenarios {
+  files = each("list.gen sort.check", "counted.gen total.check", "expression.gen calculator.check")
+  with_tool(() => {
+    found = run_command("run {files} --seed {seed}")
+    lines = found.stdout.lines()
+    expect found.exit_code == 1 and lines[1].starts_with("shrunk from ")
+    tape = lines[5].trim_prefix("tape: ")
+    expect run_command("replay {files} {tape}") == printed(1, lines[2..])
+  })
+}
+
+test "shrink simplifies a tape that fails, and says if it stopped early" with scenarios {
+  command = "shrink list.gen total.check"
+  failure = [
+    "failed: an assertion failed",
+    "  total.check:12: assert total == exact  # the total is right",
+  ].join("\n")
+  with_tool(() => {
+    tape = "1,5,1,48,1,1000,1,1000,0"
+    expect run_command("{command} {tape}").stdout
+      .ends_with("kept\n{failure}\nexample: [48, 1000, 1000]\ntape: 1,48,1,1000,1,1000,0\n")
+    expect run_command("{command} {tape} --edits 0") == printed(1, [
+      "shrunk from 9 choices to 9: 0 edits tried, 0 kept",
+      "stopped early: a higher --edits may shrink it further",
+      failure,
+      "example: [5, 48, 1000, 1000]",
+      "tape: {tape}",
+    ])
+    expect run_command("{command} 1,5,0") == printed(0, ["passed", "example: [5]", "tape: 1,5,0"])
+  })
+}
+
 test "a tape that doesn't fit is refused" with scenarios {
   misfit = "the tape doesn't fit the generator"
   with_tool(() => {

@@ -4,6 +4,7 @@ import ./machine { Problem }
 import ./property { Property, Run }
 import ./recording { Recording }
 import ./search { Search }
+import ./shrink { Shrunk }
 import ./tapes { Choice }
 
 pub data Source { name: Text, text: Text }
@@ -67,6 +68,17 @@ pub fn Subject.describe_search(self, search: Search, seed: Int) -> Text {
 
   if search.found is none and search.passed == 0 { text.add(", so nothing was tested") }
   text + "\n"
+}
+
+pub fn describe_shrinking(original: Run, shrunk: Shrunk) -> Text {
+  var text = "shrunk from {original.tape.size.with_noun("choice")} to "
+    + "{shrunk.run.tape.size.with_commas()}: {shrunk.effort.tried.with_noun("edit")} tried, "
+    + "{shrunk.effort.kept.with_commas()} kept\n"
+  if not shrunk.is_complete {
+    text.add("stopped early: a higher --edits may shrink it further\n")
+  }
+
+  text
 }
 
 fn Source.locate(self, problem: Problem, line: Int) -> Text {

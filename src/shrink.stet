@@ -1,5 +1,6 @@
 // Simplifies a failure, by trying each kind of edit until none of them helps.
 import ./deleting
+import ./lowering
 import ./property { Property, Run }
 import ./shrinker { Effort, Shrinker }
 import ./tapes { precedes }
@@ -30,11 +31,16 @@ fn edit_until_stuck(edit shrinker: Shrinker) {
     kept = shrinker.effort.kept
     deleting.delete_calls(edit shrinker)
     deleting.hoist_calls(edit shrinker)
+    lowering.lower_lines(edit shrinker)
+    lowering.lower_duplicates(edit shrinker)
+    lowering.lower_choices(edit shrinker)
+    lowering.lower_pairs(edit shrinker)
     if shrinker.effort.kept > kept { continue }
 
     // These take more tries, so they wait until the tape is short.
     deleting.empty_calls(edit shrinker)
     deleting.delete_choices(edit shrinker)
+    lowering.nudge_choices(edit shrinker)
     if shrinker.effort.kept == kept { return }
   }
 }

@@ -1,0 +1,149 @@
+// Edits that make a tape's numbers smaller.
+//
+// Lowering a choice can change what the generator does next, so the tape may get shorter, and its
+// choices may move, whenever an edit is kept.
+import ./shrinker { OutOfEdits, Shrinker }
+import ./tapes { Choice }
+
+// How many of the choices after one are tried as its partner, of each kind.
+const partner_count = 3
+
+// How far a choice is nudged, and how many of the smallest values are tried one by one.
+const nudge_reach = 8
+
+// Lowers everything that a line of the generator drew to 0, or else to 1. On a long tape, that does
+// in one try what would take thousands.
+pub fn lower_lines(edit shrinker: Shrinker) {
+  for line in Set.of(shrinker.recording.draws.map(draw => draw.line)) {
+    for ceiling in [Choice(0), Choice(1)] {
+      var edited = copy shrinker.best.tape
+      for position, draw in shrinker.recording.draws {
+        if draw.line == line { edited[position] = min(edited[position], ceiling) }
+      }
+
+      if shrinker.attempt(edited) { break }
+    }
+  }
+}
+
+pub fn lower_choices(edit shrinker: Shrinker) {
+  var position = 0
+  while position < shrinker.best.tape.size {
+    lower_together(edit shrinker, [position])
+    position += 1
+  }
+}
+
+// Lowers equal choices together, for a failure that needs them to stay equal.
+pub fn lower_duplicates(edit shrinker: Shrinker) {
+  var groups = Map<(Choice, Choice), List<Int>>()
+  for position, choice in shrinker.best.tape {
+    groups.get_or_insert((choice, shrinker.recording.draws[position].limit), []).push(position)
+  }
+
+  size = shrinker.best.tape.size
+  for _, positions in groups {
+    if shrinker.best.tape.size != size { return }
+    if positions.size > 1 { lower_together(edit shrinker, positions) }
+  }
+}
+
+// Lowers two choices by the same amount, for a failure that depends on their difference. Then moves
+// an amount from the first to the second, for one that depends on their sum.
+pub fn lower_pairs(edit shrinker: Shrinker) {
+  size = shrinker.best.tape.size
+  for first in 0..size {
+    if shrinker.best.tape[first] == 0 { continue }
+    for second in partners(shrinker, first) {
+      lower_together(edit shrinker, [first, second])
+      if shrinker.best.tape.size == size { move_amount(edit shrinker, first, second) }
+      if shrinker.best.tape.size != size { return }
+    }
+  }
+}
+
+// The next few choices that aren't 0, and the next few that have the same limit.
+fn partners(shrinker: Shrinker, first: Int) -> List<Int> {
+  draws = shrinker.recording.draws[..]
+  var found = List<Int>(), nonzero = 0, alike = 0
+  for position in first + 1..draws.size {
+    if nonzero == partner_count and alike == partner_count { break }
+    is_nonzero = nonzero < partner_count and shrinker.best.tape[position] > 0
+    is_alike = alike < partner_count and draws[position].limit == draws[first].limit
+    nonzero += Int(is_nonzero)
+    alike += Int(is_alike)
+    if is_nonzero or is_alike { found.push(position) }
+  }
+
+  found
+}
+
+// Tries values that a binary search passes over, for a failure that comes and goes as a number
+// falls, such as one that needs it to be odd.
+pub fn nudge_choices(edit shrinker: Shrinker) {
+  var position = 0
+  while shrinker.best.tape.get(position) is some(choice) {
+    var edited = copy shrinker.best.tape
+    for value in guesses_below(choice) {
+      edited[position] = value
+      if shrinker.attempt(edited) { break }
+    }
+
+    position += 1
+  }
+}
+
+// The smallest values, the choice with each of its bits cleared, and the values just under it. They
+// come lowest first.
+fn guesses_below(choice: Choice) -> List<Choice> {
+  var guesses = List<Choice>()
+  for small in 1..min(choice, nudge_reach + 1) { guesses.extend([Choice(small), choice - small]) }
+  for bit in 0..choice.bit_width() {
+    if (choice >> bit) & 1 == 1 { guesses.push(choice - (1 << bit)) }
+  }
+
+  guesses.sort()
+  guesses.dedup()
+  guesses
+}
+
+// Subtracts the same amount from the choices at these positions.
+fn lower_together(edit shrinker: Shrinker, positions: [Int]) {
+  most = positions.map(position => shrinker.best.tape[position]).min() else return
+  if most == 0 { return }
+  before = copy shrinker.best.tape
+  var edited = copy before
+  find_largest_amount(most, amount => {
+    for position in positions { edited[position] = before[position] - amount }
+    shrinker.attempt(edited)
+  })
+}
+
+fn move_amount(edit shrinker: Shrinker, first: Int, second: Int) {
+  (from, to) = (shrinker.best.tape[first], shrinker.best.tape[second])
+  most = min(from, shrinker.recording.draws[second].limit - to)
+  if most == 0 { return }
+  var edited = copy shrinker.best.tape
+
+  // Swapping them comes first, for a failure that doesn't depend on their order.
+  if 0 < from - to < most {
+    (edited[first], edited[second]) = (to, from)
+    if shrinker.attempt(edited) { return }
+  }
+
+  find_largest_amount(most, amount => {
+    (edited[first], edited[second]) = (from - amount, to + amount)
+    shrinker.attempt(edited)
+  })
+}
+
+// A binary search for the largest amount from 1 to `most` that works. Most choices either can go
+// all the way or can't move, so it tries both ends first.
+fn find_largest_amount(most: Int, works: fn(Int) -> Bool fails OutOfEdits) {
+  if works(most) or most == 1 or works(most - 1) or most == 2 or not works(1) { return }
+  var good = 1, bad = most - 1
+  while bad - good > 1 {
+    amount = good + (bad - good) / 2
+    if works(amount) { good = amount } else { bad = amount }
+  }
+}

@@ -1,0 +1,66 @@
+import random
+import ./helpers { property_of, random_sources, random_tape, sample }
+import ./model
+import ./search
+
+// The model judges both tapes, so this relies on nothing that the shrinker does.
+test "on random programs, what's reported is real, the same failure, and no worse" (seed: Int) {
+  var rng = random.new(seed)
+  loop {
+    sources = random_sources(edit rng)
+    (failure, _) = model.replay(sources.generator, sources.check, 1000, random_tape(edit rng))
+    if failure.outcome is not :failed(_) { continue }
+
+    property = property_of(sources.generator, sources.check, 1000)
+    simplest = shrink(property, failure, 300).run
+    expect model.replay(sources.generator, sources.check, 1000, simplest.tape).0 == simplest
+    expect simplest.outcome == failure.outcome
+    expect (simplest.tape.size, simplest.tape) <= (failure.tape.size, failure.tape)
+    return
+  }
+}
+
+// Searches for a failure and shrinks it as far as it will go.
+fn simplest(generator: Str, check: Str, seed: Int) -> List<Int> {
+  property = property_of(generator, check)
+  failure = search.search(property, seed, 100_000).found else panic("no failure was found")
+  shrunk = shrink(property, failure, 5000)
+  expect shrunk.is_complete
+  shrunk.run.example
+}
+
+test "the samples shrink to their simplest failures" (seed: Int) {
+  expect simplest(sample("list.gen"), sample("sort.check"), seed) == [1, 1, 1, 1, 0]
+  expect simplest(sample("list.gen"), sample("total.check"), seed) == [48, 1000, 1000]
+  expect simplest(sample("expression.gen"), sample("calculator.check"), seed)
+    == "(0/(0+0))".bytes.map(byte => Int(byte))
+}
+
+// Each is a check on two numbers a and b, of up to 63 bits, and the simplest pair that fails it.
+table Challenge | lines: Str                                 | a: Int              | b: Int {
+  threshold     | "assert b < 123456789012345"               | 0                   | 123456789012345
+  equal         | "assume a >= 10\nassert a != b"            | 10                  | 10
+  adjacent      | "assume a >= 10\nd = a - b\nassert d != 1" | 10                  | 9
+  total         | "assume a < 9223372036854775807\nd = 5000 - b\nassert a < d" | 0 | 5000
+  odd           | "assume a > 100\nd = a & 1\nassert d == 0" | 101                 | 0
+  two_bits      | "d = b & 4160\nassert d != 4160"           | 0                   | 4160
+  overflow      | "d = a + b"                                | 1                   | 9223372036854775807
+}
+
+test "numbers that depend on each other are lowered all the way" (seed: Int) {
+  challenge = each(Challenge.all)
+  generator = "fn main\n" + "x = draw 9223372036854775807\nemit x\n".repeat(2)
+  check = "fn main\na = item 0\nb = item 1\n{challenge.lines}"
+  expect simplest(generator, check, seed) == [challenge.a, challenge.b]
+}
+
+test "a check that never ends is shrunk like any other failure" {
+  check = "fn main\nn = size\nassume n > 0\nx = item 0\nagain:\nif x > 700 goto again"
+  expect simplest(sample("list.gen"), check, 1) == [701]
+}
+
+test "a generator's bug that an edit runs into isn't reported as the failure" {
+  generator = "fn main\nx = draw 1000000\ny = 1 / x\nemit x"
+  property = property_of(generator, "fn main\nassert 0 == 1")
+  expect shrink(property, property.replay([500]), 100).run.example == [1]
+}
