@@ -15,7 +15,7 @@ const longest_run = 6
 // Deletes each call's choices, along with those of as many of its later siblings as can go.
 pub fn delete_calls(edit shrinker: Shrinker) {
   var index = 0
-  while index < shrinker.recording.calls.size {
+  while index < shrinker.best.calls.size {
     in_batches(count => delete_siblings(edit shrinker, index, count))
     index += 1
   }
@@ -31,24 +31,21 @@ fn in_batches(attempt: fn(Int) -> Bool fails OutOfEdits) {
 }
 
 fn delete_siblings(edit shrinker: Shrinker, index: Size, count: Int) -> Bool {
-  first = shrinker.recording.calls.get(index) else return false
+  first = shrinker.best.calls.get(index) else return false
   var last = index
-  for _ in 1..count {
-    last = shrinker.recording.next_sibling(last) else return false
-  }
+  for _ in 1..count { last = shrinker.best.next_sibling(last) else return false }
 
-  end = shrinker.recording.calls[last].end
+  end = shrinker.best.calls[last].end
 
   // The caller may make choices between its calls, such as whether to go on.
-  next_start =
-    shrinker.recording.next_sibling(last).map(next => shrinker.recording.calls[next].start)
+  next_start = shrinker.best.next_sibling(last).map(next => shrinker.best.calls[next].start)
   if next_start is some(start)
       and start > end
-      and shrinker.attempt(spliced(shrinker.best.tape, first.start, start)) {
+      and shrinker.attempt(spliced(shrinker.tape(), first.start, start)) {
     return true
   }
 
-  lengths = lengths_before_siblings(shrinker.recording.calls[..=index])
+  lengths = lengths_before_siblings(shrinker.best.calls[..=index])
   delete_items(edit shrinker, first.start, end, count, lengths)
 }
 
@@ -71,7 +68,7 @@ fn lengths_before_siblings(calls: [Call]) -> List<Int> {
 // Deletes the choices `start..end`, which made `count` items of a list. If the list's length was
 // drawn first, that has to go down too, so each of the positions in `lengths` is tried as it.
 fn delete_items(edit shrinker: Shrinker, start: Int, end: Int, count: Int, lengths: [Int]) -> Bool {
-  var edited = spliced(shrinker.best.tape, start, end)
+  var edited = spliced(shrinker.tape(), start, end)
   if shrinker.attempt(edited) { return true }
   for position in lengths {
     length = edited[position]
@@ -87,11 +84,10 @@ fn delete_items(edit shrinker: Shrinker, start: Int, end: Int, count: Int, lengt
 // Replaces a recursive call by one inside it, as a tree is replaced by a subtree.
 pub fn hoist_calls(edit shrinker: Shrinker) {
   var index = 0
-  while index < shrinker.recording.calls.size {
+  while index < shrinker.best.calls.size {
     // A recursive list is a chain of calls, of which many can go at once.
     in_batches(count => {
-      inner =
-        shrinker.recording.recursive_call(index, index + 1, skipping: count - 1) else return false
+      inner = shrinker.best.recursive_call(index, index + 1, skipping: count - 1) else return false
       hoist(edit shrinker, index, inner)
     })
 
@@ -100,18 +96,17 @@ pub fn hoist_calls(edit shrinker: Shrinker) {
 }
 
 fn hoist_later_branch(edit shrinker: Shrinker, index: Size) -> Bool {
-  var inner = shrinker.recording.recursive_call(index, index + 1) else return false
+  var inner = shrinker.best.recursive_call(index, index + 1) else return false
   loop {
-    inner =
-      shrinker.recording.recursive_call(index, shrinker.recording.after(inner)) else return false
+    inner = shrinker.best.recursive_call(index, shrinker.best.after(inner)) else return false
     if hoist(edit shrinker, index, inner) { return true }
   }
 }
 
 fn hoist(edit shrinker: Shrinker, outer_index: Size, inner_index: Size) -> Bool {
-  outer = shrinker.recording.calls[outer_index]
-  inner = shrinker.recording.calls[inner_index]
-  tape = shrinker.best.tape[..]
+  outer = shrinker.best.calls[outer_index]
+  inner = shrinker.best.calls[inner_index]
+  tape = shrinker.tape()
   edited = spliced(tape, outer.start, outer.end, tape[inner.start..inner.end])
   shrinker.attempt(edited)
 }
@@ -120,10 +115,10 @@ fn hoist(edit shrinker: Shrinker, outer_index: Size, inner_index: Size) -> Bool 
 pub fn empty_calls(edit shrinker: Shrinker) {
   zeros = [Choice(0); longest_run]
   var index = 0
-  while shrinker.recording.calls.get(index) is some(call) {
+  while shrinker.best.calls.get(index) is some(call) {
     (start, end) = (call.start, call.end)
     for size in 1..=min(end - start, longest_run) {
-      if shrinker.attempt(spliced(shrinker.best.tape, start, end, zeros[..size])) { break }
+      if shrinker.attempt(spliced(shrinker.tape(), start, end, zeros[..size])) { break }
     }
 
     index += 1
@@ -134,11 +129,11 @@ pub fn empty_calls(edit shrinker: Shrinker) {
 // calls, and joins two lists by deleting the end of one and the start of the next.
 pub fn delete_choices(edit shrinker: Shrinker) {
   var start = 0
-  while start < shrinker.best.tape.size {
+  while start < shrinker.tape().size {
     for size in 1..=longest_run {
       in_batches(count => {
         end = start + size * count
-        if end > shrinker.best.tape.size { return false }
+        if end > shrinker.tape().size { return false }
         delete_items(edit shrinker, start, end, count, length_before_run(shrinker, start, size))
       })
     }
@@ -149,7 +144,7 @@ pub fn delete_choices(edit shrinker: Shrinker) {
 
 // A loop draws each item on the same lines, so its length is the last choice from any other line.
 fn length_before_run(shrinker: Shrinker, start: Int, size: Int) -> List<Int> {
-  draws = shrinker.recording.draws[..]
+  draws = shrinker.best.draws[..]
   item = draws[start..start + size]
   found = draws[..start].find_last_where(earlier => item.all(draw => draw.line != earlier.line))
   if found is some(position) { [position] } else { [] }

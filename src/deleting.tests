@@ -28,23 +28,23 @@ const number = "\nfn number\nx = draw 9\nemit x"
 test "whole calls are deleted, many at a time" {
   others = [Choice(3), Choice(4)].repeat(1000)
   shrinker = after(sample("list.gen"), others + [2, 7] + others + [0], delete_calls)
-  expect shrinker.best.tape == [2, 7, 0] and shrinker.effort.tried < 80
+  expect shrinker.tape() == [2, 7, 0] and shrinker.effort.tried < 80
 }
 
 test "a list's length goes down with its items" {
   tape: List<Choice> = [4, 1, 1, 2, 0, 7, 0, 3, 1]
-  expect after(sample("counted.gen"), tape, delete_calls).best.tape == [1, 7, 0]
+  expect after(sample("counted.gen"), tape, delete_calls).tape() == [1, 7, 0]
 }
 
 test "a caller's choice to go on is deleted with the call" {
   generator = "fn main\nagain:\ncall number\nmore = draw 1\nif more == 1 goto again" + number
-  expect after(generator, [2, 1, 3, 1, 7, 0], delete_calls).best.tape == [7, 0]
+  expect after(generator, [2, 1, 3, 1, 7, 0], delete_calls).tape() == [7, 0]
 }
 
 test "a tree is replaced by a subtree, on either side" {
   // This is (1+((2/7)+3)).
   tape: List<Choice> = [1, 0, 1, 1, 2, 0, 2, 0, 7, 0, 3]
-  expect after(sample("expression.gen"), tape, hoist_calls).best.tape == [0, 7]
+  expect after(sample("expression.gen"), tape, hoist_calls).tape() == [0, 7]
 }
 
 test "a recursive list loses many items at a time" {
@@ -52,15 +52,15 @@ test "a recursive list loses many items at a time" {
     "fn main\nmore = draw 1\nif more == 0 goto done\ncall number\ncall main\ndone:" + number
   others = [Choice(1), Choice(4)].repeat(500)
   shrinker = after(generator, others + [1, 7] + others + [0], hoist_calls)
-  expect shrinker.best.tape == [1, 7, 0] and shrinker.effort.tried < 80
+  expect shrinker.tape() == [1, 7, 0] and shrinker.effort.tried < 80
 }
 
 test "a call is replaced by the simplest thing that it makes" {
   tape: List<Choice> = [1, 2, 0, 2, 0, 3, 0, 7]
-  expect after(sample("expression.gen"), tape, empty_calls).best.tape == [1, 0, 0, 0, 7]
+  expect after(sample("expression.gen"), tape, empty_calls).tape() == [1, 0, 0, 0, 7]
 }
 
 test "items are deleted from a list that's made without calls" {
   generator = "fn main\nn = draw 9\nagain:\nx = draw 9\nemit x\nn = n - 1\nif n >= 0 goto again"
-  expect after(generator, [4, 1, 2, 3, 7, 5], delete_choices).best.tape == [0, 7]
+  expect after(generator, [4, 1, 2, 3, 7, 5], delete_choices).tape() == [0, 7]
 }

@@ -14,10 +14,10 @@ const nudge_reach = 8
 // Lowers everything that a line of the generator drew to 0, or else to 1. On a long tape, that does
 // in one try what would take thousands.
 pub fn lower_lines(edit shrinker: Shrinker) {
-  for line in Set.of(shrinker.recording.draws.map(draw => draw.line)) {
+  for line in Set.of(shrinker.best.draws.map(draw => draw.line)) {
     for ceiling in [Choice(0), Choice(1)] {
-      var edited = copy shrinker.best.tape
-      for position, draw in shrinker.recording.draws {
+      var edited = copy shrinker.tape()
+      for position, draw in shrinker.best.draws {
         if draw.line == line { edited[position] = min(edited[position], ceiling) }
       }
 
@@ -28,7 +28,7 @@ pub fn lower_lines(edit shrinker: Shrinker) {
 
 pub fn lower_choices(edit shrinker: Shrinker) {
   var position = 0
-  while position < shrinker.best.tape.size {
+  while position < shrinker.tape().size {
     lower_together(edit shrinker, [position])
     position += 1
   }
@@ -37,13 +37,13 @@ pub fn lower_choices(edit shrinker: Shrinker) {
 // Lowers equal choices together, for a failure that needs them to stay equal.
 pub fn lower_duplicates(edit shrinker: Shrinker) {
   var groups = Map<(Choice, Choice), List<Int>>()
-  for position, choice in shrinker.best.tape {
-    groups.get_or_insert((choice, shrinker.recording.draws[position].limit), []).push(position)
+  for position, choice in shrinker.tape() {
+    groups.get_or_insert((choice, shrinker.best.draws[position].limit), []).push(position)
   }
 
-  size = shrinker.best.tape.size
+  size = shrinker.tape().size
   for _, positions in groups {
-    if shrinker.best.tape.size != size { return }
+    if shrinker.tape().size != size { return }
     if positions.size > 1 { lower_together(edit shrinker, positions) }
   }
 }
@@ -51,24 +51,24 @@ pub fn lower_duplicates(edit shrinker: Shrinker) {
 // Lowers two choices by the same amount, for a failure that depends on their difference. Then moves
 // an amount from the first to the second, for one that depends on their sum.
 pub fn lower_pairs(edit shrinker: Shrinker) {
-  size = shrinker.best.tape.size
+  size = shrinker.tape().size
   for first in 0..size {
-    if shrinker.best.tape[first] == 0 { continue }
+    if shrinker.tape()[first] == 0 { continue }
     for second in partners(shrinker, first) {
       lower_together(edit shrinker, [first, second])
-      if shrinker.best.tape.size == size { move_amount(edit shrinker, first, second) }
-      if shrinker.best.tape.size != size { return }
+      if shrinker.tape().size == size { move_amount(edit shrinker, first, second) }
+      if shrinker.tape().size != size { return }
     }
   }
 }
 
 // The next few choices that aren't 0, and the next few that have the same limit.
 fn partners(shrinker: Shrinker, first: Int) -> List<Int> {
-  draws = shrinker.recording.draws[..]
+  draws = shrinker.best.draws[..]
   var found = List<Int>(), nonzero = 0, alike = 0
   for position in first + 1..draws.size {
     if nonzero == partner_count and alike == partner_count { break }
-    is_nonzero = nonzero < partner_count and shrinker.best.tape[position] > 0
+    is_nonzero = nonzero < partner_count and shrinker.tape()[position] > 0
     is_alike = alike < partner_count and draws[position].limit == draws[first].limit
     nonzero += Int(is_nonzero)
     alike += Int(is_alike)
@@ -82,8 +82,8 @@ fn partners(shrinker: Shrinker, first: Int) -> List<Int> {
 // falls, such as one that needs it to be odd.
 pub fn nudge_choices(edit shrinker: Shrinker) {
   var position = 0
-  while shrinker.best.tape.get(position) is some(choice) {
-    var edited = copy shrinker.best.tape
+  while shrinker.tape().get(position) is some(choice) {
+    var edited = copy shrinker.tape()
     for value in guesses_below(choice) {
       edited[position] = value
       if shrinker.attempt(edited) { break }
@@ -109,9 +109,9 @@ fn guesses_below(choice: Choice) -> List<Choice> {
 
 // Subtracts the same amount from the choices at these positions.
 fn lower_together(edit shrinker: Shrinker, positions: [Int]) {
-  most = positions.map(position => shrinker.best.tape[position]).min() else return
+  most = positions.map(position => shrinker.tape()[position]).min() else return
   if most == 0 { return }
-  before = copy shrinker.best.tape
+  before = copy shrinker.tape()
   var edited = copy before
   find_largest_amount(most, amount => {
     for position in positions { edited[position] = before[position] - amount }
@@ -120,10 +120,10 @@ fn lower_together(edit shrinker: Shrinker, positions: [Int]) {
 }
 
 fn move_amount(edit shrinker: Shrinker, first: Int, second: Int) {
-  (from, to) = (shrinker.best.tape[first], shrinker.best.tape[second])
-  most = min(from, shrinker.recording.draws[second].limit - to)
+  (from, to) = (shrinker.tape()[first], shrinker.tape()[second])
+  most = min(from, shrinker.best.draws[second].limit - to)
   if most == 0 { return }
-  var edited = copy shrinker.best.tape
+  var edited = copy shrinker.tape()
 
   // Swapping them comes first, for a failure that doesn't depend on their order.
   if 0 < from - to < most {

@@ -86,6 +86,9 @@ pub fn Machine.choose(edit self, program: Program, choice: Choice) {
 // The source line of the draw at which `run` stopped.
 pub fn Machine.line(self, program: Program) -> Int { program.lines[@next] }
 
+// Roughly how many words a copy of it takes.
+pub fn Machine.footprint(self) -> Int { @registers.size + @memory.size + 4 * @frames.size }
+
 fn Machine.base(self) -> Size { @frames[@frames.size - 1].base }
 
 // Begins a call, or returns false if there aren't enough steps left to pay for its registers.

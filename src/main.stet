@@ -86,7 +86,7 @@ fn replay_argument(property: Property, argument: Str) -> Run {
 
 fn report_run(subject: Subject, run: Run, heading: Str, shows_calls: Bool) -> Report {
   var text = heading + subject.describe(run)
-  if shows_calls { text.add(subject.describe_calls(run.tape)) }
+  if shows_calls { text.add(subject.describe_calls(run)) }
   Report { text, exit_code: exit_code(run.outcome) }
 }
 

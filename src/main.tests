@@ -102,8 +102,8 @@ test "the tape that run prints replays what it reported" (seed: u16) with scenar
     found = run_command("run {files} --seed {seed}")
     lines = found.stdout.lines()
     expect found.exit_code == 1 and lines[1].starts_with("shrunk from ")
-    tape = lines[5].trim_prefix("tape: ")
-    expect run_command("replay {files} {tape}") == printed(1, lines[2..])
+    tape = lines[6].trim_prefix("tape: ")
+    expect run_command("replay {files} {tape}") == printed(1, lines[3..])
   })
 }
 
@@ -116,9 +116,10 @@ test "shrink simplifies a tape that fails, and says if it stopped early" with sc
   with_tool(() => {
     tape = "1,5,1,48,1,1000,1,1000,0"
     expect run_command("{command} {tape}").stdout
-      .ends_with("kept\n{failure}\nexample: [48, 1000, 1000]\ntape: 1,48,1,1000,1,1000,0\n")
+      .ends_with("steps\n{failure}\nexample: [48, 1000, 1000]\ntape: 1,48,1,1000,1,1000,0\n")
     expect run_command("{command} {tape} --edits 0") == printed(1, [
-      "shrunk from 9 choices to 9: 0 edits tried, 0 kept",
+      "shrunk from 9 choices to 9, keeping 0 of 0 edits",
+      "resumed 0 of them from saved states, skipping 0 steps",
       "stopped early: a higher --edits may shrink it further",
       failure,
       "example: [5, 48, 1000, 1000]",

@@ -23,17 +23,17 @@ pub type Outcome =
 pub data Run { tape: List<Choice>, example: List<Int>, outcome: Outcome }
 
 // Runs a generator on from where it is to its end. `choose` is given the machine that's waiting at
-// each draw, and that draw's limit.
+// each draw, the example's size so far, and the draw's limit.
 pub fn Property.generate<E>(
   self,
   edit generator: Machine,
   edit example: List<Int>,
-  choose: fn(Machine, Choice) -> Choice fails E,
+  choose: fn(Machine, Size, Choice) -> Choice fails E,
 ) -> Ending {
   loop {
     match generator.run(@generator, edit example) {
       :draw(limit) => {
-        choice = choose(generator, limit)
+        choice = choose(generator, example.size, limit)
         generator.choose(@generator, choice)
       }
       :ended(ending) => return ending
@@ -45,7 +45,7 @@ pub fn Property.generate<E>(
 // the tape and its limit.
 pub fn Property.run(self, choose: fn(Size, Choice) -> Choice) -> Run {
   var generator = Machine(@generator, @step_limit), tape = List<Choice>(), example = List<Int>()
-  ending = @generate(edit generator, edit example, (_, limit) => {
+  ending = @generate(edit generator, edit example, (_, _, limit) => {
     choice = choose(tape.size, limit)
     tape.push(choice)
     choice

@@ -9,7 +9,7 @@ fn compare(generator: Str, check: Str, step_limit: Int, tape: [Choice]) -> Outco
   (expected, spans) = model.replay(generator, check, step_limit, tape)
   expect property.replay(tape) == expected
 
-  recorded = Recording(property, tape).calls.map(call => Span {
+  recorded = Recording(property, expected).calls.map(call => Span {
     name: property.generator.functions[call.function].name,
     start: call.start,
     end: call.end,

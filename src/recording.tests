@@ -1,4 +1,6 @@
-import ./helpers { property_of }
+import random
+import ./helpers { property_of, random_sources, random_tape, sample }
+import ./property { Outcome }
 
 test "each choice is recorded with its call, and calls without choices are left out" {
   generator = """
@@ -14,7 +16,8 @@ test "each choice is recorded with its call, and calls without choices are left 
       x = draw 5
     fn silent
     """
-  recording = Recording(property_of(generator, "fn main"), [1, 2, 3, 4])
+  property = property_of(generator, "fn main")
+  recording = Recording(property, property.replay([1, 2, 3, 4]))
   expect recording.draws == [
     Draw { line: 10, limit: 5, call: 2 },
     Draw { line: 4, limit: 7, call: 0 },
@@ -28,4 +31,73 @@ test "each choice is recorded with its call, and calls without choices are left 
     Call { function: 2, caller: 0, depth: 1, start: 2, end: 3 },
     Call { function: 2, caller: 0, depth: 1, start: 3, end: 4 },
   ]
+}
+
+// Puts up to three random choices in place of up to three others.
+fn random_edit(edit rng: random.Rng, tape: [Choice]) -> List<Choice> {
+  start = rng.below(tape.size + 1)
+  end = min(start + rng.below(4), tape.size)
+  middle = random_tape(edit rng)
+  tape[..start] + middle.first_items(rng.below(4)) + tape[end..]
+}
+
+// Makes a series of edits to a random program's tape, and returns how many were resumed. It
+// switches to some of them, so that later ones use a mix of old saves and new ones.
+fn compare_resumed_edits(edit rng: random.Rng) -> Int {
+  sources = random_sources(edit rng)
+  property = property_of(sources.generator, sources.check, 100 + rng.below(2000))
+  var recording = Recording(property, property.replay(random_tape(edit rng))), resumed_count = 0
+  for _ in 0..30 {
+    edited = random_edit(edit rng, recording.run.tape)
+    full = property.replay(edited)
+    resumed = recording.resume(property, edited)
+    expect resumed.run == if full.tape.size <= recording.run.tape.size { some(full) } else { none }
+    resumed_count += Int(resumed.steps_skipped > 0)
+    if rng.below(4) == 0 {
+      recording.switch_to(property, full)
+      expect recording == Recording(property, full)
+    }
+  }
+
+  resumed_count
+}
+
+test "resuming gives exactly the result of a full replay" (seed: Int) {
+  var rng = random.new(seed)
+  for _ in 0..10 { _ = compare_resumed_edits(edit rng) }
+}
+
+test "many of those edits really are resumed" {
+  var rng = random.new(1), resumed_count = 0
+  for _ in 0..200 { resumed_count += compare_resumed_edits(edit rng) }
+  expect resumed_count > 1000
+}
+
+test "a resumed run runs out of steps just where a full replay does" {
+  tape = [Choice(1), Choice(5)].repeat(20) + [Choice(0)]
+  edited = tape[..39] + [Choice(4), Choice(0)]
+  var outcomes = List<Outcome>()
+  for step_limit in 250..330 {
+    property = property_of(sample("list.gen"), "fn main", step_limit)
+    resumed = Recording(property, property.replay(tape)).resume(property, edited)
+    expect resumed.run == property.replay(edited) and resumed.steps_skipped > 0
+    outcomes.push_unique(property.replay(edited).outcome)
+  }
+
+  expect outcomes == [:unfinished, :passed]
+}
+
+test "slow work before a draw is skipped when that draw is edited" {
+  generator = "fn main\nagain:\ni = i + 1\nif i < 1000 goto again\nx = draw 9\nemit x"
+  property = property_of(generator, "fn main")
+  expect Recording(property, property.replay([5])).resume(property, [2])
+    == Resumed { run: property.replay([2]), steps_skipped: 2000 }
+}
+
+test "the saves of a deep recursion take no more room than its steps" {
+  generator = "fn main\nmore = draw 1\nif more == 0 goto done\ncall main\ndone:"
+  property = property_of(generator, "fn main", 50_000)
+  recording = Recording(property, property.replay(List.filled(5000, Choice(1))))
+  expect recording.calls.size == 5001
+  expect recording.saves.sum(save => save.generator.footprint()) <= 50_000
 }

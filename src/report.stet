@@ -5,7 +5,7 @@ import ./property { Property, Run }
 import ./recording { Recording }
 import ./search { Search }
 import ./shrink { Shrunk }
-import ./tapes { Choice }
+import ./tapes
 
 pub data Source { name: Text, text: Text }
 
@@ -29,8 +29,8 @@ pub fn Subject.describe(self, run: Run) -> Text {
 }
 
 // Lists a tape's choices, each indented under the call that made it.
-pub fn Subject.describe_calls(self, tape: [Choice]) -> Text {
-  recording = Recording(@property, tape)
+pub fn Subject.describe_calls(self, run: Run) -> Text {
+  recording = Recording(@property, run)
   var text = "calls:\n", next_call = 0
   for position, draw in recording.draws {
     while recording.calls.get(next_call) is some(call) and call.start == position {
@@ -39,7 +39,7 @@ pub fn Subject.describe_calls(self, tape: [Choice]) -> Text {
     }
 
     margin = indent(recording.calls[draw.call].depth + 2)
-    text.add("{margin}{tape[position]} of {draw.limit} (line {draw.line})\n")
+    text.add("{margin}{run.tape[position]} of {draw.limit} (line {draw.line})\n")
   }
 
   text
@@ -71,9 +71,12 @@ pub fn Subject.describe_search(self, search: Search, seed: Int) -> Text {
 }
 
 pub fn describe_shrinking(original: Run, shrunk: Shrunk) -> Text {
-  var text = "shrunk from {original.tape.size.with_noun("choice")} to "
-    + "{shrunk.run.tape.size.with_commas()}: {shrunk.effort.tried.with_noun("edit")} tried, "
-    + "{shrunk.effort.kept.with_commas()} kept\n"
+  effort = shrunk.effort
+  var text = "shrunk from {original.tape.size.with_noun("choice")}"
+  text.add(" to {shrunk.run.tape.size.with_commas()}, keeping {effort.kept.with_commas()}")
+  text.add(" of {effort.tried.with_noun("edit")}\n")
+  text.add("resumed {effort.resumed.with_commas()} of them from saved states,")
+  text.add(" skipping {effort.steps_skipped.with_noun("step")}\n")
   if not shrunk.is_complete {
     text.add("stopped early: a higher --edits may shrink it further\n")
   }

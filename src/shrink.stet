@@ -19,11 +19,12 @@ pub fn shrink(property: Property, failure: Run, edit_limit: Size) -> Shrunk {
   var shrinker = Shrinker(property, failure, edit_limit), is_complete = true
   edit_until_stuck(edit shrinker) catch _ { is_complete = false }
 
-  if property.replay(shrinker.best.tape) != shrinker.best {
+  // The edits were tried from saved states. What's reported mustn't depend on those being right.
+  if property.replay(shrinker.tape()) != shrinker.best.run {
     panic("a full replay of the simplest tape gave another result")
   }
 
-  Shrunk { run: shrinker.best, effort: shrinker.effort, is_complete }
+  Shrunk { run: shrinker.best.run, effort: shrinker.effort, is_complete }
 }
 
 fn edit_until_stuck(edit shrinker: Shrinker) {

@@ -5,7 +5,12 @@ import ./property { Property, Run }
 import ./recording { Recording }
 import ./tapes { Choice, is_simpler, precedes }
 
-pub data Effort { tried: Size = 0, kept: Size = 0 }
+pub data Effort {
+  tried: Size = 0,
+  kept: Size = 0,
+  resumed: Size = 0,  // The tries that didn't have to start from the beginning.
+  steps_skipped: Int = 0,
+}
 
 pub data OutOfEdits {}
 
@@ -13,31 +18,38 @@ pub type Shrinker {
   property: Property,
   edit_limit: Size,
   pub readonly original: Run,
-  pub readonly best: Run,
-  pub readonly recording: Recording,  // Of the best run.
+  pub readonly best: Recording,
   pub readonly effort: Effort = Effort {},
 }
-  claim @best.outcome == @original.outcome
-  claim @best.tape == @original.tape or precedes(@best.tape, @original.tape)
+  claim @best.run.outcome == @original.outcome
+  claim @best.run.tape == @original.tape or precedes(@best.run.tape, @original.tape)
 
 pub fn Shrinker.new(property: Property, failure: Run, edit_limit: Size) -> Shrinker {
-  recording = Recording(property, failure.tape)
-  Shrinker { property, edit_limit, original: failure, best: failure, recording }
+  Shrinker { property, edit_limit, original: failure, best: Recording(property, failure) }
 }
+
+pub fn Shrinker.tape(self) -> [Choice] { @best.run.tape }
 
 // Runs an edited tape, and returns whether it was kept. What's compared and kept is the choices
 // that the generator really made, which differ from the edit's if that doesn't quite fit.
 pub fn Shrinker.attempt(edit self, edited: [Choice]) -> Bool fails OutOfEdits {
-  claim if succeeds and result { precedes(@best.tape, old @best.tape) } else { @best == old @best }
+  claim if succeeds and result {
+    precedes(@best.run.tape, old @best.run.tape)
+  } else {
+    @best.run == old @best.run
+  }
 
-  if not is_simpler(edited, @best.tape) { return false }
+  if not is_simpler(edited, @tape()) { return false }
   if @effort.tried >= @edit_limit { fail OutOfEdits {} }
-  @effort.tried += 1
 
-  run = @property.replay(edited)
-  if run.outcome != @best.outcome or not is_simpler(run.tape, @best.tape) { return false }
+  resumed = @best.resume(@property, edited)
+  @effort.tried += 1
+  @effort.resumed += Int(resumed.steps_skipped > 0)
+  @effort.steps_skipped += resumed.steps_skipped
+
+  run = take resumed.run else return false
+  if run.outcome != @best.run.outcome or not is_simpler(run.tape, @tape()) { return false }
   @effort.kept += 1
-  @recording = Recording(@property, run.tape)
-  @best = run
+  @best.switch_to(@property, run)
   true
 }

@@ -15,19 +15,19 @@ test "an edit is kept only if it's simpler and fails the same check" {
   expect not shrinker.attempt([1, 5, 0])  // This fails the other assertion.
   expect not shrinker.attempt([0])        // This has no item 0.
   expect shrinker.attempt([1, 49, 9, 900, 0])
-  expect shrinker.best.example == [49, 900] and shrinker.effort.tried == 4
+  expect shrinker.best.run.example == [49, 900] and shrinker.effort.tried == 4
 }
 
 test "the tape that's kept is the one that was used" {
   var shrinker = shrinker_of(sample("list.gen"), [1, 50, 1, 7, 0])
   expect not shrinker.attempt([1, 50, 2])  // This is shorter, but needs two more choices.
   expect shrinker.attempt([20, 5000, 0, 4])
-  expect shrinker.best.tape == [19, 1000, 0] and shrinker.recording.draws.size == 3
+  expect shrinker.tape() == [19, 1000, 0] and shrinker.best.draws.size == 3
 }
 
 test "it stops at the limit on edits" {
   var shrinker = shrinker_of(sample("list.gen"), [1, 50, 0], edit_limit: 1)
   expect shrinker.attempt([1, 40, 0])
   expect shrinker.attempt([1, 30, 0]) fails OutOfEdits {}
-  expect shrinker.best.example == [40]
+  expect shrinker.best.run.example == [40]
 }
