@@ -10,7 +10,7 @@ import ./search
 import ./shrink
 import ./tapes
 
-type Positive = Size where it >= 1, "has to be at least 1"
+type Positive = Int where it >= 1
 
 // Runs a test generator and a check, and shrinks the failure that it finds.
 data Options {

@@ -10,7 +10,9 @@ pub data Search {
   found: Run? = none,  // The first run that failed the check, or showed a bug in the generator.
 }
 
-pub fn search(property: Property, seed: Int, run_count: Size) -> Search {
+pub fn search(property: Property, seed: Int, run_count: Int) -> Search {
+  require run_count >= 0
+
   // It only comes back with nothing once it has made every run.
   claim if result.found is none {
     result.passed + result.discarded + result.unfinished == run_count

@@ -64,3 +64,10 @@ test "a generator's bug that an edit runs into isn't reported as the failure" {
   property = property_of(generator, "fn main\nassert 0 == 1")
   expect shrink(property, property.replay([500]), 100).run.example == [1]
 }
+
+test "a failure that has to be long is flattened before the edits run out" {
+  property = property_of(sample("list.gen"), "fn main\nn = size\nassert n < 500")
+  failure = property.replay([tapes.Choice(7), tapes.Choice(321)].repeat(800))
+  shrunk = shrink(property, failure, 100)
+  expect shrunk.run.example == List.filled(500, 0) and not shrunk.is_complete
+}
