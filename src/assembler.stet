@@ -85,6 +85,11 @@ fn check_name(word: Str, line: Int) {
   if not is_name { refuse(line, "{word} isn't a name") }
 }
 
+const keywords: List<Text> = [
+  "alloc", "assert", "assume", "call", "draw", "emit", "fn", "goto", "if", "item", "load", "return",
+  "size", "store",
+]
+
 // The registers and labels of one function.
 type Scope {
   registers: List<Int> = [],
@@ -101,8 +106,8 @@ fn Scope.add_register(edit self, value: Int) -> Register {
 
 fn Scope.declare(edit self, name: Str) {
   check_name(name, @line)
-  if name == "size" {
-    refuse(@line, "size is an instruction, so it can't be a variable")
+  if keywords.has(name) {
+    refuse(@line, "{name} is an instruction, so it can't be a variable")
   }
 
   if not @variables.has(name) { @variables[name] = @add_register(0) }

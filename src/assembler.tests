@@ -57,6 +57,7 @@ test refusal {
   "fn main\nemit 1", :check               => "2: only a generator can emit"
   "fn main\nassert 1 == 1", :generator    => "2: only a check can assert"
   "fn main\nsize = 1", :check             => "2: size is an instruction, so it can't be a variable"
+  "fn main\ncall = 1", :check             => "2: call is an instruction, so it can't be a variable"
   "fn main\r\nx = y\r\ny = 1\r\n", :check => "accepted"
 }
 

@@ -1,7 +1,9 @@
 import random
 import ./helpers { property_of, random_sources, random_tape, sample }
 import ./model
+import ./assembler
 import ./search
+import ./tapes { Choice }
 
 // The model judges both tapes, so this relies on nothing that the shrinker does.
 test "on random programs, what's reported is real, the same failure, and no worse" (seed: Int) {
@@ -67,7 +69,29 @@ test "a generator's bug that an edit runs into isn't reported as the failure" {
 
 test "a failure that has to be long is flattened before the edits run out" {
   property = property_of(sample("list.gen"), "fn main\nn = size\nassert n < 500")
-  failure = property.replay([tapes.Choice(7), tapes.Choice(321)].repeat(800))
+  failure = property.replay([Choice(7), Choice(321)].repeat(800))
   shrunk = shrink(property, failure, 100)
   expect shrunk.run.example == List.filled(500, 0) and not shrunk.is_complete
+}
+
+// Replaces one word by another from the same text, or by nothing.
+fn damaged(edit rng: random.Rng, source: Str) -> Text {
+  var words = source.split(' ').list()
+  replacement = if rng.below(8) == 0 { "" } else { words[rng.below(words.size)] }
+  at = rng.below(words.size)
+  words[at] = replacement
+  words.join(" ")
+}
+
+test "a damaged program is refused, or else runs and shrinks as the model says" (seed: Int) {
+  var rng = random.new(seed)
+  for _ in 0..20 {
+    sources = random_sources(edit rng)
+    generator = damaged(edit rng, sources.generator)
+    check = if rng.below(2) == 0 { damaged(edit rng, sources.check) } else { sources.check }
+    property = property_of(generator, check, 500) catch assembler.SyntaxError(_) { continue }
+    found = search.search(property, seed, 5).found else continue
+    run = if found.outcome is :failed(_) { shrink(property, found, 100).run } else { found }
+    expect model.replay(generator, check, 500, run.tape).0 == run
+  }
 }
