@@ -12,12 +12,21 @@ const length_guesses = 2
 // The longest run of choices that's deleted without regard to calls, or put in place of a call.
 const longest_run = 6
 
-// Deletes each call's choices, along with those of as many of its later siblings as can go.
+// Deletes each call along with as many of its later siblings as can go, and then the calls between
+// it and a recursive call inside it. Both are tried on a call before either is on the next, or the
+// kind that doesn't suit a long tape could use up the limit on edits.
 pub fn delete_calls(edit shrinker: Shrinker) {
   var index = 0
   while index < shrinker.best.calls.size {
     in_batches(count => delete_siblings(edit shrinker, index, count))
-    index += 1
+
+    // A recursive list is a chain of calls, of which many can go at once.
+    in_batches(count => {
+      inner = shrinker.best.recursive_call(index, index + 1, skipping: count - 1) else return false
+      hoist(edit shrinker, index, inner)
+    })
+
+    if not hoist_later_branch(edit shrinker, index) { index += 1 }
   }
 }
 
@@ -81,20 +90,6 @@ fn delete_items(edit shrinker: Shrinker, start: Int, end: Int, count: Int, lengt
   false
 }
 
-// Replaces a recursive call by one inside it, as a tree is replaced by a subtree.
-pub fn hoist_calls(edit shrinker: Shrinker) {
-  var index = 0
-  while index < shrinker.best.calls.size {
-    // A recursive list is a chain of calls, of which many can go at once.
-    in_batches(count => {
-      inner = shrinker.best.recursive_call(index, index + 1, skipping: count - 1) else return false
-      hoist(edit shrinker, index, inner)
-    })
-
-    if not hoist_later_branch(edit shrinker, index) { index += 1 }
-  }
-}
-
 fn hoist_later_branch(edit shrinker: Shrinker, index: Size) -> Bool {
   var inner = shrinker.best.recursive_call(index, index + 1) else return false
   loop {
@@ -103,6 +98,7 @@ fn hoist_later_branch(edit shrinker: Shrinker, index: Size) -> Bool {
   }
 }
 
+// Replaces a call by one inside it, as a tree is replaced by a subtree.
 fn hoist(edit shrinker: Shrinker, outer_index: Size, inner_index: Size) -> Bool {
   outer = shrinker.best.calls[outer_index]
   inner = shrinker.best.calls[inner_index]

@@ -44,14 +44,14 @@ test "a caller's choice to go on is deleted with the call" {
 test "a tree is replaced by a subtree, on either side" {
   // This is (1+((2/7)+3)).
   tape: List<Choice> = [1, 0, 1, 1, 2, 0, 2, 0, 7, 0, 3]
-  expect after(sample("expression.gen"), tape, hoist_calls).tape() == [0, 7]
+  expect after(sample("expression.gen"), tape, delete_calls).tape() == [0, 7]
 }
 
 test "a recursive list loses many items at a time" {
   generator =
     "fn main\nmore = draw 1\nif more == 0 goto done\ncall number\ncall main\ndone:" + number
   others = [Choice(1), Choice(4)].repeat(500)
-  shrinker = after(generator, others + [1, 7] + others + [0], hoist_calls)
+  shrinker = after(generator, others + [1, 7] + others + [0], delete_calls)
   expect shrinker.tape() == [1, 7, 0] and shrinker.effort.tried < 80
 }
 

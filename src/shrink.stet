@@ -34,7 +34,6 @@ fn edit_until_stuck(edit shrinker: Shrinker) {
     // This takes the fewest tries, so even a tape that uses up the limit on edits gets its benefit.
     lowering.lower_lines(edit shrinker)
     deleting.delete_calls(edit shrinker)
-    deleting.hoist_calls(edit shrinker)
     lowering.lower_duplicates(edit shrinker)
     lowering.lower_choices(edit shrinker)
     lowering.lower_pairs(edit shrinker)

@@ -95,3 +95,10 @@ test "a damaged program is refused, or else runs and shrinks as the model says" 
     expect model.replay(generator, check, 500, run.tape).0 == run
   }
 }
+
+test "a deep recursion is shortened before the edits run out" {
+  generator = "fn main\nx = draw 9\nif x == 0 goto done\nemit x\ncall main\ndone:"
+  property = property_of(generator, "fn main\nn = size\nn = n - 1\nx = item n\nassert x != 7")
+  failure = property.replay(List.filled(2000, Choice(3)) + [Choice(7)])
+  expect shrink(property, failure, 200).run.example == [7]
+}

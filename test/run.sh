@@ -1,7 +1,61 @@
 #!/bin/sh
-# Runs the built program, $PROGRAM, on the samples.
+# Runs the built program, $PROGRAM, on the samples and on the largest runs that it allows by default.
 set -eu
-samples=$(dirname "$0")/../samples
+cp "$(dirname "$0")"/../samples/* .
 
-"$PROGRAM" replay "$samples/counted.gen" "$samples/zigzag.check" 2,5,1,7,0 > out
-grep -qxF 'example: [-5, 7]' out
+# Takes an exit code, a line that has to be printed, and the arguments.
+expect() {
+  expected_code=$1 line=$2 code=0
+  shift 2
+  "$PROGRAM" "$@" > out || code=$?
+  if [ "$code" != "$expected_code" ] || ! grep -qxF -- "$line" out; then
+    echo "$*: expected exit code $expected_code and '$line', but got $code:"
+    cut -c 1-200 out | head -n 20
+    exit 1
+  fi
+}
+
+expect 1 'example: [1, 1, 1, 1, 0]' run list.gen sort.check --seed 1
+expect 1 'example: [48, 1000, 1000]' run counted.gen total.check --seed 1
+expect 1 'example: "(0/(0+0))"' run expression.gen calculator.check --seed 1
+expect 0 'seed 1: 1,000 examples passed' run counted.gen zigzag.check --seed 1
+
+# A list of 700,000 items, which takes nearly all the steps, with the only two that matter far apart.
+awk 'BEGIN {
+  for (i = 0; i < 700000; i++) printf "%d,%d,", 1 + i % 19, i % 300000 == 250000 ? 999 : i % 900
+  print 0
+}' > long.tape
+cat > twice.check <<'END'
+fn main
+  left = size
+again:
+  if left == 0 goto done
+  left = left - 1
+  number = item left
+  if number < 950 goto again
+  seen = seen + 1
+  goto again
+done:
+  assert seen < 2
+END
+expect 1 'example: [950, 950]' shrink list.gen twice.check - < long.tape
+
+# The same items from a recursion that's 500,000 calls deep.
+cat > deep.gen <<'END'
+fn main
+  more = draw 19
+  if more == 0 goto done
+  number = draw 1000
+  emit number
+  call main
+done:
+END
+awk 'BEGIN {
+  for (i = 0; i < 500000; i++) printf "1,%d,", i % 300000 == 150000 ? 999 : i % 900
+  print 0
+}' > deep.tape
+expect 1 'example: [950, 950]' shrink deep.gen twice.check - < deep.tape
+
+printf 'fn main\ncall main\n' > runaway
+expect 1 "failed: the check didn't end within 10,000,000 steps" run list.gen runaway --seed 1
+expect 3 "discarded: the generator didn't end within 10,000,000 steps" replay runaway sort.check empty
