@@ -34,14 +34,14 @@ fn edit_until_stuck(edit shrinker: Shrinker) {
     // This takes the fewest tries, so even a tape that uses up the limit on edits gets its benefit.
     lowering.lower_lines(edit shrinker)
     deleting.delete_calls(edit shrinker)
+    deleting.delete_choices(edit shrinker)
     lowering.lower_duplicates(edit shrinker)
     lowering.lower_choices(edit shrinker)
     lowering.lower_pairs(edit shrinker)
     if shrinker.effort.kept > kept { continue }
 
-    // These take more tries, so they wait until the tape is short.
+    // These seldom help, so they wait until nothing else does.
     deleting.empty_calls(edit shrinker)
-    deleting.delete_choices(edit shrinker)
     lowering.nudge_choices(edit shrinker)
     if shrinker.effort.kept == kept { return }
   }

@@ -102,3 +102,10 @@ test "a deep recursion is shortened before the edits run out" {
   failure = property.replay(List.filled(2000, Choice(3)) + [Choice(7)])
   expect shrink(property, failure, 200).run.example == [7]
 }
+
+test "a long list that's made without calls is shortened before the edits run out" {
+  generator = "fn main\nagain:\nx = draw 9\nif x == 0 goto done\nemit x\ngoto again\ndone:"
+  property = property_of(generator, "fn main\nn = size\nn = n - 1\nx = item n\nassert x != 7")
+  failure = property.replay(List.filled(2000, Choice(3)) + [Choice(7)])
+  expect shrink(property, failure, 200).run.example == [7]
+}
