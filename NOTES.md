@@ -16,3 +16,20 @@
 4. Resuming from a saved state gives exactly the result of a full replay.
 5. No generator, check or tape, however wrong, crashes the command or hangs it.
 6. I'm never told that my check passed when nothing was tested.
+
+## Other rules that a user would notice
+- An instruction costs one step, and a false `assume` or `assert` one more. A call also costs one for
+  each of the function's variables and different constants, and `alloc` one for each cell. So the
+  limit on steps bounds memory too.
+- Running out of steps is one and the same failure, whichever line the check was on.
+- A generator that runs out of steps has its example discarded. Discarded examples count toward
+  `--runs`, and the report says how many there were.
+- Any other fault in the generator stops a search, and is reported without being shrunk. While
+  shrinking, an edit that causes one, or fails a different check, is dropped without a word.
+- While shrinking, a choice that's over its draw's limit is lowered to it, and a tape that ends early
+  goes on with zeros. The tape that's compared and printed has the choices that were really made.
+- A tape on the command line has to fit its generator exactly. One with no choices is written `empty`.
+- Draws are even, except in every second run. There, a quarter of those with a limit of 256 or more
+  are small, at or just under the limit, or at or just under an earlier choice.
+- If `--edits` runs out, the simplest failure so far is reported, with a line that says so.
+- An instruction's word, such as `size` or `call`, can't be a variable.
