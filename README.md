@@ -6,14 +6,14 @@ numbers, trying each edit from the nearest saved machine state. So a generator n
 code of its own.
 
     $ stet build -o out/whittle
-    $ out/whittle run samples/list.gen samples/total.check --seed 1
-    seed 1: 0 examples passed
-    shrunk from 19 choices to 7, keeping 12 of 370 edits
-    resumed 0 of them from saved states, skipping 0 steps
+    $ out/whittle run samples/counted.gen samples/total.check --seed 1
+    seed 1: 2 examples passed
+    shrunk from 85 choices to 7, keeping 71 of 539 edits
+    resumed 55 of them from saved states, skipping 3,250 steps
     failed: an assertion failed
       samples/total.check:12: assert total == exact  # the total is right
     example: [48, 1000, 1000]
-    tape: 1,48,1,1000,1,1000,0
+    tape: 3,48,0,1000,0,1000,0
 
 | Command | What it does |
 |-|-|
@@ -92,8 +92,7 @@ by a call of its own. The result is the simplest that the edits reach, and a sim
   One that isn't kept leaves the best failure as it was, and the final tape is the original or simpler.
 - Shrinking ends with the same outcome as it began with: the same line of the check, going wrong in
   the same way. That the machine names the right line is only tested.
-- An edited tape's choice is kept within its draw's limit, and is unchanged if it was already.
-- A search that finds nothing has made as many runs as were asked for.
+- If a search finds nothing, its counts of examples add up to the runs that were asked for.
 
 **Checked on every shrink:** the simplest tape is replayed from the start, with no saved state. The
 command panics unless that gives the very example and failure that it's about to report.
