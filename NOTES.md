@@ -7,6 +7,8 @@
   way. So an `assert` in a helper is one check, whoever calls the helper.
 - **What about a program that never ends?** An edited tape can send a generator into an endless
   loop, so each run has a limit on its steps, which the user can change.
+- **How much memory may a run take?** The spec doesn't say. It may hold 20,000,000 values, whatever
+  `--steps` is. There's no option for more, since a high one would let a program crash the command.
 
 ## Rules that must always hold
 1. The example that I'm shown is one that my generator really makes, and the printed tape replays it.
@@ -19,8 +21,10 @@
 
 ## Other rules that a user would notice
 - An instruction costs one step, and a false `assume` or `assert` one more. A call also costs one for
-  each of the function's variables and different constants, and `alloc` one for each cell. So the
-  limit on steps bounds memory too.
+  each of the function's variables and different constants, and `alloc` one for each cell.
+- The values that a run holds are its cells, its items, its choices, and the variables and constants
+  of each call that's still running or that made a choice. The generator and the check are counted
+  apart. Going over the limit is a fault at that line, and can't happen with the default `--steps`.
 - Running out of steps is one and the same failure, whichever line the check was on.
 - A generator that runs out of steps has its example discarded. Discarded examples count toward
   `--runs`, and the report says how many there were.

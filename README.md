@@ -81,7 +81,8 @@ number or an ASCII character such as `'+'`. Each call has its own variables, whi
 | `show text` | Prints examples as characters. Only in a generator. |
 
 A check also fails if it overflows, divides by zero, shifts by less than 0 or more than 63, uses an
-item or a cell that isn't there, allocates a negative size, or runs out of steps.
+item or a cell that isn't there, allocates a negative size, holds more than 20,000,000 values, or
+runs out of steps.
 
 Generators shrink best if 0 is the simplest choice at each draw, and each part of the example is made
 by a call of its own. The result is the simplest that the edits reach, and a simpler one may exist.

@@ -1,6 +1,7 @@
 // What several modules' tests share.
 import random
 import ./assembler
+import ./machine { Space, max_space }
 import ./property { Property }
 import ./tapes { Choice }
 
@@ -11,11 +12,17 @@ pub fn sample(name: Str) -> Text {
   bytes.utf8_lossy()
 }
 
-pub fn property_of(generator: Str, check: Str, step_limit: Int = 100_000) -> Property {
+pub fn property_of(
+  generator: Str,
+  check: Str,
+  step_limit: Int = 100_000,
+  space: Space = max_space,
+) -> Property {
   Property {
     generator: assembler.assemble(generator, :generator),
     check: assembler.assemble(check, :check),
     step_limit,
+    space,
   }
 }
 

@@ -5,6 +5,13 @@
 import ./bytecode { Address, Program }
 import ./tapes { Choice }
 
+// How many values a run may hold, however many steps it has. Each cell, item and choice takes one,
+// and so does each register of a call. They all cost steps too, so the default limit on those comes
+// first.
+pub const max_space = 20_000_000
+
+pub type Space = Int where 0 <= it <= max_space
+
 pub table Problem  | text: Str {
   assertion        | "an assertion failed"
   overflow         | "a result didn't fit in 64 bits"
@@ -14,6 +21,7 @@ pub table Problem  | text: Str {
   missing_cell     | "a cell was used that hasn't been allocated"
   negative_size    | "a negative number of cells was allocated"
   negative_limit   | "a draw's limit was negative"
+  out_of_space     | "a run can't hold more than 20,000,000 values"
 }
 
 // How a program ended.
@@ -33,21 +41,22 @@ pub data Frame {
 pub type Machine {
   pub readonly frames: List<Frame>,
   pub readonly steps_left: Int,
+  space_left: Space,
   pub readonly choice_count: Size = 0,
   registers: List<Int>,
   memory: List<Int> = [],
   next: Address,
 }
 
-// Each instruction costs a step, and so does each register of a call and each cell allocated. So
-// the limit bounds a machine's memory as well as its time.
-pub fn Machine.new(program: Program, step_limit: Int) -> Machine {
+// Each instruction costs a step, and so does each register of a call and each cell allocated.
+pub fn Machine.new(program: Program, step_limit: Int, space: Space) -> Machine {
   main = program.functions[program.main]
   Machine {
     frames: [
       Frame { function: u32(program.main), base: 0, result: 0, return_to: 0, first_choice: 0 },
     ],
     steps_left: step_limit,
+    space_left: space,
     registers: main.registers,
     next: main.entry,
   }
@@ -60,12 +69,15 @@ pub fn Machine.run(edit self, program: Program, edit example: List<Int>) -> Stop
     if @run_frame(program, edit example) is some(stop) { return stop }
     match program.code[@next] {
       :call(to, function, first_argument) => {
-        if not @enter(program, to, function, first_argument) { return :ended(:out_of_steps) }
+        if @enter(program, to, function, first_argument) is some(stop) { return stop }
       }
       :leave(value) => {
         frame = @frames.pop() else panic("a machine that's running has a frame")
         if @frames.is_empty() { return :ended(:returned) }
         @registers[frame.result] = @registers[frame.base + value]
+
+        // A call that made a choice is recorded, so its space stays in use.
+        if frame.first_choice == @choice_count { @space_left += @registers.size - frame.base }
         @registers.truncate(frame.base)
         @next = frame.return_to
       }
@@ -79,6 +91,7 @@ pub fn Machine.choose(edit self, program: Program, choice: Choice) {
   :draw(to, _) = program.code[@next] else panic("the machine is waiting at a draw")
   @registers[@base() + to] = choice
   @steps_left -= 1
+  @space_left -= 1
   @choice_count += 1
   @next += 1
 }
@@ -91,17 +104,19 @@ pub fn Machine.footprint(self) -> Int { @registers.size + @memory.size + 4 * @fr
 
 fn Machine.base(self) -> Size { @frames[@frames.size - 1].base }
 
-// Begins a call, or returns false if there aren't enough steps left to pay for its registers.
+// Begins a call, or ends the run if it can't pay for the call's registers.
 inline fn Machine.enter(
   edit self,
   program: Program,
   to: u32,
   function: u32,
   first_argument: u32,
-) -> Bool {
+) -> Stop? {
   callee = program.functions[function]
-  if callee.registers.size > @steps_left { return false }
+  if callee.registers.size > @steps_left { return :ended(:out_of_steps) }
+  if callee.registers.size > @space_left { return fault(program, @next, :out_of_space) }
   @steps_left -= callee.registers.size
+  @space_left -= callee.registers.size
 
   caller_base = @base()
   base = @registers.size
@@ -119,7 +134,7 @@ inline fn Machine.enter(
   })
 
   @next = callee.entry
-  true
+  none
 }
 
 // The inner loop. It returns none at a call or a return, with its step paid and `@next` still at
@@ -175,11 +190,16 @@ inline fn Machine.run_frame(edit self, program: Program, edit example: List<Int>
       }
       :draw(_, limit) => {
         stop = :draw(Choice.of(r[limit]) else return fault(program, at, :negative_limit))
+        if @space_left == 0 { return fault(program, at, :out_of_space) }
         next = at
         steps_left += 1
         break
       }
-      :emit(value) => example.push(r[value])
+      :emit(value) => {
+        if @space_left == 0 { return fault(program, at, :out_of_space) }
+        @space_left -= 1
+        example.push(r[value])
+      }
       :example_size(to) => r[to] = example.size
       :example_item(to, index) =>
         r[to] = example.get(r[index]) else return fault(program, at, :missing_item)
@@ -187,7 +207,9 @@ inline fn Machine.run_frame(edit self, program: Program, edit example: List<Int>
         cells = r[size]
         if cells < 0 { return fault(program, at, :negative_size) }
         if cells > steps_left { return :ended(:out_of_steps) }
+        if cells > @space_left { return fault(program, at, :out_of_space) }
         steps_left -= cells
+        @space_left -= cells
         r[to] = @memory.size
         @memory.grow_by(cells, 0)
       }

@@ -1,9 +1,13 @@
 import ./assembler
 
 // Runs a generator, answers each draw with its limit, and returns the ending and the example.
-fn run_source(source: Str, step_limit: Int = 1000) -> (Ending, List<Int>) {
+fn run_source(
+  source: Str,
+  step_limit: Int = 1000,
+  space: Space = max_space,
+) -> (Ending, List<Int>) {
   program = assembler.assemble(source, :generator)
-  var machine = Machine(program, step_limit), example = List<Int>()
+  var machine = Machine(program, step_limit, space), example = List<Int>()
   loop {
     match machine.run(program, edit example) {
       :draw(limit) => machine.choose(program, limit)
@@ -91,6 +95,28 @@ test "a runaway program runs out of steps" {
   body = each("a:\ngoto a", "call main", "x = alloc 9223372036854775807", "a:\nx = draw 0\ngoto a")
   expect run_source("fn main\n{body}").0 == :out_of_steps
 }
+
+test "the limit on space is exact" {
+  // A choice, an item, three registers in f and 5 cells.
+  source = "fn main\nx = draw 1\nemit x\ncall f\nfn f\nx = alloc 5"
+  expect run_source(source, space: 10).0 == :returned
+  (space, line) = each((0, 2), (1, 3), (2, 4), (4, 4), (5, 6), (9, 6))
+  expect run_source(source, space: space).0 == :fault(:out_of_space, line)
+}
+
+test "a call gives its space back, unless it made a choice" {
+  source = "fn main\nagain:\ncall f\ngoto again\nfn f\n"
+  expect run_source(source + "x = 0", space: 2).0 == :out_of_steps
+  expect run_source(source + "x = draw 0", space: 3).0 == :fault(:out_of_space, 3)
+}
+
+test "a greedy program runs out of space, however many steps it has" {
+  line = each("x = alloc 900000000000", "x = alloc 1", "call main", "emit 0", "x = draw 0")
+  expect run_source("fn main\nagain:\n{line}\ngoto again", Int.max_value(), 100).0
+    == :fault(:out_of_space, 3)
+}
+
+expect Problem.out_of_space.text.contains(" {max_space.with_commas()} ")
 
 test "a false assumption discards the example" {
   expect run_source("fn main\nassume 1 < 2\nemit 1\nassume 2 < 2\nemit 2") == (:discarded, [1])

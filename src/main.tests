@@ -7,6 +7,7 @@ fn with_tool(scene: fn()) {
   var files: List<(Str, [u8])> = [
     ("broken.gen", "fn main\nx = draw 3\nx = 6 / x\nemit x"),
     ("endless.gen", "fn main\nagain:\ngoto again"),
+    ("greedy", "fn main\nx = alloc 900000000000"),
     ("picky.check", "fn main\nassume 0 == 1"),
     ("endless.check", "fn main\nagain:\ngoto again"),
   ]
@@ -48,6 +49,16 @@ test "replay reports each outcome" with scenarios {
       "example: []",
       "tape: 0",
     ])
+  })
+}
+
+test "a high --steps doesn't let a program use up the memory" with scenarios {
+  problem = "a run can't hold more than 20,000,000 values\n  greedy:2: x = alloc 900000000000"
+  with_tool(() => {
+    expect run_command("replay greedy sort.check empty --steps 1000000000000")
+      == printed(3, ["the generator has a bug: {problem}", "example: []", "tape: empty"])
+    expect run_command("replay list.gen greedy 0 --steps 1000000000000")
+      == printed(1, ["failed: {problem}", "example: []", "tape: 0"])
   })
 }
 

@@ -12,6 +12,8 @@ data Stopped { ending: Ending }
 type Model {
   lines: List<List<Text>> = [],
   steps_left: Int = 0,
+  space: Int,
+  held: Int = 0,
   memory: List<Int> = [],
   offered: List<Choice>,
   tape: List<Choice> = [],
@@ -20,8 +22,14 @@ type Model {
 }
 
 // Returns a tape's run, and the generator's calls that made choices, in the order that they began.
-pub fn replay(generator: Str, check: Str, step_limit: Int, tape: [Choice]) -> (Run, List<Span>) {
-  var model = Model { offered: tape }
+pub fn replay(
+  generator: Str,
+  check: Str,
+  step_limit: Int,
+  tape: [Choice],
+  space: Int = 20_000_000,
+) -> (Run, List<Span>) {
+  var model = Model { space, offered: tape }
   generator_ending = model.run(generator, step_limit)
   spans = model.spans.filter(span => span.end > span.start)
   outcome: Outcome = match generator_ending {
@@ -42,6 +50,7 @@ pub fn replay(generator: Str, check: Str, step_limit: Int, tape: [Choice]) -> (R
 fn Model.run(edit self, source: Str, step_limit: Int) -> Ending {
   @lines = source.lines().map(line => line.cut('#').0.words().map(word => "{word}"))
   @steps_left = step_limit
+  @held = 0
   @memory = []
   _ = @call("main", []) catch e { return e.ending }
   :returned
@@ -50,6 +59,11 @@ fn Model.run(edit self, source: Str, step_limit: Int) -> Ending {
 fn Model.pay(edit self, steps: Int) {
   if steps > @steps_left { fail Stopped { ending: :out_of_steps } }
   @steps_left -= steps
+}
+
+fn Model.hold(edit self, values: Int, line: Int) {
+  @held += values
+  if @held > @space { fail fault(:out_of_space, line) }
 }
 
 // The indexes of a function's lines, starting with its `fn` line.
@@ -119,7 +133,10 @@ fn Model.run_body(edit self, name: Str, arguments: [Int]) -> Int fails Stopped {
           fault(:assertion, line)
         }
       }
-      "emit" => @example.push(values[1])
+      "emit" => {
+        @hold(1, line)
+        @example.push(values[1])
+      }
       "store" => {
         if not 0 <= values[1] < @memory.size { fail fault(:missing_cell, line) }
         @memory[values[1]] = values[2]
@@ -141,18 +158,24 @@ fn Model.evaluate(edit self, words: [Text], values: [Int], line: Int) -> Int fai
     "alloc" => {
       if values[1] < 0 { fail fault(:negative_size, line) }
       @pay(values[1])
+      @hold(values[1], line)
       for _ in 0..values[1] { @memory.push(0) }
       @memory.size - values[1]
     }
     "draw" => {
       if values[1] < 0 { fail fault(:negative_limit, line) }
+      @hold(1, line)
       choice = Choice(min(@offered.get(@tape.size) else 0, values[1]))
       @tape.push(choice)
       choice
     }
     "call" => {
-      @pay(@register_count(words[1]))
-      @call(words[1], values[2..])
+      (registers, choices_before) = (@register_count(words[1]), @tape.size)
+      @pay(registers)
+      @hold(registers, line)
+      result = @call(words[1], values[2..])
+      if @tape.size == choices_before { @held -= registers }
+      result
     }
     else => if words.size == 1 {
       values[0]

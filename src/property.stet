@@ -1,12 +1,13 @@
 // A generator and a check, and what happens when one's example is given to the other.
 import ./bytecode { Program }
-import ./machine { Ending, Machine, Problem }
+import ./machine { Ending, Machine, Problem, Space, max_space }
 import ./tapes { Choice }
 
 pub data Property {
   generator: Program,
   check: Program,
-  step_limit: Int,  // The generator and the check each get this many steps in each run.
+  step_limit: Int,           // The generator and the check each get this many steps in each run.
+  space: Space = max_space,  // They each get this much too. Only tests make it smaller.
 }
 
 // Two runs fail the same check if their Failures are equal. A check that runs out of steps has no
@@ -44,7 +45,8 @@ pub fn Property.generate<E>(
 // Runs the generator from the start and then the check. `choose` is given each draw's position on
 // the tape and its limit.
 pub fn Property.run(self, choose: fn(Size, Choice) -> Choice) -> Run {
-  var generator = Machine(@generator, @step_limit), tape = List<Choice>(), example = List<Int>()
+  var generator = Machine(@generator, @step_limit, @space)
+  var tape = List<Choice>(), example = List<Int>()
   ending = @generate(edit generator, edit example, (_, _, limit) => {
     choice = choose(tape.size, limit)
     tape.push(choice)
@@ -81,7 +83,7 @@ pub fn Property.judge(self, generator_ending: Ending, edit example: List<Int>) -
     :fault(problem, line) => return :generator_fault(problem, line)
   }
 
-  var check = Machine(@check, @step_limit)
+  var check = Machine(@check, @step_limit, @space)
   :ended(ending) = check.run(@check, edit example) else panic("a check can't draw")
   match ending {
     :returned => :passed

@@ -4,9 +4,15 @@ import ./model { Span }
 import ./recording { Recording }
 
 // Compares the run and its recorded calls with the model's, and returns the outcome.
-fn compare(generator: Str, check: Str, step_limit: Int, tape: [Choice]) -> Outcome {
-  property = property_of(generator, check, step_limit)
-  (expected, spans) = model.replay(generator, check, step_limit, tape)
+fn compare(
+  generator: Str,
+  check: Str,
+  step_limit: Int,
+  tape: [Choice],
+  space: Space = max_space,
+) -> Outcome {
+  property = property_of(generator, check, step_limit, space)
+  (expected, spans) = model.replay(generator, check, step_limit, tape, space)
   expect property.replay(tape) == expected
 
   recorded = Recording(property, expected).calls.map(call => Span {
@@ -28,6 +34,14 @@ fn compare_random_programs(edit rng: random.Rng) -> Outcome {
 test "random programs run as they do in the plain interpreter" (seed: Int) {
   var rng = random.new(seed)
   for _ in 0..5 { _ = compare_random_programs(edit rng) }
+}
+
+test "they run out of space where they do in the plain interpreter" (seed: Int) {
+  var rng = random.new(seed)
+  for _ in 0..5 {
+    sources = random_sources(edit rng)
+    _ = compare(sources.generator, sources.check, 1000, random_tape(edit rng), rng.below(80))
+  }
 }
 
 test "those programs reach every kind of outcome" {

@@ -27,8 +27,8 @@ pub type Recording {
 pub fn Recording.new(property: Property, run: Run) -> Recording {
   claim result.run == run
 
-  start = Save { generator: Machine(property.generator, property.step_limit), example_size: 0 }
-  var recording = Recording { run, saves: [start] }
+  generator = Machine(property.generator, property.step_limit, property.space)
+  var recording = Recording { run, saves: [Save { generator, example_size: 0 }] }
   recording.record_from_last_save(property)
   recording
 }

@@ -59,3 +59,9 @@ expect 1 'example: [950, 950]' shrink deep.gen twice.check - < deep.tape
 printf 'fn main\ncall main\n' > runaway
 expect 1 "failed: the check didn't end within 10,000,000 steps" run list.gen runaway --seed 1
 expect 3 "discarded: the generator didn't end within 10,000,000 steps" replay runaway sort.check empty
+
+# However high --steps is, each way of taking memory comes to an end.
+for line in 'x = alloc 1000' 'call main' 'emit 0' 'x = draw 0'; do
+  printf 'fn main\nagain:\n%s\ngoto again\n' "$line" > greedy
+  expect 3 "  greedy:3: $line" run greedy sort.check --seed 1 --steps 9223372036854775807
+done
