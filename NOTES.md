@@ -25,6 +25,7 @@
 - The values that a run holds are its cells, its items, its choices, and the variables and constants
   of each call that's still running or that made a choice. The generator and the check are counted
   apart. Going over the limit is a fault at that line, and can't happen with the default `--steps`.
+- Saved states stop being added once they hold that many values too. Later edits resume from the last.
 - Running out of steps is one and the same failure, whichever line the check was on.
 - A generator that runs out of steps has its example discarded. Discarded examples count toward
   `--runs`, and the report says how many there were.

@@ -1,10 +1,11 @@
 // A run, with the call that made each of its choices and saved states to resume it from.
-import ./machine { Machine }
+import ./machine { Machine, Space }
 import ./property { Property, Run, fitted_choice }
 import ./tapes { Choice }
 
 // A state is saved once the steps since the last one exceed its size by this much. So saving costs
-// no more time or memory than the steps did, however deep the generator's calls go.
+// no more time than the steps did, however deep the generator's calls go. Under a high limit on
+// steps that could still be any amount of memory, so the saves also have to fit in a run's space.
 const save_spacing = 32
 
 // The draw that took a choice, and the index of the innermost call at the time.
@@ -15,7 +16,11 @@ pub data Call { function: u32, caller: Size?, depth: Size, start: Size, end: Siz
 
 // A generator at its start or waiting at a draw. An example only grows, so what it had emitted by
 // then is the start of the run's example, and isn't stored again.
-data Save { generator: Machine, example_size: Size }
+data Save {
+  generator: Machine,
+  example_size: Size,
+  space_left: Space,  // What's left for the saves after this one.
+}
 
 pub type Recording {
   pub readonly run: Run,
@@ -28,7 +33,8 @@ pub fn Recording.new(property: Property, run: Run) -> Recording {
   claim result.run == run
 
   generator = Machine(property.generator, property.step_limit, property.space)
-  var recording = Recording { run, saves: [Save { generator, example_size: 0 }] }
+  start = Save { generator, example_size: 0, space_left: property.space }
+  var recording = Recording { run, saves: [start] }
   recording.record_from_last_save(property)
   recording
 }
@@ -91,10 +97,12 @@ pub fn Recording.switch_to(edit self, property: Property, take run: Run) {
 fn Recording.record_from_last_save(edit self, property: Property) {
   save = @saves[@saves.size - 1]
   var generator = copy save.generator, example = start_of(@run.example, save.example_size)
-  var steps_at_save = generator.steps_left
+  var steps_at_save = generator.steps_left, space_left = save.space_left
   _ = property.generate(edit generator, edit example, (waiting, example_size, limit) => {
-    if steps_at_save - waiting.steps_left >= waiting.footprint() + save_spacing {
-      @saves.push(Save { generator: waiting, example_size })
+    cost = waiting.footprint() + save_spacing
+    if cost <= steps_at_save - waiting.steps_left and cost <= space_left {
+      space_left -= cost
+      @saves.push(Save { generator: waiting, example_size, space_left })
       steps_at_save = waiting.steps_left
     }
 

@@ -1,5 +1,6 @@
 import random
 import ./helpers { property_of, random_sources, random_tape, sample }
+import ./machine { max_space }
 import ./property { Outcome }
 
 test "each choice is recorded with its call, and calls without choices are left out" {
@@ -45,7 +46,8 @@ fn random_edit(edit rng: random.Rng, tape: [Choice]) -> List<Choice> {
 // switches to some of them, so that later ones use a mix of old saves and new ones.
 fn compare_resumed_edits(edit rng: random.Rng) -> Int {
   sources = random_sources(edit rng)
-  property = property_of(sources.generator, sources.check, 100 + rng.below(2000))
+  space: Space = if rng.below(4) == 0 { rng.below(300) } else { max_space }
+  property = property_of(sources.generator, sources.check, 100 + rng.below(2000), space)
   var recording = Recording(property, property.replay(random_tape(edit rng))), resumed_count = 0
   for _ in 0..30 {
     edited = random_edit(edit rng, recording.run.tape)
@@ -100,4 +102,17 @@ test "the saves of a deep recursion take no more room than its steps" {
   recording = Recording(property, property.replay(List.filled(5000, Choice(1))))
   expect recording.calls.size == 5001
   expect recording.saves.sum(save => save.generator.footprint()) <= 50_000
+}
+
+test "the saves fit in a run's space, however many steps it takes" {
+  wait = "i = 0\nwait:\ni = i + 1\nif i < 200 goto wait"
+  generator = "fn main\nx = alloc 100\nagain:\n{wait}\nx = draw 9\nemit x\nif x > 0 goto again"
+  property = property_of(generator, "fn main", space: 1000)
+  tape = List.filled(100, Choice(5))
+  recording = Recording(property, property.replay(tape))
+  expect 500 < recording.saves.sum(save => save.generator.footprint()) <= 1000
+
+  // An edit that's far past the last save is resumed from that one.
+  resumed = recording.resume(property, tape[..90])
+  expect resumed.run == property.replay(tape[..90]) and resumed.steps_skipped > 0
 }
