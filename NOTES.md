@@ -37,4 +37,5 @@
 - Draws are even, except in every second run. There, a quarter of those with a limit of 256 or more
   are small, at or just under the limit, or at or just under an earlier choice.
 - If `--edits` runs out, the simplest failure so far is reported, with a line that says so.
+- A generator or a check of over 16,000,000 bytes is refused, and so is a tape of over 400,000,000.
 - An instruction's word, such as `size` or `call`, can't be a variable.

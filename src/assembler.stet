@@ -7,6 +7,9 @@ import ./bytecode { Address, Function, Instruction, Program, Register }
 // Only a generator may draw and emit, and only a check may assert.
 pub type Role = generator | check
 
+// Assembling takes up to about 60 bytes of memory for each of these.
+pub const max_source_bytes = 16_000_000
+
 pub data SyntaxError { line: Int, message: Text }
 
 data Line { number: Int, words: List<Str> }
@@ -15,6 +18,8 @@ data Line { number: Int, words: List<Str> }
 data Definition { line: Int, name: Str, parameters: List<Str>, body: List<Line> }
 
 pub fn assemble(source: Str, role: Role) -> Program {
+  require source.size <= max_source_bytes
+
   var definitions = List<Definition>(), numbers = Map<Text, u32>(), shows_text = false
   for index, text in source.lines() {
     line = index + 1

@@ -4,6 +4,7 @@ import io
 import system
 import ./assembler { Role }
 import ./bytecode { Program }
+import ./machine { max_space }
 import ./property { Outcome, Property, Run }
 import ./report { Source, Subject }
 import ./search
@@ -46,7 +47,7 @@ fn exit_code(outcome: Outcome) -> u8 {
 }
 
 fn read_program(file: cli.File, role: Role) -> (Program, Source) {
-  text = io.read_text(file.path())
+  text = io.read_text(file.path(), max_bytes: assembler.max_source_bytes)
   program = assembler.assemble(text, role) catch e {
     fail Refusal { message: "{file.text()}:{e.line}: {e.message}" }
   }
@@ -64,10 +65,13 @@ fn read_subject(generator_file: cli.File, check_file: cli.File, step_limit: Int)
   }
 }
 
+// The longest tape that can be printed has 19 digits and a separator for each choice.
+const max_tape_bytes = 20 * max_space
+
 // Replays a tape that the user gave. One that doesn't fit was probably made by another generator,
 // so it's refused and not repaired.
 fn replay_argument(property: Property, argument: Str) -> Run {
-  text: Text = if argument == "-" { io.read_stdin().utf8_lossy() } else { argument }
+  text: Text = if argument == "-" { io.read_stdin(max_tape_bytes).utf8_lossy() } else { argument }
   tape = tapes.parse(text) else fail Refusal { message: "expected a tape such as 3,0,12 or empty" }
   run = property.replay(tape)
   if run.tape == tape { return run }

@@ -65,3 +65,24 @@ for line in 'x = alloc 1000' 'call main' 'emit 0' 'x = draw 0'; do
   printf 'fn main\nagain:\n%s\ngoto again\n' "$line" > greedy
   expect 3 "  greedy:3: $line" run greedy sort.check --seed 1 --steps 9223372036854775807
 done
+
+# A file or a tape that never ends is refused.
+expect_refusal() {
+  message=$1 code=0
+  shift
+  "$PROGRAM" "$@" > out 2>&1 < /dev/zero || code=$?
+  if [ "$code" != 2 ] || ! grep -qF -- "$message" out; then
+    echo "$*: expected exit code 2 and '$message', but got $code:"
+    head -n 20 out
+    exit 1
+  fi
+}
+
+expect_refusal 'too large' replay list.gen sort.check -
+expect_refusal 'too large' replay /dev/zero sort.check 0
+
+# The largest file is accepted, and one with a byte more isn't.
+{ echo 'fn main'; yes 'x = 123' | head -n 1999999; } > largest
+expect 0 'passed' replay largest largest empty
+echo >> largest
+expect_refusal 'too large' replay largest sort.check empty
