@@ -1,11 +1,6 @@
 // Turns the text of a generator or a check into bytecode. README.md describes the instructions.
-//
-// In what it returns, every register is in its frame, every jump stays in its function, every call
-// has the right number of arguments, and every function ends with a return.
-import ./bytecode { Address, Function, Instruction, Program, Register }
-
-// Only a generator may draw and emit, and only a check may assert.
-pub type Role = generator | check
+import ./bytecode { Address, Function, Instruction, Program, Register, Role }
+import ./bytecode { has_arguments, jumps_within, stays_in_frame }
 
 // Assembling takes up to about 60 bytes of memory for each of these.
 pub const max_source_bytes = 16_000_000
@@ -20,8 +15,14 @@ data Definition { line: Int, name: Str, parameters: List<Str>, body: List<Line> 
 pub fn assemble(source: Str, role: Role) -> Program {
   require source.size <= max_source_bytes
 
+  // Every register is in its frame, every jump stays in its function, every call has the right
+  // number of arguments, and every function ends with a return.
+  claim if succeeds { result.is_valid(role) }
+
   var definitions = List<Definition>(), numbers = Map<Text, u32>(), shows_text = false
   for index, text in source.lines() {
+    invariant every _, number in numbers { number < definitions.size }
+
     line = index + 1
     words = split_words(text)
     match words {
@@ -52,7 +53,15 @@ pub fn assemble(source: Str, role: Role) -> Program {
     program: Program { code: [], lines: [], arguments: [], functions: [], main, shows_text },
   }
 
-  for definition in definitions { assembler.add_function(definition) }
+  for number, definition in definitions {
+    invariant assembler.is_valid() and assembler.role == role and assembler.program.main == main
+    invariant assembler.parameter_counts == definitions.map(each => each.parameters.size)
+    invariant assembler.program.functions.map(each => each.parameter_count)
+      == assembler.parameter_counts[..number]
+
+    assembler.add_function(definition)
+  }
+
   assembler.program
 }
 
@@ -101,7 +110,17 @@ type Scope {
   variables: Map<Text, Register> = Map(),
   constants: Map<Int, Register> = Map(),
   labels: Map<Text, Address> = Map(),
-  line: Int,  // The line that's being assembled.
+  entry: Address,
+  last: Address,  // The address of the return that ends the function.
+  line: Int,      // The line that's being assembled.
+}
+  claim every _, register in @variables { register < @registers.size }
+  claim every _, register in @constants { register < @registers.size }
+  claim every _, address in @labels { @entry <= address <= @last }
+
+// It's a later state of the same scope.
+spec fn Scope.extends(self, earlier: Scope) -> Bool {
+  @registers.size >= earlier.registers.size and @entry == earlier.entry and @last == earlier.last
 }
 
 fn Scope.add_register(edit self, value: Int) -> Register {
@@ -110,6 +129,9 @@ fn Scope.add_register(edit self, value: Int) -> Register {
 }
 
 fn Scope.declare(edit self, name: Str) {
+  claim @extends(old self)
+  claim if succeeds and not (old @variables).has(name) { @registers.size > old @registers.size }
+
   check_name(name, @line)
   if keywords.has(name) {
     refuse(@line, "{name} is an instruction, so it can't be a variable")
@@ -119,6 +141,9 @@ fn Scope.declare(edit self, name: Str) {
 }
 
 fn Scope.operand(edit self, word: Str) -> Register {
+  claim @extends(old self)
+  claim if succeeds { result < @registers.size }
+
   if constant_value(word) is some(value) {
     if not @constants.has(value) { @constants[value] = @add_register(value) }
     return @constants[value]
@@ -134,32 +159,50 @@ fn Scope.label(self, name: Str) -> Address {
 
 // Finds a function's variables and labels, so that a line can use one from further down.
 fn Scope.new(definition: Definition, entry: Address) -> Scope {
-  var scope = Scope { line: definition.line }, address = entry
-  for name in definition.parameters {
+  claim if succeeds {
+    result.entry == entry
+      and result.last == entry + code_size(definition.body)
+      and result.registers.size >= definition.parameters.size
+  }
+
+  var scope = Scope { entry, last: entry, line: definition.line }
+  for count, name in definition.parameters {
+    invariant scope.entry == entry and scope.last == entry and scope.registers.size >= count
+
     if scope.variables.has(name) { refuse(scope.line, "there are two parameters named {name}") }
     scope.declare(name)
   }
 
-  for line in definition.body {
+  for done, line in definition.body {
+    invariant scope.entry == entry and scope.last == entry + code_size(definition.body[..done])
+    invariant scope.registers.size >= definition.parameters.size
+
     scope.line = line.number
     if label_name(line) is some(name) {
       check_name(name, line.number)
       if scope.labels.has(name) { refuse(line.number, "there's already a label named {name}") }
-      scope.labels[name] = address
+      scope.labels[name] = scope.last
       continue
     }
 
     match line.words {
       [name, "=", ..] => scope.declare(name)
       ["call", ..] => scope.declare(unused_result)
-      ["assert" | "assume", ..] => address += 1  // These take two instructions.
       else => {}
     }
 
-    address += 1
+    scope.last += instruction_count(line.words)
   }
 
   scope
+}
+
+fn instruction_count(words: [Str]) -> u32 {
+  if words is ["assert" | "assume", _, _, _] { 2 } else { 1 }
+}
+
+spec fn code_size(lines: [Line]) -> Int {
+  lines.sum(line => if label_name(line) is none { Int(instruction_count(line.words)) } else { 0 })
 }
 
 // The variable that gets the result of a call whose line doesn't name one.
@@ -176,24 +219,78 @@ type Assembler {
   program: Program,
 }
 
+// All that has been assembled so far is valid.
+spec fn Assembler.is_valid(self) -> Bool {
+  Program { code, lines, arguments, functions, .. } = @program
+  lines.size == code.size
+    and (every _, number in @function_numbers { number < @parameter_counts.size })
+    and (every function in functions { function.is_valid(code, arguments, @parameter_counts) })
+    and every instruction in code { @role.allows(instruction) }
+}
+
+// It has only added instructions and arguments.
+spec fn Assembler.extends(self, earlier: Assembler) -> Bool {
+  @role == earlier.role
+    and @parameter_counts == earlier.parameter_counts
+    and @program.main == earlier.program.main
+    and earlier.program.code.is_prefix_of(@program.code)
+    and earlier.program.arguments.is_prefix_of(@program.arguments)
+}
+
+// An instruction can go in the function that's being assembled.
+spec fn Assembler.accepts(self, instruction: Instruction, scope: Scope) -> Bool {
+  @role.allows(instruction)
+    and stays_in_frame(instruction, scope.registers.size)
+    and jumps_within(instruction, scope.entry, scope.last + 1)
+    and has_arguments(instruction, scope.registers.size, @program.arguments, @parameter_counts)
+}
+
 fn Assembler.add_function(edit self, definition: Definition) {
+  proved require @is_valid()
+  claim if succeeds { @is_valid() and @extends(old self) }
+  claim if succeeds {
+    @program.functions.map(each => each.parameter_count)
+      == (old @program.functions).map(each => each.parameter_count) + [definition.parameters.size]
+  }
+
   entry = u32(@program.code.size)
   var scope = Scope(definition, entry)
-  for line in definition.body {
+  for done, line in definition.body {
+    invariant @is_valid() and @extends(old self) and @program.functions == old @program.functions
+    invariant scope.entry == entry and scope.last == entry + code_size(definition.body)
+    invariant scope.registers.size >= definition.parameters.size
+    invariant @program.code.size == entry + code_size(definition.body[..done])
+    invariant every at in Int(entry)..@program.code.size { @accepts(@program.code[at], scope) }
+
     scope.line = line.number
     if label_name(line) is none { @add_line(line.words, edit scope) }
   }
 
-  @add_line(["return"], edit scope)
+  @add(:leave(scope.operand("0")), scope.line)
   @program.functions.push(Function {
     name: definition.name,
     entry,
+    end: u32(@program.code.size),
     parameter_count: definition.parameters.size,
     registers: scope.registers,
   })
 }
 
 fn Assembler.add_line(edit self, words: [Str], edit scope: Scope) {
+  proved require @is_valid()
+  proved require scope.entry <= @program.code.size <= scope.last - instruction_count(words)
+  claim if succeeds {
+    @is_valid() and @extends(old self) and scope.extends(old scope)
+  }
+
+  claim if succeeds {
+    @program.code.size == old @program.code.size + instruction_count(words)
+  }
+
+  claim if succeeds {
+    every at in old @program.code.size..@program.code.size { @accepts(@program.code[at], scope) }
+  }
+
   if words is [keyword, left, comparison, right] and keyword is "assert" | "assume" {
     // If the comparison holds, this jumps over the instruction that stops the run.
     after = u32(@program.code.size + 2)
@@ -233,6 +330,12 @@ fn Assembler.require_role(self, role: Role, keyword: Str, line: Int) {
 
 // Assembles the words that follow an equals sign.
 fn Assembler.assignment(edit self, to: Register, words: [Str], edit scope: Scope) -> Instruction {
+  proved require to < scope.registers.size
+  proved require every _, number in @function_numbers { number < @parameter_counts.size }
+  claim if succeeds {
+    @accepts(result, scope) and @extends(old self) and scope.extends(old scope)
+  }
+
   match words {
     ["size"] => :example_size(to)
     [value] => :move(to, scope.operand(value))
@@ -257,6 +360,12 @@ fn Assembler.call(
   arguments: [Str],
   edit scope: Scope,
 ) -> Instruction {
+  proved require to < scope.registers.size
+  proved require every _, number in @function_numbers { number < @parameter_counts.size }
+  claim if succeeds {
+    @accepts(result, scope) and @extends(old self) and scope.extends(old scope)
+  }
+
   function = @function_numbers.get(name) else refuse(scope.line, "there's no function named {name}")
   expected = @parameter_counts[function]
   if arguments.size != expected {
@@ -264,7 +373,16 @@ fn Assembler.call(
   }
 
   first_argument = u32(@program.arguments.size)
-  for argument in arguments { @program.arguments.push(scope.operand(argument)) }
+  for done, argument in arguments {
+    invariant @extends(old self) and scope.extends(old scope)
+    invariant @program.arguments.size == first_argument + done
+    invariant every register in @program.arguments[first_argument..] {
+      register < scope.registers.size
+    }
+
+    @program.arguments.push(scope.operand(argument))
+  }
+
   :call(to, function, first_argument)
 }
 

@@ -52,9 +52,7 @@ pub type Machine {
 pub fn Machine.new(program: Program, step_limit: Int, space: Space) -> Machine {
   main = program.functions[program.main]
   Machine {
-    frames: [
-      Frame { function: u32(program.main), base: 0, result: 0, return_to: 0, first_choice: 0 },
-    ],
+    frames: [Frame { function: program.main, base: 0, result: 0, return_to: 0, first_choice: 0 }],
     steps_left: step_limit,
     space_left: space,
     registers: main.registers,

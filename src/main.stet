@@ -2,8 +2,8 @@
 import cli
 import io
 import system
-import ./assembler { Role }
-import ./bytecode { Program }
+import ./assembler
+import ./bytecode { Program, Role }
 import ./machine { max_space }
 import ./property { Outcome, Property, Run }
 import ./report { Source, Subject }
