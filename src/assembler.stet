@@ -19,6 +19,10 @@ pub fn assemble(source: Str, role: Role) -> Program {
   // number of arguments, and every function ends with a return.
   claim if succeeds { result.is_valid(role) }
 
+  // No text crashes it or hangs it.
+  claim never panics except [as_index]
+  claim terminates
+
   var definitions = List<Definition>(), numbers = Map<Text, u32>(), shows_text = false
   for index, text in source.lines() {
     invariant every _, number in numbers { number < definitions.size }
@@ -31,7 +35,7 @@ pub fn assemble(source: Str, role: Role) -> Program {
       ["fn", name, ..] => {
         check_name(name, line)
         if numbers.has(name) { refuse(line, "there's already a function named {name}") }
-        numbers[name] = u32(definitions.size)
+        numbers[name] = as_index(definitions.size)
         definitions.push(Definition { line, name, parameters: words[2..], body: [] })
       }
       else => {
@@ -66,6 +70,11 @@ pub fn assemble(source: Str, role: Role) -> Program {
 }
 
 fn refuse(line: Int, message: Str) -> never { fail SyntaxError { line, message } }
+
+// Every instruction, register and argument takes at least a byte of the source.
+fn as_index(count: Int) -> u32 {
+  u32.of(count) else panic("a source within the limit has fewer than 2^32 of anything")
+}
 
 const blank = ascii_set(" \t")
 const word_end = ascii_set(" \t#")
@@ -125,7 +134,7 @@ spec fn Scope.extends(self, earlier: Scope) -> Bool {
 
 fn Scope.add_register(edit self, value: Int) -> Register {
   @registers.push(value)
-  u32(@registers.size - 1)
+  as_index(@registers.size - 1)
 }
 
 fn Scope.declare(edit self, name: Str) {
@@ -191,7 +200,7 @@ fn Scope.new(definition: Definition, entry: Address) -> Scope {
       else => {}
     }
 
-    scope.last += instruction_count(line.words)
+    scope.last = as_index(Int(scope.last) + instruction_count(line.words))
   }
 
   scope
@@ -253,7 +262,7 @@ fn Assembler.add_function(edit self, definition: Definition) {
       == (old @program.functions).map(each => each.parameter_count) + [definition.parameters.size]
   }
 
-  entry = u32(@program.code.size)
+  entry = as_index(@program.code.size)
   var scope = Scope(definition, entry)
   for done, line in definition.body {
     invariant @is_valid() and @extends(old self) and @program.functions == old @program.functions
@@ -270,7 +279,7 @@ fn Assembler.add_function(edit self, definition: Definition) {
   @program.functions.push(Function {
     name: definition.name,
     entry,
-    end: u32(@program.code.size),
+    end: as_index(@program.code.size),
     parameter_count: definition.parameters.size,
     registers: scope.registers,
   })
@@ -293,7 +302,7 @@ fn Assembler.add_line(edit self, words: [Str], edit scope: Scope) {
 
   if words is [keyword, left, comparison, right] and keyword is "assert" | "assume" {
     // If the comparison holds, this jumps over the instruction that stops the run.
-    after = u32(@program.code.size + 2)
+    after = as_index(@program.code.size + 2)
     @add(conditional_jump(left, comparison, right, after, edit scope), scope.line)
     if keyword == "assert" { @require_role(:check, keyword, scope.line) }
     @add(if keyword == "assert" { :fail_assertion } else { :discard }, scope.line)
@@ -372,7 +381,7 @@ fn Assembler.call(
     refuse(scope.line, "{name} takes {expected.with_noun("argument")}")
   }
 
-  first_argument = u32(@program.arguments.size)
+  first_argument = as_index(@program.arguments.size)
   for done, argument in arguments {
     invariant @extends(old self) and scope.extends(old scope)
     invariant @program.arguments.size == first_argument + done
