@@ -17,7 +17,7 @@ pub fn assemble(source: Str, role: Role) -> Program {
 
   // Every register is in its frame, every jump stays in its function, every call has the right
   // number of arguments, and every function ends with a return.
-  claim if succeeds { result.is_valid(role) }
+  claim if succeeds { result.is_valid() and result.suits(role) }
 
   // No text crashes it or hangs it.
   claim never panics except [as_index]

@@ -58,12 +58,15 @@ pub data Program {
 }
 
 // What the assembler guarantees, and the machine relies on.
-pub spec fn Program.is_valid(self, role: Role) -> Bool {
+pub spec fn Program.is_valid(self) -> Bool {
   counts = @functions.map(function => function.parameter_count)
   @main < @functions.size
     and @lines.size == @code.size
-    and (every function in @functions { function.is_valid(@code, @arguments, counts) })
-    and every instruction in @code { role.allows(instruction) }
+    and every function in @functions { function.is_valid(@code, @arguments, counts) }
+}
+
+pub spec fn Program.suits(self, role: Role) -> Bool {
+  every instruction in @code { role.allows(instruction) }
 }
 
 pub spec fn Role.allows(self, instruction: Instruction) -> Bool {

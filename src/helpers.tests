@@ -18,12 +18,12 @@ pub fn property_of(
   step_limit: Int = 100_000,
   space: Space = max_space,
 ) -> Property {
-  Property {
-    generator: assembler.assemble(generator, :generator),
-    check: assembler.assemble(check, :check),
+  Property(
+    assembler.assemble(generator, :generator),
+    assembler.assemble(check, :check),
     step_limit,
     space,
-  }
+  )
 }
 
 // A generator and a check that were made up at random, as source text.

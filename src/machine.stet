@@ -41,15 +41,59 @@ pub data Frame {
 pub type Machine {
   pub readonly frames: List<Frame>,
   pub readonly steps_left: Int,
-  space_left: Space,
+  pub readonly space_left: Space,
   pub readonly choice_count: Size = 0,
   registers: List<Int>,
   memory: List<Int> = [],
   next: Address,
 }
 
+// It's partway through this program: each frame has its function's registers, and a place in its
+// function to go on from.
+pub spec fn Machine.is_running(self, program: Program) -> Bool {
+  frames = @frames
+  program.is_valid()
+    and frames.size > 0
+    and frames[0].base == 0
+    and frames[0].function == program.main
+    and @held(program) + @space_left <= max_space
+    and frames[frames.size - 1].is_at(program, @next, @registers.size)
+    and every depth in 1..frames.size {
+      frame = frames[depth]
+      frames[depth - 1].is_at(program, frame.return_to, frame.base)
+        and frame.result < frame.base
+        and frame.base >= program.functions[program.main].registers.size
+    }
+}
+
+spec fn Frame.is_at(self, program: Program, address: Int, registers_end: Int) -> Bool {
+  function = program.functions.get(@function) else return false
+  function.entry <= address < function.end and @base + function.registers.size == registers_end
+}
+
+// How many values it holds or has drawn, apart from main's registers.
+pub spec fn Machine.held(self, program: Program) -> Int {
+  main_size = if program.functions.get(program.main) is some(main) {
+    main.registers.size
+  } else {
+    0
+  }
+
+  @registers.size - main_size + @memory.size + @choice_count
+}
+
+// It has stopped at a draw with this limit, and can pay for it.
+pub spec fn Machine.is_waiting(self, program: Program, limit: Int) -> Bool {
+  some(:draw(_, register)) = program.code.get(@next) else return false
+  frame = @frames.last() else return false
+  @steps_left > 0 and @space_left > 0 and @registers.get(frame.base + register) == limit
+}
+
 // Each instruction costs a step, and so does each register of a call and each cell allocated.
 pub fn Machine.new(program: Program, step_limit: Int, space: Space) -> Machine {
+  proved require program.is_valid()
+  claim result.is_running(program) and result.held(program) == 0
+
   main = program.functions[program.main]
   Machine {
     frames: [Frame { function: program.main, base: 0, result: 0, return_to: 0, first_choice: 0 }],
@@ -63,7 +107,30 @@ pub fn Machine.new(program: Program, step_limit: Int, space: Space) -> Machine {
 // Runs until the program ends or comes to a draw. The draw isn't carried out, so until `choose` is
 // called, running again stops at the same one. A machine that has ended mustn't be run again.
 pub fn Machine.run(edit self, program: Program, edit example: List<Int>) -> Stop {
+  proved require @is_running(program)
+
+  // No program crashes it, and the limit on steps ends every run.
+  claim never panics
+  claim terminates
+  claim @steps_left <= old @steps_left
+
+  // All that it holds has been paid for.
+  claim @held(program) + example.size + @space_left
+    <= old (@held(program) + example.size + @space_left)
+  claim @held(program) >= @choice_count
+
+  claim @choice_count == old @choice_count and (old example).is_prefix_of(example)
+  claim if result is :draw(limit) { @is_running(program) and @is_waiting(program, limit) }
+  claim if program.suits(:check) { result is :ended(_) and example == old example }
+
   loop {
+    invariant @is_running(program) and @steps_left <= old @steps_left
+    invariant @held(program) + example.size + @space_left
+      <= old (@held(program) + example.size + @space_left)
+    invariant @choice_count == old @choice_count and (old example).is_prefix_of(example)
+    invariant if program.suits(:check) { example == old example }
+    decreases max(@steps_left, 0)
+
     if @run_frame(program, edit example) is some(stop) { return stop }
     match program.code[@next] {
       :call(to, function, first_argument) => {
@@ -86,6 +153,12 @@ pub fn Machine.run(edit self, program: Program, edit example: List<Int>) -> Stop
 
 // Carries out the draw at which `run` stopped.
 pub fn Machine.choose(edit self, program: Program, choice: Choice) {
+  proved require @is_running(program) and any limit: Choice { @is_waiting(program, limit) }
+  claim never panics
+  claim @is_running(program)
+  claim @choice_count == old @choice_count + 1 and @steps_left == old @steps_left - 1
+  claim @held(program) + @space_left == old (@held(program) + @space_left)
+
   :draw(to, _) = program.code[@next] else panic("the machine is waiting at a draw")
   @registers[@base() + to] = choice
   @steps_left -= 1
@@ -110,6 +183,12 @@ inline fn Machine.enter(
   function: u32,
   first_argument: u32,
 ) -> Stop? {
+  proved require @is_running(program) and program.code[@next] == :call(to, function, first_argument)
+  claim never panics
+  claim @is_running(program) and result is none | some(:ended(_))
+  claim @steps_left <= old @steps_left and @choice_count == old @choice_count
+  claim @held(program) + @space_left == old (@held(program) + @space_left)
+
   callee = program.functions[function]
   if callee.registers.size > @steps_left { return :ended(:out_of_steps) }
   if callee.registers.size > @space_left { return fault(program, @next, :out_of_space) }
@@ -138,11 +217,33 @@ inline fn Machine.enter(
 // The inner loop. It returns none at a call or a return, with its step paid and `@next` still at
 // it.
 inline fn Machine.run_frame(edit self, program: Program, edit example: List<Int>) -> Stop? {
+  proved require @is_running(program)
+  claim never panics
+  claim terminates
+  claim @is_running(program) and @steps_left <= old @steps_left
+  claim @held(program) + example.size + @space_left
+    == old (@held(program) + example.size + @space_left)
+  claim @choice_count == old @choice_count and (old example).is_prefix_of(example)
+  claim if result is none {
+    0 <= @steps_left < old @steps_left and program.code[@next] is :call(_, _, _) | :leave(_)
+  }
+
+  claim if result is some(:draw(limit)) { @is_waiting(program, limit) }
+  claim if program.suits(:check) { result is not some(:draw(_)) and example == old example }
+
+  spec running = program.functions[@frames[@frames.size - 1].function]
   base = @base()
   code = program.code[..]
   edit r = @registers[base..]
   var next = Int(@next), steps_left = @steps_left, stop: Stop? = none
   loop {
+    invariant running.entry <= next < running.end and steps_left <= old @steps_left and stop is none
+    invariant @memory.size + example.size + @space_left
+      == old (@memory.size + example.size + @space_left)
+    invariant (old example).is_prefix_of(example)
+    invariant if program.suits(:check) { example == old example }
+    decreases max(steps_left, 0)
+
     if steps_left <= 0 {
       stop = :ended(:out_of_steps)
       break

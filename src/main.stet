@@ -59,7 +59,7 @@ fn read_subject(generator_file: cli.File, check_file: cli.File, step_limit: Int)
   (generator, generator_source) = read_program(generator_file, :generator)
   (check, check_source) = read_program(check_file, :check)
   Subject {
-    property: Property { generator, check, step_limit },
+    property: Property(generator, check, step_limit),
     generator: generator_source,
     check: check_source,
   }

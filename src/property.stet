@@ -1,13 +1,28 @@
 // A generator and a check, and what happens when one's example is given to the other.
 import ./bytecode { Program }
+import ./generation { Generation }
 import ./machine { Ending, Machine, Problem, Space, max_space }
 import ./tapes { Choice }
 
-pub data Property {
-  generator: Program,
-  check: Program,
-  step_limit: Int,           // The generator and the check each get this many steps in each run.
-  space: Space = max_space,  // They each get this much too. Only tests make it smaller.
+pub type Property {
+  pub readonly generator: Program,
+  pub readonly check: Program,
+
+  // The generator and the check each get this many steps, and this much space, in each run.
+  pub readonly step_limit: Int,
+  pub readonly space: Space,
+}
+  claim @generator.is_valid() and @check.is_valid() and @check.suits(:check)
+
+pub fn Property.new(
+  take generator: Program,
+  take check: Program,
+  step_limit: Int,
+  space: Space = max_space,
+) -> Property {
+  proved require generator.is_valid() and check.is_valid() and check.suits(:check)
+
+  Property { generator, check, step_limit, space }
 }
 
 // Two runs fail the same check if their Failures are equal. A check that runs out of steps has no
@@ -23,44 +38,23 @@ pub type Outcome =
 
 pub data Run { tape: List<Choice>, example: List<Int>, outcome: Outcome }
 
-// Runs a generator on from where it is to its end. `choose` is given the machine that's waiting at
-// each draw, the example's size so far, and the draw's limit.
-pub fn Property.generate<E>(
-  self,
-  edit generator: Machine,
-  edit example: List<Int>,
-  choose: fn(Machine, Size, Choice) -> Choice fails E,
-) -> Ending {
-  loop {
-    match generator.run(@generator, edit example) {
-      :draw(limit) => {
-        choice = choose(generator, example.size, limit)
-        generator.choose(@generator, choice)
-      }
-      :ended(ending) => return ending
-    }
-  }
-}
-
-// Runs the generator from the start and then the check. `choose` is given each draw's position on
-// the tape and its limit.
-pub fn Property.run(self, choose: fn(Size, Choice) -> Choice) -> Run {
-  var generator = Machine(@generator, @step_limit, @space)
-  var tape = List<Choice>(), example = List<Int>()
-  ending = @generate(edit generator, edit example, (_, _, limit) => {
-    choice = choose(tape.size, limit)
-    tape.push(choice)
-    choice
-  })
-
-  outcome = @judge(ending, edit example)
-  Run { tape, example, outcome }
-}
+pub fn Property.new_generator(self) -> Machine { Machine(@generator, @step_limit, @space) }
 
 // A full replay. The result's tape has the choices that were really made, so it equals `tape` only
 // if that fits the generator.
 pub fn Property.replay(self, tape: [Choice]) -> Run {
-  @run((position, limit) => fitted_choice(tape, position, limit))
+  // No generator, check or tape crashes a run or hangs it.
+  claim never panics
+  claim terminates
+
+  var generation = Generation(self)
+  while generation.stop is :draw(limit) {
+    decreases generation.machine.steps_left
+
+    generation.choose(fitted_choice(tape, generation.tape.size, limit))
+  }
+
+  generation.finish()
 }
 
 // After an edit, a choice may be read by a draw that it wasn't made for. So one that's too large is

@@ -1,4 +1,5 @@
 // A run, with the call that made each of its choices and saved states to resume it from.
+import ./generation { Generation }
 import ./machine { Machine, Space }
 import ./property { Property, Run, fitted_choice }
 import ./tapes { Choice }
@@ -23,19 +24,20 @@ data Save {
 }
 
 pub type Recording {
+  property: Property,
   pub readonly run: Run,
   pub readonly draws: List<Draw> = [],  // One for each choice.
   pub readonly calls: List<Call> = [],  // In the order that they began. Each made a choice.
   saves: List<Save>,                    // In order, beginning with the generator's start.
 }
+  claim every save in @saves { save.generator.is_running(@property.generator) }
 
 pub fn Recording.new(property: Property, run: Run) -> Recording {
   claim result.run == run
 
-  generator = Machine(property.generator, property.step_limit, property.space)
-  start = Save { generator, example_size: 0, space_left: property.space }
-  var recording = Recording { run, saves: [start] }
-  recording.record_from_last_save(property)
+  start = Save { generator: property.new_generator(), example_size: 0, space_left: property.space }
+  var recording = Recording { property, run, saves: [start] }
+  recording.record_from_last_save()
   recording
 }
 
@@ -50,26 +52,25 @@ pub data Resumed {
   steps_skipped: Int,
 }
 
-data TooLong {}
-
 // Gives the result of `property.replay(edited)`, but starts from the nearest save.
-pub fn Recording.resume(self, property: Property, edited: [Choice]) -> Resumed {
+pub fn Recording.resume(self, edited: [Choice]) -> Resumed {
   save = @saves[@nearest_save(edited)]
-  steps_skipped = property.step_limit - save.generator.steps_left
-  var generator = copy save.generator
-  var tape = start_of(@run.tape, generator.choice_count)
-  var example = start_of(@run.example, save.example_size)
-  ending = property.generate(edit generator, edit example, (_, _, limit) => {
-    if tape.size == @run.tape.size { fail TooLong {} }
-    choice = fitted_choice(edited, tape.size, limit)
-    tape.push(choice)
-    choice
-  }) catch _ {
-    return Resumed { run: none, steps_skipped }
+  steps_skipped = @property.step_limit - save.generator.steps_left
+  var generation = save.restore(@property, @run)
+  while generation.stop is :draw(limit) {
+    if generation.tape.size == @run.tape.size { return Resumed { run: none, steps_skipped } }
+    generation.choose(fitted_choice(edited, generation.tape.size, limit))
   }
 
-  outcome = property.judge(ending, edit example)
-  Resumed { run: Run { tape, example, outcome }, steps_skipped }
+  Resumed { run: generation.finish(), steps_skipped }
+}
+
+fn Save.restore(self, property: read Property, run: Run) -> Generation {
+  from property
+  proved require @generator.is_running(property.generator)
+
+  tape = start_of(run.tape, @generator.choice_count)
+  Generation.resume(property, @generator, tape, start_of(run.example, @example_size))
 }
 
 // Copies the first items, with room for as many as there were.
@@ -82,7 +83,7 @@ fn start_of<T: Copy>(items: [T], count: Size) -> List<T> {
 
 // Makes this a recording of another run, keeping what came before their nearest save. Most edits
 // are thrown away, so it's cheaper to run a kept one again than to record each as it's tried.
-pub fn Recording.switch_to(edit self, property: Property, take run: Run) {
+pub fn Recording.switch_to(edit self, take run: Run) {
   claim @run == old run
 
   nearest = @nearest_save(run.tape)
@@ -91,26 +92,27 @@ pub fn Recording.switch_to(edit self, property: Property, take run: Run) {
   @draws.truncate(position)
   @calls.truncate(@calls.partition_point(call => call.start < position))
   @run = run
-  @record_from_last_save(property)
+  @record_from_last_save()
 }
 
-fn Recording.record_from_last_save(edit self, property: Property) {
+fn Recording.record_from_last_save(edit self) {
   save = @saves[@saves.size - 1]
-  var generator = copy save.generator, example = start_of(@run.example, save.example_size)
-  var steps_at_save = generator.steps_left, space_left = save.space_left
-  _ = property.generate(edit generator, edit example, (waiting, example_size, limit) => {
+  var generation = save.restore(@property, @run)
+  var steps_at_save = save.generator.steps_left, space_left = save.space_left
+  while generation.stop is :draw(limit) {
+    waiting = generation.machine
     cost = waiting.footprint() + save_spacing
     if cost <= steps_at_save - waiting.steps_left and cost <= space_left {
       space_left -= cost
-      @saves.push(Save { generator: waiting, example_size, space_left })
+      @saves.push(Save { generator: waiting, example_size: generation.example.size, space_left })
       steps_at_save = waiting.steps_left
     }
 
-    @add_draw(waiting, waiting.line(property.generator), limit)
-    @run.tape[waiting.choice_count]
-  })
+    add_draw(edit @draws, edit @calls, waiting, waiting.line(@property.generator), limit)
+    generation.choose(fitted_choice(@run.tape, generation.tape.size, limit))
+  }
 
-  _ = @end_calls(0)
+  _ = end_calls(@draws, edit @calls, 0)
 }
 
 // The index just past a call and all the calls inside it.
@@ -140,29 +142,35 @@ pub fn Recording.recursive_call(self, outer: Size, from: Size, skipping: Int = 0
 
 // The machine doesn't report calls, since most runs aren't recorded. They're worked out from its
 // frames at each draw: a frame is new if it began after the last choice.
-fn Recording.add_draw(edit self, generator: Machine, line: Int, limit: Choice) {
-  position = @draws.size
+fn add_draw(
+  edit draws: List<Draw>,
+  edit calls: List<Call>,
+  generator: Machine,
+  line: Int,
+  limit: Choice,
+) {
+  position = draws.size
   frames = generator.frames[..]
   var old_frames = frames.size
   while old_frames > 0 and frames[old_frames - 1].first_choice == position { old_frames -= 1 }
 
-  var innermost = @end_calls(old_frames)
+  var innermost = end_calls(draws, edit calls, old_frames)
   for depth in old_frames..frames.size {
     function = frames[depth].function
-    @calls.push(Call { function, caller: innermost, depth, start: position, end: position })
-    innermost = @calls.size - 1
+    calls.push(Call { function, caller: innermost, depth, start: position, end: position })
+    innermost = calls.size - 1
   }
 
-  @draws.push(Draw { line, limit, call: innermost else panic("a draw is made by a call") })
+  draws.push(Draw { line, limit, call: innermost else panic("a draw is made by a call") })
 }
 
 // Ends the calls around the last choice that are at this depth or deeper, and returns the innermost
 // one that's left.
-fn Recording.end_calls(edit self, depth: Size) -> Size? {
-  var innermost = @draws.last()?.call
-  while innermost is some(index) and @calls[index].depth >= depth {
-    @calls[index].end = @draws.size
-    innermost = @calls[index].caller
+fn end_calls(draws: [Draw], edit calls: List<Call>, depth: Size) -> Size? {
+  var innermost = draws.last()?.call
+  while innermost is some(index) and calls[index].depth >= depth {
+    calls[index].end = draws.size
+    innermost = calls[index].caller
   }
 
   innermost

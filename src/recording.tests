@@ -52,11 +52,11 @@ fn compare_resumed_edits(edit rng: random.Rng) -> Int {
   for _ in 0..30 {
     edited = random_edit(edit rng, recording.run.tape)
     full = property.replay(edited)
-    resumed = recording.resume(property, edited)
+    resumed = recording.resume(edited)
     expect resumed.run == if full.tape.size <= recording.run.tape.size { some(full) } else { none }
     resumed_count += Int(resumed.steps_skipped > 0)
     if rng.below(4) == 0 {
-      recording.switch_to(property, full)
+      recording.switch_to(full)
       expect recording == Recording(property, full)
     }
   }
@@ -81,7 +81,7 @@ test "a resumed run runs out of steps just where a full replay does" {
   var outcomes = List<Outcome>()
   for step_limit in 250..330 {
     property = property_of(sample("list.gen"), "fn main", step_limit)
-    resumed = Recording(property, property.replay(tape)).resume(property, edited)
+    resumed = Recording(property, property.replay(tape)).resume(edited)
     expect resumed.run == property.replay(edited) and resumed.steps_skipped > 0
     outcomes.push_unique(property.replay(edited).outcome)
   }
@@ -92,7 +92,7 @@ test "a resumed run runs out of steps just where a full replay does" {
 test "slow work before a draw is skipped when that draw is edited" {
   generator = "fn main\nagain:\ni = i + 1\nif i < 1000 goto again\nx = draw 9\nemit x"
   property = property_of(generator, "fn main")
-  expect Recording(property, property.replay([5])).resume(property, [2])
+  expect Recording(property, property.replay([5])).resume([2])
     == Resumed { run: property.replay([2]), steps_skipped: 2000 }
 }
 
@@ -113,6 +113,6 @@ test "the saves fit in a run's space, however many steps it takes" {
   expect 500 < recording.saves.sum(save => save.generator.footprint()) <= 1000
 
   // An edit that's far past the last save is resumed from that one.
-  resumed = recording.resume(property, tape[..90])
+  resumed = recording.resume(tape[..90])
   expect resumed.run == property.replay(tape[..90]) and resumed.steps_skipped > 0
 }

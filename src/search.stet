@@ -1,5 +1,6 @@
 // Looks for a failure by giving the generator random choices.
 import random
+import ./generation { Generation }
 import ./property { Property, Run }
 import ./tapes { Choice }
 
@@ -38,18 +39,20 @@ const wide_limit = 256
 // Even choices from a wide range hardly ever hit an edge or repeat each other, which is where bugs
 // are. So every second run makes a quarter of its wide choices that way.
 fn random_run(property: Property, seed: Int, number: Int) -> Run {
-  var rng = random.stream(seed, number), earlier = List<Choice>()
-  property.run((_, limit) => {
-    if number % 2 == 0 or limit < wide_limit { return even_choice(edit rng, limit) }
-    choice = if rng.below(4) == 0 {
+  var rng = random.stream(seed, number), earlier = List<Choice>(), generation = Generation(property)
+  while generation.stop is :draw(limit) {
+    may_be_awkward = number % 2 == 1 and limit >= wide_limit
+    choice = if may_be_awkward and rng.below(4) == 0 {
       awkward_choice(edit rng, limit, earlier)
     } else {
       even_choice(edit rng, limit)
     }
 
-    earlier.push(choice)
-    choice
-  })
+    if may_be_awkward { earlier.push(choice) }
+    generation.choose(choice)
+  }
+
+  generation.finish()
 }
 
 fn even_choice(edit rng: random.Rng, limit: Choice) -> Choice {

@@ -15,7 +15,6 @@ pub data Effort {
 pub data OutOfEdits {}
 
 pub type Shrinker {
-  property: Property,
   edit_limit: Size,
   pub readonly original: Run,
   pub readonly best: Recording,
@@ -25,7 +24,7 @@ pub type Shrinker {
   claim @best.run.tape == @original.tape or precedes(@best.run.tape, @original.tape)
 
 pub fn Shrinker.new(property: Property, failure: Run, edit_limit: Size) -> Shrinker {
-  Shrinker { property, edit_limit, original: failure, best: Recording(property, failure) }
+  Shrinker { edit_limit, original: failure, best: Recording(property, failure) }
 }
 
 pub fn Shrinker.tape(self) -> [Choice] { @best.run.tape }
@@ -42,7 +41,7 @@ pub fn Shrinker.attempt(edit self, edited: [Choice]) -> Bool fails OutOfEdits {
   if not is_simpler(edited, @tape()) { return false }
   if @effort.tried >= @edit_limit { fail OutOfEdits {} }
 
-  resumed = @best.resume(@property, edited)
+  resumed = @best.resume(edited)
   @effort.tried += 1
   @effort.resumed += Int(resumed.steps_skipped > 0)
   @effort.steps_skipped += resumed.steps_skipped
@@ -50,6 +49,6 @@ pub fn Shrinker.attempt(edit self, edited: [Choice]) -> Bool fails OutOfEdits {
   run = take resumed.run else return false
   if run.outcome != @best.run.outcome or not is_simpler(run.tape, @tape()) { return false }
   @effort.kept += 1
-  @best.switch_to(@property, run)
+  @best.switch_to(run)
   true
 }
