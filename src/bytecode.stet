@@ -59,6 +59,7 @@ pub data Program {
 
 // What the assembler guarantees, and the machine relies on.
 pub spec fn Program.is_valid(self) -> Bool {
+  opaque
   counts = @functions.map(function => function.parameter_count)
   @main < @functions.size
     and @lines.size == @code.size

@@ -1,5 +1,5 @@
 // One run of a generator, taken a draw at a time.
-import ./machine { Machine, Stop, max_space }
+import ./machine { Machine, Paused, Stop }
 import ./property { Property, Run }
 import ./tapes { Choice }
 
@@ -11,9 +11,7 @@ pub type Generation {
   pub readonly example: List<Int>,
   pub readonly stop: Stop,
 }
-  claim if @stop is :draw(limit) {
-    @machine.is_running(@property.generator) and @machine.is_waiting(@property.generator, limit)
-  }
+  claim @property.state_after(@tape) == Paused { machine: @machine, example: @example, stop: @stop }
 
 pub fn Generation.new(property: read Property) -> Generation {
   Generation.resume(property, property.new_generator(), [], [])
@@ -26,7 +24,11 @@ pub fn Generation.resume(
   take tape: List<Choice>,
   take example: List<Int>,
 ) -> Generation {
-  proved require machine.is_running(property.generator)
+  proved require machine == property.new_generator() and tape.is_empty() and example.is_empty()
+    or property.state_after(tape) is some(state)
+      and state.stop is :draw(_)
+      and state.machine == machine
+      and state.example == example
 
   stop = machine.run(property.generator, edit example)
   Generation { property, machine, tape, example, stop }
@@ -36,6 +38,7 @@ pub fn Generation.resume(
 pub fn Generation.choose(edit self, choice: Choice) {
   // A generator is never given a choice that's over its draw's limit.
   proved require @stop is :draw(limit) and choice <= limit
+  claim @tape == old @tape + [choice] and @property == old @property
 
   @tape.push(choice)
   @machine.choose(@property.generator, choice)
@@ -44,6 +47,9 @@ pub fn Generation.choose(edit self, choice: Choice) {
 
 // Gives the example to the check.
 pub fn Generation.finish(take self) -> Run {
+  proved require @stop is :ended(_)
+  claim @property.makes(result) and result.tape == @tape
+
   :ended(ending) = @stop else panic("the generator has ended")
   var example = take @example
   outcome = @property.judge(ending, edit example)

@@ -51,6 +51,7 @@ pub type Machine {
 // It's partway through this program: each frame has its function's registers, and a place in its
 // function to go on from.
 pub spec fn Machine.is_running(self, program: Program) -> Bool {
+  opaque
   frames = @frames
   program.is_valid()
     and frames.size > 0
@@ -123,7 +124,18 @@ pub fn Machine.run(edit self, program: Program, edit example: List<Int>) -> Stop
   claim if result is :draw(limit) { @is_running(program) and @is_waiting(program, limit) }
   claim if program.suits(:check) { result is :ended(_) and example == old example }
 
+  // One that's waiting at a draw stays as it is, which is why a saved one can be run again.
+  claim every limit: Choice {
+    if (old self).is_waiting(program, limit) {
+      result == :draw(limit) and self == old self and example == old example
+    }
+  }
+
   loop {
+    invariant every limit: Choice {
+      if (old self).is_waiting(program, limit) { self == old self and example == old example }
+    }
+
     invariant @is_running(program) and @steps_left <= old @steps_left
     invariant @held(program) + example.size + @space_left
       <= old (@held(program) + example.size + @space_left)
@@ -149,6 +161,30 @@ pub fn Machine.run(edit self, program: Program, edit example: List<Int>) -> Stop
       else => panic("only a call or a return leaves a frame")
     }
   }
+}
+
+// A machine that has run as far as it can.
+pub data Paused { machine: Machine, example: List<Int>, stop: Stop }
+
+// These are `run` and `choose` on copies, since a claim can't call what edits a value. To a proof,
+// the result is none if the call doesn't return.
+pub fn Machine.after_run(take self, program: Program, take example: List<Int>) -> Paused? {
+  proved require @is_running(program)
+
+  stop = @run(program, edit example)
+  Paused { machine: self, example, stop }
+}
+
+pub fn Paused.after_choice(take self, program: Program, choice: Choice) -> Paused? {
+  proved require @is_ready(program) and @stop is :draw(_)
+
+  @machine.choose(program, choice)
+  @machine.after_run(program, @example)
+}
+
+pub spec fn Paused.is_ready(self, program: Program) -> Bool {
+  :draw(limit) = @stop else return true
+  @machine.is_running(program) and @machine.is_waiting(program, limit)
 }
 
 // Carries out the draw at which `run` stopped.
@@ -230,6 +266,11 @@ inline fn Machine.run_frame(edit self, program: Program, edit example: List<Int>
 
   claim if result is some(:draw(limit)) { @is_waiting(program, limit) }
   claim if program.suits(:check) { result is not some(:draw(_)) and example == old example }
+  claim every limit: Choice {
+    if (old self).is_waiting(program, limit) {
+      result == :draw(limit) and self == old self and example == old example
+    }
+  }
 
   spec running = program.functions[@frames[@frames.size - 1].function]
   base = @base()
@@ -242,6 +283,17 @@ inline fn Machine.run_frame(edit self, program: Program, edit example: List<Int>
       == old (@memory.size + example.size + @space_left)
     invariant (old example).is_prefix_of(example)
     invariant if program.suits(:check) { example == old example }
+    invariant every limit: Choice {
+      if (old self).is_waiting(program, limit) {
+        next == old @next
+          and steps_left == old @steps_left
+          and r == (old @registers)[base..]
+          and @memory == old @memory
+          and @space_left == old @space_left
+          and example == old example
+      }
+    }
+
     decreases max(steps_left, 0)
 
     if steps_left <= 0 {

@@ -71,6 +71,8 @@ const max_tape_bytes = 20 * max_space
 // Replays a tape that the user gave. One that doesn't fit was probably made by another generator,
 // so it's refused and not repaired.
 fn replay_argument(property: Property, argument: Str) -> Run {
+  claim if succeeds { property.makes(result) }
+
   text: Text = if argument == "-" { io.read_stdin(max_tape_bytes).utf8_lossy() } else { argument }
   tape = tapes.parse(text) else fail Refusal { message: "expected a tape such as 3,0,12 or empty" }
   run = property.replay(tape)
@@ -89,6 +91,8 @@ fn replay_argument(property: Property, argument: Str) -> Run {
 }
 
 fn report_run(subject: Subject, run: Run, heading: Str, shows_calls: Bool) -> Report {
+  proved require subject.property.makes(run)
+
   var text = heading + subject.describe(run)
   if shows_calls { text.add(subject.describe_calls(run)) }
   Report { text, exit_code: exit_code(run.outcome) }
@@ -96,6 +100,8 @@ fn report_run(subject: Subject, run: Run, heading: Str, shows_calls: Bool) -> Re
 
 // Shrinks the run first, if it failed the check.
 fn report_simplest(subject: Subject, run: Run, heading: Str, options: Options) -> Report {
+  proved require subject.property.makes(run)
+
   if run.outcome is not :failed(_) { return report_run(subject, run, heading, options.calls) }
   shrunk = shrink.shrink(subject.property, run, options.edits)
   report_run(subject, shrunk.run, heading + report.describe_shrinking(run, shrunk), options.calls)

@@ -1,7 +1,7 @@
 // A generator and a check, and what happens when one's example is given to the other.
 import ./bytecode { Program }
 import ./generation { Generation }
-import ./machine { Ending, Machine, Problem, Space, max_space }
+import ./machine { Ending, Machine, Paused, Problem, Space, max_space }
 import ./tapes { Choice }
 
 pub type Property {
@@ -25,6 +25,43 @@ pub fn Property.new(
   Property { generator, check, step_limit, space }
 }
 
+// Where the generator gets to from its start, if its draws are given these choices. It's none if it
+// ends before the last of them, or if one is over its draw's limit.
+pub spec fn Property.state_after(self, choices: [Choice]) -> Paused? {
+  claim if result is some(state) {
+    state.is_ready(@generator) and state.machine.choice_count == choices.size
+  }
+
+  choice = choices.last() else return @new_generator().after_run(@generator, [])
+  before = try @state_after(choices[..choices.size - 1])
+  if before.stop is :draw(limit) and choice <= limit {
+    before.after_choice(@generator, choice)
+  } else {
+    none
+  }
+}
+
+// On the way to any state, the generator waited for each choice, with the start of that example.
+pub proof fn passes_through(property: Property, choices: [Choice], count: Int) {
+  require property.state_after(choices) is not none, 0 <= count <= choices.size
+  claim property.state_after(choices) is some(last)
+    and property.state_after(choices[..count]) is some(earlier)
+    and earlier.example.is_prefix_of(last.example)
+    and (count == choices.size or earlier.stop is :draw(limit) and choices[count] <= limit)
+
+  if count < choices.size { passes_through(property, choices[..choices.size - 1], count) }
+}
+
+// The generator really makes this example from exactly this tape, and the check has this outcome.
+pub spec fn Property.makes(self, run: Run) -> Bool {
+  opaque
+  state = @state_after(run.tape) else return false
+  state.stop is :ended(ending)
+    and state.example == run.example
+    and @verdict(ending, run.example) is some(outcome)
+    and outcome == run.outcome
+}
+
 // Two runs fail the same check if their Failures are equal. A check that runs out of steps has no
 // line, since it's chance where in a loop that happens.
 pub type Failure = fault(Problem, line: Int) | out_of_steps
@@ -46,6 +83,7 @@ pub fn Property.replay(self, tape: [Choice]) -> Run {
   // No generator, check or tape crashes a run or hangs it.
   claim never panics
   claim terminates
+  claim @makes(result)
 
   var generation = Generation(self)
   while generation.stop is :draw(limit) {
@@ -85,4 +123,9 @@ pub fn Property.judge(self, generator_ending: Ending, edit example: List<Int>) -
     :out_of_steps => :failed(:out_of_steps)
     :fault(problem, line) => :failed(:fault(problem, line))
   }
+}
+
+// This is `judge` on a copy, for claims to call.
+pub fn Property.verdict(self, generator_ending: Ending, take example: List<Int>) -> Outcome? {
+  @judge(generator_ending, edit example)
 }

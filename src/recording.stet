@@ -1,7 +1,7 @@
 // A run, with the call that made each of its choices and saved states to resume it from.
 import ./generation { Generation }
 import ./machine { Machine, Space }
-import ./property { Property, Run, fitted_choice }
+import ./property { Property, Run, fitted_choice, passes_through }
 import ./tapes { Choice }
 
 // A state is saved once the steps since the last one exceed its size by this much. So saving costs
@@ -24,17 +24,37 @@ data Save {
 }
 
 pub type Recording {
-  property: Property,
+  pub readonly property: Property,
   pub readonly run: Run,
   pub readonly draws: List<Draw> = [],  // One for each choice.
   pub readonly calls: List<Call> = [],  // In the order that they began. Each made a choice.
   saves: List<Save>,                    // In order, beginning with the generator's start.
 }
-  claim every save in @saves { save.generator.is_running(@property.generator) }
+  claim @property.makes(@run)
+  claim every save in @saves { save.is_on_the_way(@property, @run.tape) }
+  claim @saves.size > 0 and @saves[0].generator.choice_count == 0
+  claim every later in 0..@saves.size {
+    every earlier in 0..later {
+      @saves[earlier].generator.choice_count <= @saves[later].generator.choice_count
+    }
+  }
+
+// It's the generator's start, or the very state that the tape's first choices lead to.
+spec fn Save.is_on_the_way(self, property: Property, tape: [Choice]) -> Bool {
+  opaque
+  if @generator == property.new_generator() and @example_size == 0 { return true }
+  @generator.choice_count <= tape.size
+    and property.state_after(tape[..@generator.choice_count]) is some(state)
+    and state.stop is :draw(_)
+    and state.machine == @generator
+    and state.example.size == @example_size
+}
 
 pub fn Recording.new(property: Property, run: Run) -> Recording {
-  claim result.run == run
+  proved require property.makes(run)
+  claim result.run == run and result.property == property
 
+  proof passes_through(property, run.tape, 0)
   start = Save { generator: property.new_generator(), example_size: 0, space_left: property.space }
   var recording = Recording { property, run, saves: [start] }
   recording.record_from_last_save()
@@ -43,6 +63,9 @@ pub fn Recording.new(property: Property, run: Run) -> Recording {
 
 // The last save that depends only on choices which this tape shares with the recorded one.
 fn Recording.nearest_save(self, tape: [Choice]) -> Size {
+  claim result < @saves.size
+  claim @run.tape[..@saves[result].generator.choice_count].is_prefix_of(tape)
+
   unchanged = tape.common_prefix(@run.tape).size
   @saves.partition_point(save => save.generator.choice_count <= unchanged) - 1
 }
@@ -54,6 +77,8 @@ pub data Resumed {
 
 // Gives the result of `property.replay(edited)`, but starts from the nearest save.
 pub fn Recording.resume(self, edited: [Choice]) -> Resumed {
+  claim if result.run is some(run) { @property.makes(run) }
+
   save = @saves[@nearest_save(edited)]
   steps_skipped = @property.step_limit - save.generator.steps_left
   var generation = save.restore(@property, @run)
@@ -67,14 +92,18 @@ pub fn Recording.resume(self, edited: [Choice]) -> Resumed {
 
 fn Save.restore(self, property: read Property, run: Run) -> Generation {
   from property
-  proved require @generator.is_running(property.generator)
+  proved require property.makes(run) and @is_on_the_way(property, run.tape)
+  claim result.property == property and result.tape == run.tape[..@generator.choice_count]
 
+  proof passes_through(property, run.tape, @generator.choice_count)
   tape = start_of(run.tape, @generator.choice_count)
   Generation.resume(property, @generator, tape, start_of(run.example, @example_size))
 }
 
 // Copies the first items, with room for as many as there were.
 fn start_of<T: Copy>(items: [T], count: Size) -> List<T> {
+  require count <= items.size
+
   var start = List<T>()
   start.reserve(items.size)
   start.extend(items[..count])
@@ -84,7 +113,8 @@ fn start_of<T: Copy>(items: [T], count: Size) -> List<T> {
 // Makes this a recording of another run, keeping what came before their nearest save. Most edits
 // are thrown away, so it's cheaper to run a kept one again than to record each as it's tried.
 pub fn Recording.switch_to(edit self, take run: Run) {
-  claim @run == old run
+  proved require @property.makes(run)
+  claim @run == old run and @property == old @property
 
   nearest = @nearest_save(run.tape)
   position = @saves[nearest].generator.choice_count
@@ -100,16 +130,25 @@ fn Recording.record_from_last_save(edit self) {
   var generation = save.restore(@property, @run)
   var steps_at_save = save.generator.steps_left, space_left = save.space_left
   while generation.stop is :draw(limit) {
+    invariant generation.property == @property
+    invariant generation.tape.is_prefix_of(@run.tape)
+    invariant every each in @saves {
+      each.is_on_the_way(@property, @run.tape)
+        and each.generator.choice_count <= generation.tape.size
+    }
+
+    proof passes_through(@property, @run.tape, generation.tape.size)
     waiting = generation.machine
     cost = waiting.footprint() + save_spacing
     if cost <= steps_at_save - waiting.steps_left and cost <= space_left {
       space_left -= cost
       @saves.push(Save { generator: waiting, example_size: generation.example.size, space_left })
+      prove @saves[@saves.size - 1].is_on_the_way(@property, @run.tape)
       steps_at_save = waiting.steps_left
     }
 
     add_draw(edit @draws, edit @calls, waiting, waiting.line(@property.generator), limit)
-    generation.choose(fitted_choice(@run.tape, generation.tape.size, limit))
+    generation.choose(@run.tape[generation.tape.size])
   }
 
   _ = end_calls(@draws, edit @calls, 0)

@@ -14,6 +14,9 @@ pub data Subject { property: Property, generator: Source, check: Source }
 
 // The outcome, the example and the tape, each on a line of its own.
 pub fn Subject.describe(self, run: Run) -> Text {
+  // No example is shown unless the generator makes it from this tape, with this outcome.
+  proved require @property.makes(run)
+
   steps = @property.step_limit.with_noun("step")
   outcome: Text = match run.outcome {
     :passed => "passed"
@@ -30,6 +33,8 @@ pub fn Subject.describe(self, run: Run) -> Text {
 
 // Lists a tape's choices, each indented under the call that made it.
 pub fn Subject.describe_calls(self, run: Run) -> Text {
+  proved require @property.makes(run)
+
   recording = Recording(@property, run)
   var text = "calls:\n", next_call = 0
   for position, draw in recording.draws {

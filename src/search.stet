@@ -14,6 +14,8 @@ pub data Search {
 pub fn search(property: Property, seed: Int, run_count: Int) -> Search {
   require run_count >= 0
 
+  claim if result.found is some(run) { property.makes(run) }
+
   // It only comes back with nothing once it has made every run.
   claim if result.found is none {
     result.passed + result.discarded + result.unfinished == run_count

@@ -12,6 +12,8 @@ pub data Shrunk {
 }
 
 pub fn shrink(property: Property, failure: Run, edit_limit: Size) -> Shrunk {
+  proved require property.makes(failure)
+  claim property.makes(result.run)
   claim result.run.outcome == failure.outcome
   claim result.run.tape == failure.tape or precedes(result.run.tape, failure.tape)
   claim result.run == property.replay(result.run.tape)

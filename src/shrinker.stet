@@ -22,8 +22,11 @@ pub type Shrinker {
 }
   claim @best.run.outcome == @original.outcome
   claim @best.run.tape == @original.tape or precedes(@best.run.tape, @original.tape)
+  claim every method { @best.property == old @best.property }
 
 pub fn Shrinker.new(property: Property, failure: Run, edit_limit: Size) -> Shrinker {
+  proved require property.makes(failure)
+
   Shrinker { edit_limit, original: failure, best: Recording(property, failure) }
 }
 
@@ -47,6 +50,7 @@ pub fn Shrinker.attempt(edit self, edited: [Choice]) -> Bool fails OutOfEdits {
   @effort.steps_skipped += resumed.steps_skipped
 
   run = take resumed.run else return false
+  prove @best.property.makes(run)
   if run.outcome != @best.run.outcome or not is_simpler(run.tape, @tape()) { return false }
   @effort.kept += 1
   @best.switch_to(run)
