@@ -41,17 +41,6 @@ pub spec fn Property.state_after(self, choices: [Choice]) -> Paused? {
   }
 }
 
-// On the way to any state, the generator waited for each choice, with the start of that example.
-pub proof fn passes_through(property: Property, choices: [Choice], count: Int) {
-  require property.state_after(choices) is not none, 0 <= count <= choices.size
-  claim property.state_after(choices) is some(last)
-    and property.state_after(choices[..count]) is some(earlier)
-    and earlier.example.is_prefix_of(last.example)
-    and (count == choices.size or earlier.stop is :draw(limit) and choices[count] <= limit)
-
-  if count < choices.size { passes_through(property, choices[..choices.size - 1], count) }
-}
-
 // The generator really makes this example from exactly this tape, and the check has this outcome.
 pub spec fn Property.makes(self, run: Run) -> Bool {
   opaque
@@ -60,6 +49,18 @@ pub spec fn Property.makes(self, run: Run) -> Bool {
     and state.example == run.example
     and @verdict(ending, run.example) is some(outcome)
     and outcome == run.outcome
+}
+
+// Each choice that was made is the offered one, fitted to the limit of the draw that took it.
+pub spec fn Property.fits(self, offered: [Choice], made: [Choice]) -> Bool {
+  every at in 0..made.size { @is_fitted(offered, made, at) }
+}
+
+pub spec fn Property.is_fitted(self, offered: [Choice], made: [Choice], at: Int) -> Bool {
+  0 <= at < made.size
+    and @state_after(made[..at]) is some(state)
+    and state.stop is :draw(limit)
+    and made[at] == min(offered.get(at) else 0, limit)
 }
 
 // Two runs fail the same check if their Failures are equal. A check that runs out of steps has no
@@ -83,10 +84,11 @@ pub fn Property.replay(self, tape: [Choice]) -> Run {
   // No generator, check or tape crashes a run or hangs it.
   claim never panics
   claim terminates
-  claim @makes(result)
+  claim @makes(result) and @fits(tape, result.tape)
 
   var generation = Generation(self)
   while generation.stop is :draw(limit) {
+    invariant generation.property == self and @fits(tape, generation.tape)
     decreases generation.machine.steps_left
 
     generation.choose(fitted_choice(tape, generation.tape.size, limit))

@@ -1,7 +1,8 @@
 // A run, with the call that made each of its choices and saved states to resume it from.
 import ./generation { Generation }
 import ./machine { Machine, Space }
-import ./property { Property, Run, fitted_choice, passes_through }
+import ./property { Property, Run, fitted_choice }
+import ./replaying { is_partway, passes_through }
 import ./tapes { Choice }
 
 // A state is saved once the steps since the last one exceed its size by this much. So saving costs
@@ -79,14 +80,29 @@ pub data Resumed {
 pub fn Recording.resume(self, edited: [Choice]) -> Resumed {
   claim if result.run is some(run) { @property.makes(run) }
 
+  // Resuming gives exactly the result of a full replay, unless that has a longer tape.
+  spec full = @property.replay(edited)
+  claim if full.tape.size <= @run.tape.size { result.run == full } else { result.run is none }
+
   save = @saves[@nearest_save(edited)]
   steps_skipped = @property.step_limit - save.generator.steps_left
   var generation = save.restore(@property, @run)
+  prove every at in 0..generation.tape.size {
+    @property.is_fitted(edited, generation.tape, at)
+  } by {
+    passes_through(@property, generation.tape, at)
+  }
+
   while generation.stop is :draw(limit) {
+    invariant generation.property == @property and @property.fits(edited, generation.tape)
+    invariant generation.tape.size <= @run.tape.size
+
+    proof is_partway(@property, edited, generation.tape)
     if generation.tape.size == @run.tape.size { return Resumed { run: none, steps_skipped } }
     generation.choose(fitted_choice(edited, generation.tape.size, limit))
   }
 
+  proof is_partway(@property, edited, generation.tape)
   Resumed { run: generation.finish(), steps_skipped }
 }
 

@@ -41,6 +41,17 @@ pub fn Shrinker.attempt(edit self, edited: [Choice]) -> Bool fails OutOfEdits {
     @best.run == old @best.run
   }
 
+  // No good edit is dropped: it's judged just as its full replay would be.
+  spec full = (old @best.property).replay(edited)
+  claim if succeeds {
+    result
+      == (precedes(edited, old @best.run.tape)
+        and precedes(full.tape, old @best.run.tape)
+        and full.outcome == @original.outcome)
+  }
+
+  claim if succeeds and result { @best.run == full }
+
   if not is_simpler(edited, @tape()) { return false }
   if @effort.tried >= @edit_limit { fail OutOfEdits {} }
 
