@@ -2,6 +2,7 @@
 import random
 import ./generation { Generation }
 import ./property { Property, Run }
+import ./replaying { tape_replays }
 import ./tapes { Choice }
 
 pub data Search {
@@ -14,7 +15,8 @@ pub data Search {
 pub fn search(property: Property, seed: Int, run_count: Int) -> Search {
   require run_count >= 0
 
-  claim if result.found is some(run) { property.makes(run) }
+  // What it finds comes from the generator, and its tape replays it.
+  claim if result.found is some(run) { property.makes(run) and property.replay(run.tape) == run }
 
   // It only comes back with nothing once it has made every run.
   claim if result.found is none {
@@ -24,6 +26,7 @@ pub fn search(property: Property, seed: Int, run_count: Int) -> Search {
   var tally = Search {}
   for number in 0..run_count {
     run = random_run(property, seed, number)
+    proof tape_replays(property, run)
     match run.outcome {
       :passed => tally.passed += 1
       :discarded => tally.discarded += 1

@@ -2,6 +2,7 @@
 import ./deleting
 import ./lowering
 import ./property { Property, Run }
+import ./replaying { tape_replays }
 import ./shrinker { Effort, Shrinker }
 import ./tapes { precedes }
 
@@ -21,11 +22,7 @@ pub fn shrink(property: Property, failure: Run, edit_limit: Size) -> Shrunk {
   var shrinker = Shrinker(property, failure, edit_limit), is_complete = true
   edit_until_stuck(edit shrinker) catch _ { is_complete = false }
 
-  // The edits were tried from saved states. What's reported mustn't depend on those being right.
-  if property.replay(shrinker.tape()) != shrinker.best.run {
-    panic("a full replay of the simplest tape gave another result")
-  }
-
+  proof tape_replays(property, shrinker.best.run)
   Shrunk { run: shrinker.best.run, effort: shrinker.effort, is_complete }
 }
 
