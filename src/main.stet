@@ -108,6 +108,11 @@ fn report_simplest(subject: Subject, run: Run, heading: Str, options: Options) -
 }
 
 fn run_search(subject: Subject, search_options: SearchOptions, options: Options) -> Report {
+  // A search succeeds just if an example passed, and nothing went wrong.
+  claim any search.search returned tally {
+    (result.exit_code == 0) == (tally.passed > 0 and tally.found is none)
+  }
+
   seed = search_options.seed else Random.below(1_000_000_000)
   tally = search.search(subject.property, seed, search_options.runs)
   summary = subject.describe_search(tally, seed)
@@ -117,6 +122,13 @@ fn run_search(subject: Subject, search_options: SearchOptions, options: Options)
 }
 
 fn run_command_line(options: Options) -> Report {
+  // No command succeeds unless the check has passed on one of the generator's examples.
+  claim if succeeds and result.exit_code == 0 {
+    any read_subject returned subject {
+      any run: Run { subject.property.is_pass(run) }
+    }
+  }
+
   match options.command {
     :run(generator, check, search_options) =>
       run_search(read_subject(generator, check, options.steps), search_options, options)
@@ -132,6 +144,11 @@ fn run_command_line(options: Options) -> Report {
 }
 
 fn main() -> u8 {
+  // Apart from --help, the exit code is only 0 if the report's is.
+  claim if result == 0 {
+    cli.read failed _ or any run_command_line returned made { made.exit_code == 0 }
+  }
+
   options = cli.read<Options>("whittle") catch e { return cli.report(e) }
   result = run_command_line(options) catch e {
     return match e {

@@ -51,6 +51,9 @@ pub spec fn Property.makes(self, run: Run) -> Bool {
     and outcome == run.outcome
 }
 
+// The check really passed on an example of the generator's.
+pub spec fn Property.is_pass(self, run: Run) -> Bool { @makes(run) and run.outcome is :passed }
+
 // Each choice that was made is the offered one, fitted to the limit of the draw that took it.
 pub spec fn Property.fits(self, offered: [Choice], made: [Choice]) -> Bool {
   every at in 0..made.size { @is_fitted(offered, made, at) }
@@ -110,6 +113,21 @@ pub fn fitted_choice(tape: [Choice], position: Size, limit: Choice) -> Choice {
 // Runs the check, if the generator finished its example. A check can't emit, so it leaves the
 // example as it is.
 pub fn Property.judge(self, generator_ending: Ending, edit example: List<Int>) -> Outcome {
+  claim example == old example
+
+  // An example passes only if the generator finished it, and the check then ran to its return.
+  spec checked = Machine(@check, @step_limit, @space).after_run(@check, old example)
+  claim if generator_ending is :returned {
+    checked is some(state) and state.stop is :ended(ending) and match ending {
+      :returned => result is :passed
+      :discarded => result is :discarded
+      :out_of_steps => result is :failed(:out_of_steps)
+      :fault(problem, line) => result == :failed(:fault(problem, line))
+    }
+  } else {
+    result is not :passed | :failed(_)
+  }
+
   match generator_ending {
     :returned => {}
     :discarded => return :discarded

@@ -1,7 +1,7 @@
 // Looks for a failure by giving the generator random choices.
 import random
 import ./generation { Generation }
-import ./property { Property, Run }
+import ./property { Outcome, Property, Run }
 import ./replaying { tape_replays }
 import ./tapes { Choice }
 
@@ -14,6 +14,8 @@ pub data Search {
 
 pub fn search(property: Property, seed: Int, run_count: Int) -> Search {
   require run_count >= 0
+  claim never panics
+  claim terminates
 
   // What it finds comes from the generator, and its tape replays it.
   claim if result.found is some(run) { property.makes(run) and property.replay(run.tape) == run }
@@ -23,8 +25,28 @@ pub fn search(property: Property, seed: Int, run_count: Int) -> Search {
     result.passed + result.discarded + result.unfinished == run_count
   }
 
+  // Each count is of the runs that had that outcome, and it stops at the first with any other.
+  spec made = result.passed + result.discarded + result.unfinished
+  claim result.counts(property, seed, made)
+  claim if result.found is some(run) {
+    made < run_count
+      and run == random_run(property, seed, made)
+      and run.outcome is :failed(_) | :generator_fault(_, _)
+  }
+
+  // It never says that anything passed when nothing was tested.
+  claim if result.passed > 0 {
+    any run: Run { property.is_pass(run) }
+  }
+
   var tally = Search {}
   for number in 0..run_count {
+    invariant tally.found is none and tally.passed + tally.discarded + tally.unfinished == number
+    invariant tally.counts(property, seed, number)
+    invariant if tally.passed > 0 {
+      any run: Run { property.is_pass(run) }
+    }
+
     run = random_run(property, seed, number)
     proof tape_replays(property, run)
     match run.outcome {
@@ -38,14 +60,34 @@ pub fn search(property: Property, seed: Int, run_count: Int) -> Search {
   tally
 }
 
+// The counts are those of the seed's first runs.
+spec fn Search.counts(self, property: Property, seed: Int, run_count: Int) -> Bool {
+  numbers = range_list(0, run_count)
+  @passed == numbers.count(number => outcome_of(property, seed, number) is some(:passed))
+    and @discarded
+      == numbers.count(number => outcome_of(property, seed, number) is some(:discarded))
+    and @unfinished
+      == numbers.count(number => outcome_of(property, seed, number) is some(:unfinished))
+}
+
+// This is for claims. To a proof, it's none if the run doesn't return.
+fn outcome_of(property: Property, seed: Int, number: Int) -> Outcome? {
+  random_run(property, seed, number).outcome
+}
+
 // A draw with a lower limit than this is always even, since generators use those as weighted coins.
 const wide_limit = 256
 
 // Even choices from a wide range hardly ever hit an edge or repeat each other, which is where bugs
 // are. So every second run makes a quarter of its wide choices that way.
 fn random_run(property: Property, seed: Int, number: Int) -> Run {
+  claim property.makes(result)
+
   var rng = random.stream(seed, number), earlier = List<Choice>(), generation = Generation(property)
   while generation.stop is :draw(limit) {
+    invariant generation.property == property
+    decreases generation.machine.steps_left
+
     may_be_awkward = number % 2 == 1 and limit >= wide_limit
     choice = if may_be_awkward and rng.below(4) == 0 {
       awkward_choice(edit rng, limit, earlier)
