@@ -10,6 +10,7 @@ import ./tapes { Choice }
 // first.
 pub const max_space = 20_000_000
 
+pub type Steps = Int where it >= 0
 pub type Space = Int where 0 <= it <= max_space
 
 pub table Problem  | text: Str {
@@ -40,7 +41,7 @@ pub data Frame {
 
 pub type Machine {
   pub readonly frames: List<Frame>,
-  pub readonly steps_left: Int,
+  pub readonly steps_left: Steps,
   pub readonly space_left: Space,
   pub readonly choice_count: Size = 0,
   registers: List<Int>,
@@ -58,6 +59,7 @@ pub spec fn Machine.is_running(self, program: Program) -> Bool {
     and frames[0].base == 0
     and frames[0].function == program.main
     and @held(program) + @space_left <= max_space
+    and (every frame in frames { frame.first_choice <= @choice_count })
     and frames[frames.size - 1].is_at(program, @next, @registers.size)
     and every depth in 1..frames.size {
       frame = frames[depth]
@@ -91,7 +93,7 @@ pub spec fn Machine.is_waiting(self, program: Program, limit: Int) -> Bool {
 }
 
 // Each instruction costs a step, and so does each register of a call and each cell allocated.
-pub fn Machine.new(program: Program, step_limit: Int, space: Space) -> Machine {
+pub fn Machine.new(program: Program, step_limit: Steps, space: Space) -> Machine {
   proved require program.is_valid()
   claim result.is_running(program) and result.held(program) == 0
 
@@ -141,7 +143,7 @@ pub fn Machine.run(edit self, program: Program, edit example: List<Int>) -> Stop
       <= old (@held(program) + example.size + @space_left)
     invariant @choice_count == old @choice_count and (old example).is_prefix_of(example)
     invariant if program.suits(:check) { example == old example }
-    decreases max(@steps_left, 0)
+    decreases @steps_left
 
     if @run_frame(program, edit example) is some(stop) { return stop }
     match program.code[@next] {
@@ -294,7 +296,7 @@ inline fn Machine.run_frame(edit self, program: Program, edit example: List<Int>
       }
     }
 
-    decreases max(steps_left, 0)
+    decreases steps_left
 
     if steps_left <= 0 {
       stop = :ended(:out_of_steps)

@@ -1,7 +1,7 @@
 // A generator and a check, and what happens when one's example is given to the other.
 import ./bytecode { Program }
 import ./generation { Generation }
-import ./machine { Ending, Machine, Paused, Problem, Space, max_space }
+import ./machine { Ending, Machine, Paused, Problem, Space, Steps, max_space }
 import ./tapes { Choice }
 
 pub type Property {
@@ -9,7 +9,7 @@ pub type Property {
   pub readonly check: Program,
 
   // The generator and the check each get this many steps, and this much space, in each run.
-  pub readonly step_limit: Int,
+  pub readonly step_limit: Steps,
   pub readonly space: Space,
 }
   claim @generator.is_valid() and @check.is_valid() and @check.suits(:check)
@@ -17,7 +17,7 @@ pub type Property {
 pub fn Property.new(
   take generator: Program,
   take check: Program,
-  step_limit: Int,
+  step_limit: Steps,
   space: Space = max_space,
 ) -> Property {
   proved require generator.is_valid() and check.is_valid() and check.suits(:check)
@@ -30,6 +30,11 @@ pub fn Property.new(
 pub spec fn Property.state_after(self, choices: [Choice]) -> Paused? {
   claim if result is some(state) {
     state.is_ready(@generator) and state.machine.choice_count == choices.size
+  }
+
+  // Its cells, registers, choices and items never take more than its space.
+  claim if result is some(state) {
+    state.machine.held(@generator) + state.example.size + state.machine.space_left <= @space
   }
 
   choice = choices.last() else return @new_generator().after_run(@generator, [])

@@ -33,12 +33,28 @@ pub type Recording {
 }
   claim @property.makes(@run)
   claim every save in @saves { save.is_on_the_way(@property, @run.tape) }
+  claim is_linked(@draws, @calls) and @draws.size <= @run.tape.size
+  claim every at, draw in @draws { @run.tape[at] <= draw.limit }
   claim @saves.size > 0 and @saves[0].generator.choice_count == 0
   claim every later in 0..@saves.size {
     every earlier in 0..later {
       @saves[earlier].generator.choice_count <= @saves[later].generator.choice_count
     }
   }
+
+// Each draw names a call that had begun, each call but main names an earlier one as its caller, and
+// the calls are in order and within the draws.
+spec fn is_linked(draws: [Draw], calls: [Call]) -> Bool {
+  (every at, draw in draws { draw.call < calls.size and calls[draw.call].start <= at })
+    and (every later in 0..calls.size {
+      every earlier in 0..later { calls[earlier].start <= calls[later].start }
+    })
+    and every index, call in calls {
+      call.start < draws.size
+        and call.end <= draws.size
+        and if call.caller is some(caller) { caller < index } else { call.depth == 0 }
+    }
+}
 
 // It's the generator's start, or the very state that the tape's first choices lead to.
 spec fn Save.is_on_the_way(self, property: Property, tape: [Choice]) -> Bool {
@@ -53,7 +69,9 @@ spec fn Save.is_on_the_way(self, property: Property, tape: [Choice]) -> Bool {
 
 pub fn Recording.new(property: Property, run: Run) -> Recording {
   proved require property.makes(run)
-  claim result.run == run and result.property == property
+  claim never panics
+  claim terminates
+  claim result.run == run and result.property == property and result.draws.size == run.tape.size
 
   proof passes_through(property, run.tape, 0)
   start = Save { generator: property.new_generator(), example_size: 0, space_left: property.space }
@@ -78,6 +96,8 @@ pub data Resumed {
 
 // Gives the result of `property.replay(edited)`, but starts from the nearest save.
 pub fn Recording.resume(self, edited: [Choice]) -> Resumed {
+  claim never panics
+  claim terminates
   claim if result.run is some(run) { @property.makes(run) }
 
   // Resuming gives exactly the result of a full replay, unless that has a longer tape.
@@ -96,6 +116,7 @@ pub fn Recording.resume(self, edited: [Choice]) -> Resumed {
   while generation.stop is :draw(limit) {
     invariant generation.property == @property and @property.fits(edited, generation.tape)
     invariant generation.tape.size <= @run.tape.size
+    decreases generation.machine.steps_left
 
     proof is_partway(@property, edited, generation.tape)
     if generation.tape.size == @run.tape.size { return Resumed { run: none, steps_skipped } }
@@ -130,24 +151,36 @@ fn start_of<T: Copy>(items: [T], count: Size) -> List<T> {
 // are thrown away, so it's cheaper to run a kept one again than to record each as it's tried.
 pub fn Recording.switch_to(edit self, take run: Run) {
   proved require @property.makes(run)
-  claim @run == old run and @property == old @property
+  proved require @draws.size == @run.tape.size
+  claim never panics
+  claim terminates
+  claim @run == old run and @property == old @property and @draws.size == @run.tape.size
 
   nearest = @nearest_save(run.tape)
   position = @saves[nearest].generator.choice_count
   @saves.truncate(nearest + 1)
   @draws.truncate(position)
   @calls.truncate(@calls.partition_point(call => call.start < position))
+  for edit call in @calls { call.end = min(call.end, position) }
   @run = run
   @record_from_last_save()
 }
 
 fn Recording.record_from_last_save(edit self) {
+  proved require @draws.size == @saves[@saves.size - 1].generator.choice_count
+  claim never panics
+  claim terminates
+  claim @draws.size == @run.tape.size
+
   save = @saves[@saves.size - 1]
   var generation = save.restore(@property, @run)
   var steps_at_save = save.generator.steps_left, space_left = save.space_left
   while generation.stop is :draw(limit) {
     invariant generation.property == @property
     invariant generation.tape.is_prefix_of(@run.tape)
+    invariant is_linked(@draws, @calls) and @draws.size == generation.tape.size
+    invariant every at, draw in @draws { @run.tape[at] <= draw.limit }
+    decreases generation.machine.steps_left
     invariant every each in @saves {
       each.is_on_the_way(@property, @run.tape)
         and each.generator.choice_count <= generation.tape.size
@@ -167,6 +200,7 @@ fn Recording.record_from_last_save(edit self) {
     generation.choose(@run.tape[generation.tape.size])
   }
 
+  proof passes_through(@property, @run.tape, generation.tape.size)
   _ = end_calls(@draws, edit @calls, 0)
 }
 
@@ -204,6 +238,14 @@ fn add_draw(
   line: Int,
   limit: Choice,
 ) {
+  proved require is_linked(draws, calls) and generator.frames.size > 0
+  proved require every frame in generator.frames { frame.first_choice <= draws.size }
+  claim never panics
+  claim is_linked(draws, calls)
+  claim draws.size == old draws.size + 1
+    and (old draws).is_prefix_of(draws)
+    and draws[draws.size - 1].limit == limit
+
   position = draws.size
   frames = generator.frames[..]
   var old_frames = frames.size
@@ -222,8 +264,18 @@ fn add_draw(
 // Ends the calls around the last choice that are at this depth or deeper, and returns the innermost
 // one that's left.
 fn end_calls(draws: [Draw], edit calls: List<Call>, depth: Size) -> Size? {
+  proved require is_linked(draws, calls)
+  claim never panics
+  claim terminates
+  claim is_linked(draws, calls)
+  claim if result is some(index) { index < calls.size } else { depth == 0 or draws.is_empty() }
+
   var innermost = draws.last()?.call
   while innermost is some(index) and calls[index].depth >= depth {
+    invariant is_linked(draws, calls)
+    invariant if innermost is some(at) { at < calls.size } else { depth == 0 or draws.is_empty() }
+    decreases if innermost is some(at) { at + 1 } else { 0 }
+
     calls[index].end = draws.size
     innermost = calls[index].caller
   }

@@ -20,6 +20,7 @@ pub type Shrinker {
   pub readonly best: Recording,
   pub readonly effort: Effort = Effort {},
 }
+  claim @best.draws.size == @best.run.tape.size
   claim @best.run.outcome == @original.outcome
   claim @best.run.tape == @original.tape or precedes(@best.run.tape, @original.tape)
   claim every method { @best.property == old @best.property }
