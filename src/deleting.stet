@@ -16,14 +16,21 @@ const longest_run = 6
 // it and a recursive call inside it. Both are tried on a call before either is on the next, or the
 // kind that doesn't suit a long tape could use up the limit on edits.
 pub fn delete_calls(edit shrinker: Shrinker) {
+  claim never panics
+  claim terminates
+  claim shrinker.follows(old shrinker)
+
   var index = 0
   while index < shrinker.best.calls.size {
-    in_batches(count => delete_siblings(edit shrinker, index, count))
+    invariant shrinker.follows(old shrinker)
+    decreases (shrinker.edits_left(), max(shrinker.best.calls.size - index, 0))
+
+    in_batches(edit shrinker, (edit trying, count) => delete_siblings(edit trying, index, count))
 
     // A recursive list is a chain of calls, of which many can go at once.
-    in_batches(count => {
-      inner = shrinker.best.recursive_call(index, index + 1, skipping: count - 1) else return false
-      hoist(edit shrinker, index, inner)
+    in_batches(edit shrinker, (edit trying, count) => {
+      inner = trying.best.recursive_call(index, index + 1, skipping: count - 1) else return false
+      hoist(edit trying, index, inner)
     })
 
     if not hoist_later_branch(edit shrinker, index) { index += 1 }
@@ -32,17 +39,31 @@ pub fn delete_calls(edit shrinker: Shrinker) {
 
 // Doubles the batch when it works and halves it when it doesn't, so that n things in a row are
 // deleted in about log n tries.
-fn in_batches(attempt: fn(Int) -> Bool fails OutOfEdits) {
+fn in_batches(edit shrinker: Shrinker, attempt: fn(edit Shrinker, Int) -> Bool fails OutOfEdits) {
   var count = 1
   while count > 0 {
-    count = if attempt(count) { count * 2 } else { count / 2 }
+    invariant shrinker.follows(old shrinker)
+    decreases (shrinker.edits_left(), count)
+
+    count = if attempt(edit shrinker, count) { count * 2 } else { count / 2 }
   }
 }
 
 fn delete_siblings(edit shrinker: Shrinker, index: Size, count: Int) -> Bool {
+  proved require count >= 1
+  claim if succeeds and result { count <= old shrinker.best.calls.size }
+  claim never panics
+  claim terminates
+  claim shrinker.follows(old shrinker)
+  claim if succeeds { result == (shrinker.effort.kept > old shrinker.effort.kept) }
+
   first = shrinker.best.calls.get(index) else return false
   var last = index
-  for _ in 1..count { last = shrinker.best.next_sibling(last) else return false }
+  for found in 1..count {
+    invariant index + found - 1 <= last < shrinker.best.calls.size
+
+    last = shrinker.best.next_sibling(last) else return false
+  }
 
   end = shrinker.best.calls[last].end
 
@@ -61,9 +82,16 @@ fn delete_siblings(edit shrinker: Shrinker, index: Size, count: Int) -> Bool {
 // The positions that may hold the length of the list that the last of these calls is an item of.
 // They're the nearest earlier choices that weren't made for another item.
 fn lengths_before_siblings(calls: [Call]) -> List<Int> {
+  proved require calls.size > 0
+    and every call in calls { call.start <= calls[calls.size - 1].start }
+  claim never panics
+  claim every position in result { 0 <= position < calls[calls.size - 1].start }
+
   item = calls[calls.size - 1]
   var positions = List<Int>(), end = item.start
   for earlier in reverse calls[..calls.size - 1] {
+    invariant 0 <= end <= item.start and every position in positions { 0 <= position < item.start }
+
     if positions.size >= length_guesses or earlier.depth < item.depth { break }
     if earlier.depth > item.depth or earlier.function != item.function { continue }
     for position in reverse max(earlier.end, end - length_guesses)..end { positions.push(position) }
@@ -77,6 +105,15 @@ fn lengths_before_siblings(calls: [Call]) -> List<Int> {
 // Deletes the choices `start..end`, which made `count` items of a list. If the list's length was
 // drawn first, that has to go down too, so each of the positions in `lengths` is tried as it.
 fn delete_items(edit shrinker: Shrinker, start: Int, end: Int, count: Int, lengths: [Int]) -> Bool {
+  proved require 0 <= start <= shrinker.tape().size
+    and 0 <= end <= shrinker.tape().size
+    and count >= 1
+  proved require every position in lengths { 0 <= position < start }
+  claim never panics
+  claim terminates
+  claim shrinker.follows(old shrinker)
+  claim if succeeds { result == (shrinker.effort.kept > old shrinker.effort.kept) }
+
   var edited = spliced(shrinker.tape(), start, end)
   if shrinker.attempt(edited) { return true }
   for position in lengths {
@@ -91,8 +128,19 @@ fn delete_items(edit shrinker: Shrinker, start: Int, end: Int, count: Int, lengt
 }
 
 fn hoist_later_branch(edit shrinker: Shrinker, index: Size) -> Bool {
+  proved require index < 1 << 56  // So `index + 1` is a Size too.
+  claim never panics
+  claim terminates
+  claim shrinker.follows(old shrinker)
+  claim if succeeds { result == (shrinker.effort.kept > old shrinker.effort.kept) }
+
   var inner = shrinker.best.recursive_call(index, index + 1) else return false
   loop {
+    invariant shrinker.follows(old shrinker)
+      and shrinker.effort.kept == old shrinker.effort.kept
+      and index < inner < shrinker.best.calls.size
+    decreases shrinker.best.calls.size - inner
+
     inner = shrinker.best.recursive_call(index, shrinker.best.after(inner)) else return false
     if hoist(edit shrinker, index, inner) { return true }
   }
@@ -109,9 +157,16 @@ fn hoist(edit shrinker: Shrinker, outer_index: Size, inner_index: Size) -> Bool 
 
 // Replaces a call's choices by a few zeros, which make the simplest thing that it can.
 pub fn empty_calls(edit shrinker: Shrinker) {
+  claim never panics
+  claim terminates
+  claim shrinker.follows(old shrinker)
+
   zeros = [Choice(0); longest_run]
   var index = 0
   while shrinker.best.calls.get(index) is some(call) {
+    invariant shrinker.follows(old shrinker)
+    decreases (shrinker.edits_left(), max(shrinker.best.calls.size - index, 0))
+
     (start, end) = (call.start, call.end)
     for size in 1..=min(end - start, longest_run) {
       if shrinker.attempt(spliced(shrinker.tape(), start, end, zeros[..size])) { break }
@@ -124,13 +179,20 @@ pub fn empty_calls(edit shrinker: Shrinker) {
 // Deletes short runs of choices wherever they are. That shortens a list whose items aren't made by
 // calls, and joins two lists by deleting the end of one and the start of the next.
 pub fn delete_choices(edit shrinker: Shrinker) {
+  claim never panics
+  claim terminates
+  claim shrinker.follows(old shrinker)
+
   var start = 0
   while start < shrinker.tape().size {
+    invariant shrinker.follows(old shrinker)
+    decreases max(shrinker.tape().size - start, 0)
+
     for size in 1..=longest_run {
-      in_batches(count => {
+      in_batches(edit shrinker, (edit trying, count) => {
         end = start + size * count
-        if end > shrinker.tape().size { return false }
-        delete_items(edit shrinker, start, end, count, length_before_run(shrinker, start, size))
+        if end > trying.tape().size { return false }
+        delete_items(edit trying, start, end, count, length_before_run(trying, start, size))
       })
     }
 

@@ -14,6 +14,10 @@ const nudge_reach = 8
 // Lowers everything that a line of the generator drew to 0, or else to 1. On a long tape, that does
 // in one try what would take thousands.
 pub fn lower_lines(edit shrinker: Shrinker) {
+  claim never panics
+  claim terminates
+  claim shrinker.follows(old shrinker)
+
   for line in Set.of(shrinker.best.draws.map(draw => draw.line)) {
     for ceiling in [Choice(0), Choice(1)] {
       var edited = copy shrinker.tape()
@@ -27,8 +31,15 @@ pub fn lower_lines(edit shrinker: Shrinker) {
 }
 
 pub fn lower_choices(edit shrinker: Shrinker) {
+  claim never panics
+  claim terminates
+  claim shrinker.follows(old shrinker)
+
   var position = 0
   while position < shrinker.tape().size {
+    invariant shrinker.follows(old shrinker)
+    decreases max(shrinker.tape().size - position, 0)
+
     lower_together(edit shrinker, [position])
     position += 1
   }
@@ -36,13 +47,23 @@ pub fn lower_choices(edit shrinker: Shrinker) {
 
 // Lowers equal choices together, for a failure that needs them to stay equal.
 pub fn lower_duplicates(edit shrinker: Shrinker) {
+  claim never panics
+  claim terminates
+  claim shrinker.follows(old shrinker)
+
   var groups = Map<(Choice, Choice), List<Int>>()
   for position, choice in shrinker.tape() {
+    invariant every _, positions in groups {
+      every each in positions { 0 <= each < position }
+    }
+
     groups.get_or_insert((choice, shrinker.best.draws[position].limit), []).push(position)
   }
 
   size = shrinker.tape().size
   for _, positions in groups {
+    invariant shrinker.follows(old shrinker)
+
     if shrinker.tape().size != size { return }
     if positions.size > 1 { lower_together(edit shrinker, positions) }
   }
@@ -51,6 +72,10 @@ pub fn lower_duplicates(edit shrinker: Shrinker) {
 // Lowers two choices by the same amount, for a failure that depends on their difference. Then moves
 // an amount from the first to the second, for one that depends on their sum.
 pub fn lower_pairs(edit shrinker: Shrinker) {
+  claim never panics
+  claim terminates
+  claim shrinker.follows(old shrinker)
+
   size = shrinker.tape().size
   for first in 0..size {
     if shrinker.tape()[first] == 0 { continue }
@@ -64,6 +89,10 @@ pub fn lower_pairs(edit shrinker: Shrinker) {
 
 // The next few choices that aren't 0, and the next few that have the same limit.
 fn partners(shrinker: Shrinker, first: Int) -> List<Int> {
+  proved require 0 <= first < shrinker.tape().size
+  claim never panics
+  claim every position in result { first < position < shrinker.tape().size }
+
   draws = shrinker.best.draws[..]
   var found = List<Int>(), nonzero = 0, alike = 0
   for position in first + 1..draws.size {
@@ -81,8 +110,15 @@ fn partners(shrinker: Shrinker, first: Int) -> List<Int> {
 // Tries values that a binary search passes over, for a failure that comes and goes as a number
 // falls, such as one that needs it to be odd.
 pub fn nudge_choices(edit shrinker: Shrinker) {
+  claim never panics
+  claim terminates
+  claim shrinker.follows(old shrinker)
+
   var position = 0
   while shrinker.tape().get(position) is some(choice) {
+    invariant shrinker.follows(old shrinker)
+    decreases max(shrinker.tape().size - position, 0)
+
     var edited = copy shrinker.tape()
     for value in guesses_below(choice) {
       edited[position] = value
@@ -109,6 +145,11 @@ fn guesses_below(choice: Choice) -> List<Choice> {
 
 // Subtracts the same amount from the choices at these positions.
 fn lower_together(edit shrinker: Shrinker, positions: [Int]) {
+  proved require every position in positions { 0 <= position < shrinker.tape().size }
+  claim never panics
+  claim terminates
+  claim shrinker.follows(old shrinker)
+
   most = positions.map(position => shrinker.tape()[position]).min() else return
   if most == 0 { return }
   before = copy shrinker.tape()
@@ -120,6 +161,11 @@ fn lower_together(edit shrinker: Shrinker, positions: [Int]) {
 }
 
 fn move_amount(edit shrinker: Shrinker, first: Int, second: Int) {
+  proved require 0 <= first < second < shrinker.tape().size
+  claim never panics
+  claim terminates
+  claim shrinker.follows(old shrinker)
+
   (from, to) = (shrinker.tape()[first], shrinker.tape()[second])
   most = min(from, shrinker.best.draws[second].limit - to)
   if most == 0 { return }
@@ -143,6 +189,8 @@ fn find_largest_amount(most: Int, works: fn(Int) -> Bool fails OutOfEdits) {
   if works(most) or most == 1 or works(most - 1) or most == 2 or not works(1) { return }
   var good = 1, bad = most - 1
   while bad - good > 1 {
+    invariant good >= 1 and bad < most
+
     amount = good + (bad - good) / 2
     if works(amount) { good = amount } else { bad = amount }
   }

@@ -50,8 +50,7 @@ spec fn is_linked(draws: [Draw], calls: [Call]) -> Bool {
       every earlier in 0..later { calls[earlier].start <= calls[later].start }
     })
     and every index, call in calls {
-      call.start < draws.size
-        and call.end <= draws.size
+      call.start < call.end <= draws.size
         and if call.caller is some(caller) { caller < index } else { call.depth == 0 }
     }
 }
@@ -206,21 +205,32 @@ fn Recording.record_from_last_save(edit self) {
 
 // The index just past a call and all the calls inside it.
 pub fn Recording.after(self, index: Size) -> Size {
+  proved require index < @calls.size
+  claim index < result <= @calls.size
+
   end = @calls[index].end
   @calls.partition_point(call => call.start < end)
 }
 
 // The next call that the same caller made.
 pub fn Recording.next_sibling(self, index: Size) -> Size? {
+  proved require index < @calls.size
+
   next = @after(index)
   if (try @calls.get(next)).caller == @calls[index].caller { next } else { none }
 }
 
 // Finds a call of the same function inside `outer`, from the index `from` on.
-pub fn Recording.recursive_call(self, outer: Size, from: Size, skipping: Int = 0) -> Size? {
+pub fn Recording.recursive_call(self, outer: Size, from: Size, skipping: Size = 0) -> Size? {
+  claim if result is some(index) {
+    outer < @calls.size and from + skipping <= index < @calls.size
+  }
+
   function = (try @calls.get(outer)).function
   var left = skipping
   for index in from..@after(outer) {
+    invariant index - from >= skipping - left
+
     if @calls[index].function != function { continue }
     if left == 0 { return index }
     left -= 1
@@ -254,7 +264,7 @@ fn add_draw(
   var innermost = end_calls(draws, edit calls, old_frames)
   for depth in old_frames..frames.size {
     function = frames[depth].function
-    calls.push(Call { function, caller: innermost, depth, start: position, end: position })
+    calls.push(Call { function, caller: innermost, depth, start: position, end: position + 1 })
     innermost = calls.size - 1
   }
 

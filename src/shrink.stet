@@ -14,6 +14,11 @@ pub data Shrunk {
 
 pub fn shrink(property: Property, failure: Run, edit_limit: Size) -> Shrunk {
   proved require property.makes(failure)
+
+  // No failure crashes it, and it always comes to an end.
+  claim never panics
+  claim terminates
+
   claim property.makes(result.run)
   claim result.run.outcome == failure.outcome
   claim result.run.tape == failure.tape or precedes(result.run.tape, failure.tape)
@@ -27,7 +32,12 @@ pub fn shrink(property: Property, failure: Run, edit_limit: Size) -> Shrunk {
 }
 
 fn edit_until_stuck(edit shrinker: Shrinker) {
+  claim shrinker.follows(old shrinker)
+
   loop {
+    invariant shrinker.follows(old shrinker)
+    decreases shrinker.edits_left()
+
     kept = shrinker.effort.kept
 
     // This takes the fewest tries, so even a tape that uses up the limit on edits gets its benefit.

@@ -23,7 +23,7 @@ pub type Shrinker {
   claim @best.draws.size == @best.run.tape.size
   claim @best.run.outcome == @original.outcome
   claim @best.run.tape == @original.tape or precedes(@best.run.tape, @original.tape)
-  claim every method { @best.property == old @best.property }
+  claim @effort.kept <= @effort.tried <= @edit_limit and @effort.resumed <= @effort.tried
 
 pub fn Shrinker.new(property: Property, failure: Run, edit_limit: Size) -> Shrinker {
   proved require property.makes(failure)
@@ -32,6 +32,19 @@ pub fn Shrinker.new(property: Property, failure: Run, edit_limit: Size) -> Shrin
 }
 
 pub fn Shrinker.tape(self) -> [Choice] { @best.run.tape }
+
+// Each kept edit uses one of these up, which is why the loops that propose edits end.
+pub spec fn Shrinker.edits_left(self) -> Int { @edit_limit - @effort.kept }
+
+// It's a later state of the same shrinker. Its tape is no longer, and only a kept edit changes it.
+pub spec fn Shrinker.follows(self, earlier: Shrinker) -> Bool {
+  @best.property == earlier.best.property
+    and @original == earlier.original
+    and @edit_limit == earlier.edit_limit
+    and @effort.kept >= earlier.effort.kept
+    and @best.run.tape.size <= earlier.best.run.tape.size
+    and (@effort.kept > earlier.effort.kept or @best == earlier.best)
+}
 
 // Runs an edited tape, and returns whether it was kept. What's compared and kept is the choices
 // that the generator really made, which differ from the edit's if that doesn't quite fit.
@@ -53,13 +66,15 @@ pub fn Shrinker.attempt(edit self, edited: [Choice]) -> Bool fails OutOfEdits {
 
   claim if succeeds and result { @best.run == full }
 
+  claim @follows(old self) and if succeeds { result == (@effort.kept > old @effort.kept) }
+
   if not is_simpler(edited, @tape()) { return false }
   if @effort.tried >= @edit_limit { fail OutOfEdits {} }
 
   resumed = @best.resume(edited)
   @effort.tried += 1
   @effort.resumed += Int(resumed.steps_skipped > 0)
-  @effort.steps_skipped += resumed.steps_skipped
+  @effort.steps_skipped = @effort.steps_skipped.saturating_add(resumed.steps_skipped)
 
   run = take resumed.run else return false
   prove @best.property.makes(run)
