@@ -12,12 +12,17 @@ data Line { number: Int, words: List<Str> }
 // A function's source, with the `fn` line taken apart.
 data Definition { line: Int, name: Str, parameters: List<Str>, body: List<Line> }
 
+spec fn Definition.is_from(self, line_count: Int) -> Bool {
+  1 <= @line <= line_count and every line in @body { 1 <= line.number <= line_count }
+}
+
 pub fn assemble(source: Str, role: Role) -> Program {
   require source.size <= max_source_bytes
 
   // Every register is in its frame, every jump stays in its function, every call has the right
   // number of arguments, and every function ends with a return.
   claim if succeeds { result.is_valid() and result.suits(role) }
+  claim if succeeds { result.is_from(source.lines().size) }
 
   // No text crashes it or hangs it.
   claim never panics except [as_index]
@@ -26,6 +31,7 @@ pub fn assemble(source: Str, role: Role) -> Program {
   var definitions = List<Definition>(), numbers = Map<Text, u32>(), shows_text = false
   for index, text in source.lines() {
     invariant every _, number in numbers { number < definitions.size }
+    invariant every definition in definitions { definition.is_from(index) }
 
     line = index + 1
     words = split_words(text)
@@ -52,6 +58,7 @@ pub fn assemble(source: Str, role: Role) -> Program {
 
   var assembler = Assembler {
     role,
+    line_count: proof_only(source.lines().size),
     function_numbers: numbers,
     parameter_counts: definitions.map(definition => definition.parameters.size),
     program: Program { code: [], lines: [], arguments: [], functions: [], main, shows_text },
@@ -59,6 +66,7 @@ pub fn assemble(source: Str, role: Role) -> Program {
 
   for number, definition in definitions {
     invariant assembler.is_valid() and assembler.role == role and assembler.program.main == main
+    invariant assembler.line_count == source.lines().size
     invariant assembler.parameter_counts == definitions.map(each => each.parameters.size)
     invariant assembler.program.functions.map(each => each.parameter_count)
       == assembler.parameter_counts[..number]
@@ -129,7 +137,10 @@ type Scope {
 
 // It's a later state of the same scope.
 spec fn Scope.extends(self, earlier: Scope) -> Bool {
-  @registers.size >= earlier.registers.size and @entry == earlier.entry and @last == earlier.last
+  @registers.size >= earlier.registers.size
+    and @entry == earlier.entry
+    and @last == earlier.last
+    and @line == earlier.line
 }
 
 fn Scope.add_register(edit self, value: Int) -> Register {
@@ -171,6 +182,8 @@ fn Scope.new(definition: Definition, entry: Address) -> Scope {
   claim if succeeds {
     result.entry == entry
       and result.last == entry + code_size(definition.body)
+      and (result.line == definition.line
+        or any line in definition.body { line.number == result.line })
       and result.registers.size >= definition.parameters.size
   }
 
@@ -223,6 +236,7 @@ fn label_name(line: Line) -> Str? {
 
 type Assembler {
   role: Role,
+  line_count: ProofOnly<Int>,
   function_numbers: Map<Text, u32>,
   parameter_counts: List<Size>,
   program: Program,
@@ -232,6 +246,7 @@ type Assembler {
 spec fn Assembler.is_valid(self) -> Bool {
   Program { code, lines, arguments, functions, .. } = @program
   lines.size == code.size
+    and @program.is_from(@line_count)
     and (every _, number in @function_numbers { number < @parameter_counts.size })
     and (every function in functions { function.is_valid(code, arguments, @parameter_counts) })
     and every instruction in code { @role.allows(instruction) }
@@ -240,6 +255,7 @@ spec fn Assembler.is_valid(self) -> Bool {
 // It has only added instructions and arguments.
 spec fn Assembler.extends(self, earlier: Assembler) -> Bool {
   @role == earlier.role
+    and @line_count == earlier.line_count
     and @parameter_counts == earlier.parameter_counts
     and @program.main == earlier.program.main
     and earlier.program.code.is_prefix_of(@program.code)
@@ -255,7 +271,7 @@ spec fn Assembler.accepts(self, instruction: Instruction, scope: Scope) -> Bool 
 }
 
 fn Assembler.add_function(edit self, definition: Definition) {
-  proved require @is_valid()
+  proved require @is_valid() and definition.is_from(@line_count)
   claim if succeeds { @is_valid() and @extends(old self) }
   claim if succeeds {
     @program.functions.map(each => each.parameter_count)
@@ -268,6 +284,7 @@ fn Assembler.add_function(edit self, definition: Definition) {
     invariant @is_valid() and @extends(old self) and @program.functions == old @program.functions
     invariant scope.entry == entry and scope.last == entry + code_size(definition.body)
     invariant scope.registers.size >= definition.parameters.size
+    invariant 1 <= scope.line <= @line_count
     invariant @program.code.size == entry + code_size(definition.body[..done])
     invariant every at in Int(entry)..@program.code.size { @accepts(@program.code[at], scope) }
 
@@ -286,7 +303,7 @@ fn Assembler.add_function(edit self, definition: Definition) {
 }
 
 fn Assembler.add_line(edit self, words: [Str], edit scope: Scope) {
-  proved require @is_valid()
+  proved require @is_valid() and 1 <= scope.line <= @line_count
   proved require scope.entry <= @program.code.size <= scope.last - instruction_count(words)
   claim if succeeds {
     @is_valid() and @extends(old self) and scope.extends(old scope)

@@ -66,6 +66,11 @@ pub spec fn Program.is_valid(self) -> Bool {
     and every function in @functions { function.is_valid(@code, @arguments, counts) }
 }
 
+// Each of its instructions names a line that the source has.
+pub spec fn Program.is_from(self, line_count: Int) -> Bool {
+  every line in @lines { 1 <= line <= line_count }
+}
+
 pub spec fn Program.suits(self, role: Role) -> Bool {
   every instruction in @code { role.allows(instruction) }
 }

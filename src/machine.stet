@@ -124,6 +124,7 @@ pub fn Machine.run(edit self, program: Program, edit example: List<Int>) -> Stop
 
   claim @choice_count == old @choice_count and (old example).is_prefix_of(example)
   claim if result is :draw(limit) { @is_running(program) and @is_waiting(program, limit) }
+  claim if result is :ended(:fault(_, line)) { program.lines.has(line) }
   claim if program.suits(:check) { result is :ended(_) and example == old example }
 
   // One that's waiting at a draw stays as it is, which is why a saved one can be run again.
@@ -224,6 +225,7 @@ inline fn Machine.enter(
   proved require @is_running(program) and program.code[@next] == :call(to, function, first_argument)
   claim never panics
   claim @is_running(program) and result is none | some(:ended(_))
+  claim if result is some(:ended(:fault(_, line))) { program.lines.has(line) }
   claim @steps_left <= old @steps_left and @choice_count == old @choice_count
   claim @held(program) + @space_left == old (@held(program) + @space_left)
 
@@ -266,6 +268,7 @@ inline fn Machine.run_frame(edit self, program: Program, edit example: List<Int>
     0 <= @steps_left < old @steps_left and program.code[@next] is :call(_, _, _) | :leave(_)
   }
 
+  claim if result is some(:ended(:fault(_, line))) { program.lines.has(line) }
   claim if result is some(:draw(limit)) { @is_waiting(program, limit) }
   claim if program.suits(:check) { result is not some(:draw(_)) and example == old example }
   claim every limit: Choice {

@@ -4,7 +4,7 @@ import io
 import system
 import ./assembler
 import ./bytecode { Program, Role }
-import ./machine { max_space }
+import ./machine { Steps, max_space }
 import ./property { Outcome, Property, Run }
 import ./report { Source, Subject }
 import ./search
@@ -55,14 +55,10 @@ fn read_program(file: cli.File, role: Role) -> (Program, Source) {
   (program, Source { name: file.text(), text })
 }
 
-fn read_subject(generator_file: cli.File, check_file: cli.File, step_limit: Int) -> Subject {
+fn read_subject(generator_file: cli.File, check_file: cli.File, step_limit: Steps) -> Subject {
   (generator, generator_source) = read_program(generator_file, :generator)
   (check, check_source) = read_program(check_file, :check)
-  Subject {
-    property: Property(generator, check, step_limit),
-    generator: generator_source,
-    check: check_source,
-  }
+  Subject(Property(generator, check, step_limit), generator_source, check_source)
 }
 
 // The longest tape that can be printed has 19 digits and a separator for each choice.
@@ -122,6 +118,9 @@ fn run_search(subject: Subject, search_options: SearchOptions, options: Options)
 }
 
 fn run_command_line(options: Options) -> Report {
+  // No generator, check, tape or option crashes the command.
+  claim never panics except [assembler.as_index]
+
   // No command succeeds unless the check has passed on one of the generator's examples.
   claim if succeeds and result.exit_code == 0 {
     any read_subject returned subject {

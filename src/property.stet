@@ -32,6 +32,10 @@ pub spec fn Property.state_after(self, choices: [Choice]) -> Paused? {
     state.is_ready(@generator) and state.machine.choice_count == choices.size
   }
 
+  claim if result is some(state) and state.stop is :ended(:fault(_, line)) {
+    @generator.lines.has(line)
+  }
+
   // Its cells, registers, choices and items never take more than its space.
   claim if result is some(state) {
     state.machine.held(@generator) + state.example.size + state.machine.space_left <= @space

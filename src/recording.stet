@@ -34,6 +34,7 @@ pub type Recording {
   claim @property.makes(@run)
   claim every save in @saves { save.is_on_the_way(@property, @run.tape) }
   claim is_linked(@draws, @calls) and @draws.size <= @run.tape.size
+  claim every call in @calls { call.function < @property.generator.functions.size }
   claim every at, draw in @draws { @run.tape[at] <= draw.limit }
   claim @saves.size > 0 and @saves[0].generator.choice_count == 0
   claim every later in 0..@saves.size {
@@ -178,6 +179,7 @@ fn Recording.record_from_last_save(edit self) {
     invariant generation.property == @property
     invariant generation.tape.is_prefix_of(@run.tape)
     invariant is_linked(@draws, @calls) and @draws.size == generation.tape.size
+    invariant every call in @calls { call.function < @property.generator.functions.size }
     invariant every at, draw in @draws { @run.tape[at] <= draw.limit }
     decreases generation.machine.steps_left
     invariant every each in @saves {
@@ -252,6 +254,14 @@ fn add_draw(
   proved require every frame in generator.frames { frame.first_choice <= draws.size }
   claim never panics
   claim is_linked(draws, calls)
+  claim every index, call in calls {
+    if index < old calls.size {
+      call.function == (old calls)[index].function
+    } else {
+      any frame in generator.frames { frame.function == call.function }
+    }
+  }
+
   claim draws.size == old draws.size + 1
     and (old draws).is_prefix_of(draws)
     and draws[draws.size - 1].limit == limit
@@ -278,6 +288,8 @@ fn end_calls(draws: [Draw], edit calls: List<Call>, depth: Size) -> Size? {
   claim never panics
   claim terminates
   claim is_linked(draws, calls)
+  claim calls.size == old calls.size
+    and every index, call in calls { call.function == (old calls)[index].function }
   claim if result is some(index) { index < calls.size } else { depth == 0 or draws.is_empty() }
 
   var innermost = draws.last()?.call

@@ -40,6 +40,12 @@ pub proof fn is_partway(property: Property, offered: [Choice], made: [Choice]) {
   choices_agree(property, offered, made, full.tape, min(made.size, full.tape.size))
 }
 
+pub proof fn faults_have_lines(property: Property, run: Run) {
+  require property.makes(run)
+  claim if run.outcome is :failed(:fault(_, line)) { property.check.lines.has(line) }
+  claim if run.outcome is :generator_fault(_, line) { property.generator.lines.has(line) }
+}
+
 // The tape of a run that the generator makes replays that very run.
 pub proof fn tape_replays(property: Property, run: Run) {
   require property.makes(run)

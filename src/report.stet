@@ -1,8 +1,10 @@
 // Words what happened in a run.
 import printf
+import ./bytecode { Program }
 import ./machine { Problem }
 import ./property { Property, Run }
 import ./recording { Recording }
+import ./replaying { faults_have_lines }
 import ./search { Search }
 import ./shrink { Shrunk }
 import ./tapes
@@ -10,13 +12,23 @@ import ./tapes
 pub data Source { name: Text, text: Text }
 
 // A property, and the files that it came from.
-pub data Subject { property: Property, generator: Source, check: Source }
+pub type Subject { pub readonly property: Property, generator: Source, check: Source }
+  claim @generator.is_of(@property.generator) and @check.is_of(@property.check)
+
+pub spec fn Source.is_of(self, program: Program) -> Bool { program.is_from(@text.lines().size) }
+
+pub fn Subject.new(take property: Property, take generator: Source, take check: Source) -> Subject {
+  proved require generator.is_of(property.generator) and check.is_of(property.check)
+
+  Subject { property, generator, check }
+}
 
 // The outcome, the example and the tape, each on a line of its own.
 pub fn Subject.describe(self, run: Run) -> Text {
   // No example is shown unless the generator makes it from this tape, with this outcome.
   proved require @property.makes(run)
 
+  proof faults_have_lines(@property, run)
   steps = @property.step_limit.with_noun("step")
   outcome: Text = match run.outcome {
     :passed => "passed"
