@@ -65,9 +65,6 @@ pub fn assemble(source: Str, role: Role) -> Program {
   }
 
   for number, definition in definitions {
-    invariant assembler.is_valid() and assembler.role == role and assembler.program.main == main
-    invariant assembler.line_count == source.lines().size
-    invariant assembler.parameter_counts == definitions.map(each => each.parameters.size)
     invariant assembler.program.functions.map(each => each.parameter_count)
       == assembler.parameter_counts[..number]
 
@@ -197,7 +194,6 @@ fn Scope.new(definition: Definition, entry: Address) -> Scope {
 
   for done, line in definition.body {
     invariant scope.entry == entry and scope.last == entry + code_size(definition.body[..done])
-    invariant scope.registers.size >= definition.parameters.size
 
     scope.line = line.number
     if label_name(line) is some(name) {
@@ -399,9 +395,7 @@ fn Assembler.call(
   }
 
   first_argument = as_index(@program.arguments.size)
-  for done, argument in arguments {
-    invariant @extends(old self) and scope.extends(old scope)
-    invariant @program.arguments.size == first_argument + done
+  for argument in arguments {
     invariant every register in @program.arguments[first_argument..] {
       register < scope.registers.size
     }

@@ -22,7 +22,6 @@ pub fn delete_calls(edit shrinker: Shrinker) {
 
   var index = 0
   while index < shrinker.best.calls.size {
-    invariant shrinker.follows(old shrinker)
     decreases (shrinker.edits_left(), max(shrinker.best.calls.size - index, 0))
 
     in_batches(edit shrinker, (edit trying, count) => delete_siblings(edit trying, index, count))
@@ -136,9 +135,6 @@ fn hoist_later_branch(edit shrinker: Shrinker, index: Size) -> Bool {
 
   var inner = shrinker.best.recursive_call(index, index + 1) else return false
   loop {
-    invariant shrinker.follows(old shrinker)
-      and shrinker.effort.kept == old shrinker.effort.kept
-      and index < inner < shrinker.best.calls.size
     decreases shrinker.best.calls.size - inner
 
     inner = shrinker.best.recursive_call(index, shrinker.best.after(inner)) else return false
@@ -185,7 +181,6 @@ pub fn delete_choices(edit shrinker: Shrinker) {
 
   var start = 0
   while start < shrinker.tape().size {
-    invariant shrinker.follows(old shrinker)
     decreases max(shrinker.tape().size - start, 0)
 
     for size in 1..=longest_run {

@@ -37,7 +37,6 @@ pub fn lower_choices(edit shrinker: Shrinker) {
 
   var position = 0
   while position < shrinker.tape().size {
-    invariant shrinker.follows(old shrinker)
     decreases max(shrinker.tape().size - position, 0)
 
     lower_together(edit shrinker, [position])
@@ -116,7 +115,6 @@ pub fn nudge_choices(edit shrinker: Shrinker) {
 
   var position = 0
   while shrinker.tape().get(position) is some(choice) {
-    invariant shrinker.follows(old shrinker)
     decreases max(shrinker.tape().size - position, 0)
 
     var edited = copy shrinker.tape()

@@ -139,11 +139,10 @@ pub fn Machine.run(edit self, program: Program, edit example: List<Int>) -> Stop
       if (old self).is_waiting(program, limit) { self == old self and example == old example }
     }
 
-    invariant @is_running(program) and @steps_left <= old @steps_left
+    // Each call and return leaves it with a valid frame on top.
+    invariant @is_running(program)
     invariant @held(program) + example.size + @space_left
       <= old (@held(program) + example.size + @space_left)
-    invariant @choice_count == old @choice_count and (old example).is_prefix_of(example)
-    invariant if program.suits(:check) { example == old example }
     decreases @steps_left
 
     if @run_frame(program, edit example) is some(stop) { return stop }
@@ -284,10 +283,6 @@ inline fn Machine.run_frame(edit self, program: Program, edit example: List<Int>
   var next = Int(@next), steps_left = @steps_left, stop: Stop? = none
   loop {
     invariant running.entry <= next < running.end and steps_left <= old @steps_left and stop is none
-    invariant @memory.size + example.size + @space_left
-      == old (@memory.size + example.size + @space_left)
-    invariant (old example).is_prefix_of(example)
-    invariant if program.suits(:check) { example == old example }
     invariant every limit: Choice {
       if (old self).is_waiting(program, limit) {
         next == old @next

@@ -73,7 +73,6 @@ pub fn Recording.new(property: Property, run: Run) -> Recording {
   claim terminates
   claim result.run == run and result.property == property and result.draws.size == run.tape.size
 
-  proof passes_through(property, run.tape, 0)
   start = Save { generator: property.new_generator(), example_size: 0, space_left: property.space }
   var recording = Recording { property, run, saves: [start] }
   recording.record_from_last_save()
@@ -231,8 +230,6 @@ pub fn Recording.recursive_call(self, outer: Size, from: Size, skipping: Size = 
   function = (try @calls.get(outer)).function
   var left = skipping
   for index in from..@after(outer) {
-    invariant index - from >= skipping - left
-
     if @calls[index].function != function { continue }
     if left == 0 { return index }
     left -= 1

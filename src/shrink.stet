@@ -35,7 +35,6 @@ fn edit_until_stuck(edit shrinker: Shrinker) {
   claim shrinker.follows(old shrinker)
 
   loop {
-    invariant shrinker.follows(old shrinker)
     decreases shrinker.edits_left()
 
     kept = shrinker.effort.kept

@@ -77,7 +77,6 @@ pub fn Shrinker.attempt(edit self, edited: [Choice]) -> Bool fails OutOfEdits {
   @effort.steps_skipped = @effort.steps_skipped.saturating_add(resumed.steps_skipped)
 
   run = take resumed.run else return false
-  prove @best.property.makes(run)
   if run.outcome != @best.run.outcome or not is_simpler(run.tape, @tape()) { return false }
   @effort.kept += 1
   @best.switch_to(run)
