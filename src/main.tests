@@ -78,6 +78,14 @@ test "--calls lists each choice under its call" with scenarios {
   })
 }
 
+test "--calls lists the calls of the simplest failure" with scenarios {
+  command = each("run list.gen endless.check", "shrink list.gen endless.check 1,5,0")
+  with_tool(() => {
+    expect run_command("{command} --steps 5000 --calls").stdout
+      .ends_with("tape: 0\ncalls:\n  main\n    element\n      0 of 19 (line 9)\n")
+  })
+}
+
 test "run passes only if something was tested" with scenarios {
   with_tool(() => {
     expect run_command("run counted.gen zigzag.check --seed 1 --runs 20")
@@ -147,6 +155,10 @@ test "a tape that doesn't fit is refused" with scenarios {
       == refused("{misfit}: it has too few choices")
     expect run_command("replay list.gen sort.check 0,5")
       == refused("{misfit}: only 1 of its choices is used")
+    expect run_command("replay list.gen sort.check 1,5,0,5")
+      == refused("{misfit}: only 3 of its choices are used")
+    expect run_command("replay list.gen sort.check empty")
+      == refused("{misfit}: it has too few choices")
     expect run_command("replay list.gen sort.check 1,1001,0")
       == refused("{misfit}: choice 2 is 1001, but its limit is 1000")
     expect run_command("replay list.gen sort.check x")

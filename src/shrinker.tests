@@ -31,3 +31,10 @@ test "it stops at the limit on edits" {
   expect shrinker.attempt([1, 30, 0]) fails OutOfEdits {}
   expect shrinker.best.run.example == [40]
 }
+
+test "the edits that are tried, kept and resumed are counted" {
+  wait = "again:\ni = i + 1\nif i < 30 goto again"
+  var shrinker = shrinker_of("fn main\nx = draw 9\n{wait}\nx = draw 99\nemit x", [4, 50])
+  expect shrinker.attempt([3, 50]) and not shrinker.attempt([3, 1]) and not shrinker.attempt([3, 2])
+  expect shrinker.effort == Effort { tried: 3, kept: 1, resumed: 2, steps_skipped: 2 * 61 }
+}

@@ -81,6 +81,13 @@ expect_refusal() {
 expect_refusal 'too large' replay list.gen sort.check -
 expect_refusal 'too large' replay /dev/zero sort.check 0
 
+# A report that can't be written isn't a pass.
+if [ -w /dev/full ]; then
+  code=0
+  "$PROGRAM" replay list.gen sort.check 0 > /dev/full 2> out || code=$?
+  [ "$code" = 2 ] && grep -qF 'the output is incomplete' out || { echo "lost output: $code"; exit 1; }
+fi
+
 # The largest file is accepted, and one with a byte more isn't.
 { echo 'fn main'; yes 'x = 123' | head -n 1999999; } > largest
 expect 0 'passed' replay largest largest empty
