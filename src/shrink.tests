@@ -109,3 +109,43 @@ test "a long list that's made without calls is shortened before the edits run ou
   failure = property.replay(List.filled(2000, Choice(3)) + [Choice(7)])
   expect shrink(property, failure, 200).run.example == [7]
 }
+
+// Each of the next three failures is one that only a single kind of edit can simplify.
+
+// Seven draws that have to be 1 to 7, so that no shorter run of their choices can be changed.
+fn locked_draws() -> Text {
+  List.filled_by(7, i => "x = draw 9\nassume x == {i + 1}\n").join("")
+}
+
+const key: List<Choice> = [1, 2, 3, 4, 5, 6, 7]
+
+const last_is_not_seven = "fn main\nn = size\nn = n - 1\nx = item n\nassert x != 7"
+
+fn shrunk_tape(generator: Str, check: Str, tape: [Choice]) -> List<Choice> {
+  property = property_of(generator, check)
+  failure = property.replay(tape)
+  expect failure.tape == tape and failure.outcome is :failed(_)
+  shrink(property, failure, 5000).run.tape
+}
+
+test "a call with many choices is deleted whole" {
+  generator = "fn main\nagain:\nmore = call element\nif more == 1 goto again\n"
+    + "fn element\n{locked_draws()}x = draw 9\nemit x\nmore = draw 1\nreturn more"
+  expect shrunk_tape(generator, last_is_not_seven, key + [3, 1] + key + [7, 0]) == key + [7, 0]
+}
+
+test "a call with many choices is replaced by zeros" {
+  generator = "fn main\ncall part\nx = draw 9\nemit x\n"
+    + "fn part\nx = draw 1\nif x == 0 goto simple\n{locked_draws()}return\n"
+    + "simple:\nx = draw 9\ny = draw 9\nx = x + y\nassume x == 0"
+  expect shrunk_tape(generator, last_is_not_seven, [Choice(1)] + key + [7]) == [0, 0, 0, 7]
+}
+
+test "three numbers that have to be equal are lowered together, even if that shortens the tape" {
+  generator = "fn main\n"
+    + "x = draw 999\nemit x\n".repeat(3)
+    + "if x < 100 goto done\nx = draw 5\nx = draw 5\ndone:"
+  check =
+    "fn main\na = item 0\nb = item 1\nc = item 2\nassume a >= 10\nassume a == b\nassert b != c"
+  expect shrunk_tape(generator, check, [500, 500, 500, 0, 0]) == [10, 10, 10]
+}
