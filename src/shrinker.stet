@@ -66,6 +66,9 @@ pub fn Shrinker.attempt(edit self, edited: [Choice]) -> Bool fails OutOfEdits {
 
   claim if succeeds and result { @best.run == full }
 
+  // It only gives up at the limit on edits.
+  claim if fails { @effort.tried == @edit_limit }
+
   claim @follows(old self) and if succeeds { result == (@effort.kept > old @effort.kept) }
 
   if not is_simpler(edited, @tape()) { return false }
