@@ -88,23 +88,44 @@ Generators shrink best if 0 is the simplest choice at each draw, and each part o
 by a call of its own. The result is the simplest that the edits reach, and a simpler one may exist.
 
 ## What's proved, and what isn't
-**Proved,** for every call that returns:
-- An edit is kept only if its tape is shorter, or equally long and smaller at the first difference.
-  One that isn't kept leaves the best failure as it was, and the final tape is the original or simpler.
-- Shrinking ends with the same outcome as it began with: the same line of the check, going wrong in
-  the same way. That the machine names the right line is only tested.
-- If a search finds nothing, its counts of examples add up to the runs that were asked for.
+**Proved,** for every generator, check, tape and option, as long as the computer's memory lasts:
+- **The example is real.** Any example that's shown is the one that the generator makes from the tape
+  beside it, with no choice over its draw's limit, and the outcome is the one that the check gives it.
+  Replaying the tape of a search's or a shrink's result gives that very result.
+- **It's the same failure.** Shrinking ends with the outcome that it began with: the same line of the
+  check, going wrong in the same way.
+- **Shrinking never makes things worse.** An edit is kept only if its tape is shorter, or equally long
+  and smaller at the first difference. One that isn't kept leaves the best failure as it was.
+- **Resuming from a saved state gives exactly the result of a full replay.** It stops early just when
+  that replay would need more choices than the best tape has. So until `--edits` runs out, a simpler
+  edit is kept just when its full replay is simpler too, and fails the same check.
+- **A pass means that something was tested.** An example passes only if the generator finished it and
+  the check ran to its end. Each of a search's counts is of the runs that had that outcome, and it stops
+  early only at a failure or a generator's bug. `run` exits with 0 just when an example passed and it
+  found neither. Apart from help, no command exits with 0 unless the check passes on some real example.
+- **Nothing crashes it,** from reading the files to wording the report. That rests on what's proved of
+  the assembler: every register is in its frame, every jump stays in its function, every call has its
+  arguments, and every function ends with a return.
+- **It ends.** Assembling, each run, a search and a shrink all come to an end. That isn't a limit on
+  time: each of `--runs` and `--edits` may take `--steps` steps of the generator and of the check.
+- **A run's memory is bounded.** Its cells, items, choices and the variables of the calls that `main`
+  is waiting for never add up to over 20,000,000 values, however high `--steps` is.
 
-**Checked on every shrink:** the simplest tape is replayed from the start, with no saved state. The
-command panics unless that gives the very example and failure that it's about to report.
+These proofs take the machine as the meaning of a program. They don't say that an instruction does
+what the table above says, or that a fault names the right line.
+
+**Checked as it runs:** that a file within the limit on size has fewer than 2^32 instructions,
+registers and arguments. It's the one exception to "nothing crashes it".
 
 **Only tested:**
-- Resuming from a saved state gives exactly the result of a full replay. That's compared on random
-  programs, edits and step limits.
 - The assembler, the machine and the record of calls agree with a plain interpreter of the source, on
-  random programs. Damaged programs are refused, or run without a crash.
+  random programs and at the limits on steps and values. Damaged programs are refused, or agree too.
+- Edits really are resumed, and don't just start again. The saved states, and the record of calls that
+  have returned, count toward a limit on values.
 - The edits find the simplest failure of the samples above and of some harder cases.
-- What's printed, the exit codes, and that a printed tape replays.
+- What's printed, that a tape's text reads back as that tape, and the exit codes other than 0.
+- A tape that doesn't fit, and a file or a tape that's too large, are refused.
 
 On one core, a tape of 1.4 million choices, about the most that the default steps allow for
-samples/list.gen, shrinks to a five-item example in about 3 seconds and 200 MB.
+samples/list.gen, shrinks to a five-item example in about 3 seconds and 200 MB. The largest runs and
+inputs that were tried at the limits took up to 2 GB.
