@@ -69,6 +69,10 @@ test "each call has its own variables" {
   expect run_source(source, 10_000) == (:returned, [55])
 }
 
+test "a call whose result isn't used leaves a variable named _ alone" {
+  expect run_source("fn main\n_ = draw 5\ncall f\nemit _\nfn f\nreturn 77") == (:returned, [5])
+}
+
 test "allocated cells start at zero, and don't overlap" {
   source = """
     fn main
