@@ -63,3 +63,22 @@ test "the samples run as they do in the plain interpreter" (seed: Int) {
   )
   _ = compare(sample(generator), sample(check), 5000, random_tape(edit rng))
 }
+
+fn with_variable_renamed(source: Str, from: Str, to: Str) -> Text {
+  source.lines()
+    .map(line => line.words().map(word => if word == from { to } else { word }).join(" "))
+    .join("\n")
+}
+
+// These are odd names, and words that also mean something else in those programs.
+test "what a variable is called makes no difference to a run" (seed: Int) {
+  var rng = random.new(seed)
+  sources = random_sources(edit rng)
+  tape = random_tape(edit rng)
+  expected = property_of(sources.generator, sources.check, 1000).replay(tape)
+  for name in "_ __ _0 B main f again out show text result unused".words() {
+    generator = with_variable_renamed(sources.generator, "a", name)
+    check = with_variable_renamed(sources.check, "a", name)
+    expect property_of(generator, check, 1000).replay(tape) == expected
+  }
+}
