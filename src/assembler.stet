@@ -154,6 +154,10 @@ fn Scope.declare(edit self, name: Str) {
     refuse(@line, "{name} is an instruction, so it can't be a variable")
   }
 
+  @add_variable(name)
+}
+
+fn Scope.add_variable(edit self, name: Str) {
   if not @variables.has(name) { @variables[name] = @add_register(0) }
 }
 
@@ -205,7 +209,7 @@ fn Scope.new(definition: Definition, entry: Address) -> Scope {
 
     match line.words {
       [name, "=", ..] => scope.declare(name)
-      ["call", ..] => scope.declare(unused_result)
+      ["call", ..] => scope.add_variable(unused_result)
       else => {}
     }
 
@@ -223,8 +227,9 @@ spec fn code_size(lines: [Line]) -> Int {
   lines.sum(line => if label_name(line) is none { Int(instruction_count(line.words)) } else { 0 })
 }
 
-// The variable that gets the result of a call whose line doesn't name one.
-const unused_result = "_"
+// The variable that gets the result of a call whose line doesn't name one. It has a blank, so no
+// word of the source can name it.
+const unused_result = "unused result"
 
 fn label_name(line: Line) -> Str? {
   if line.words is [word] { word.strip_suffix(":") } else { none }

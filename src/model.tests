@@ -75,14 +75,14 @@ fn Model.extent(self, name: Str) -> (Int, Int) {
   (first, end)
 }
 
-// Its variables and its different constants, with 0 always among them.
+// Its variables, its different constants with 0 always among them, and one for unused results.
 fn Model.register_count(self, name: Str) -> Int {
   (first, end) = @extent(name)
   var seen = Set.of(@lines[first][2..])
   seen.add("0")
   for words in @lines[first + 1..end] {
     if words is [variable, "=", ..] { seen.add(variable) }
-    if words is ["call", ..] { seen.add("_") }
+    if words is ["call", ..] { seen.add("a place for results") }
     for number in words.filter_map(word => literal(word)) { seen.add("{number}") }
   }
 
