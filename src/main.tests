@@ -9,6 +9,7 @@ fn with_tool(scene: fn()) {
     ("endless.gen", "fn main\nagain:\ngoto again"),
     ("greedy", "fn main\nx = alloc 900000000000"),
     ("picky.check", "fn main\nassume 0 == 1"),
+    ("carriage.check", "fn main  # Its lines end with CR.\rassert 0 == 1\r"),
     ("endless.check", "fn main\nagain:\ngoto again"),
   ]
   for (name, bytes) in samples { files.push((name, bytes)) }
@@ -171,6 +172,13 @@ test "a file that's missing or wrong is refused" with scenarios {
     expect run_command("replay x sort.check 0") == refused(`"x": no such file or folder`)
     expect run_command("replay sort.check list.gen 0")
       == refused("sort.check:18: only a check can assert")
+  })
+}
+
+test "a check whose lines end with CR doesn't pass with its assertion unread" with scenarios {
+  with_tool(() => {
+    expect run_command("run list.gen carriage.check --seed 1")
+      == refused("carriage.check:1: a line has to end with LF or CR LF, and not CR alone")
   })
 }
 
