@@ -66,3 +66,18 @@ test "an operand has to be a number that fits, or a variable" {
   expect refusal("fn main\nx = {word}", :check)
     == "2: {word} isn't a 64-bit number, or a variable that this function sets"
 }
+
+test "however its lines end, a program is refused or none of its instructions is lost" {
+  endings: List<Str> = ["\n", "\r\n", "\r", "\r\r\n", "\n\r"]
+  var source = ""
+  for line in ["fn main", "x = 1", "assert x == 2"] {
+    source.add(line + each("", " # a comment") + each(endings))
+  }
+
+  program = assemble(source, :check) catch _ {
+    expect source.replace("\r\n", "\n").has('\r')
+    return
+  }
+
+  expect program.code == assemble("fn main\nx = 1\nassert x == 2", :check).code
+}
