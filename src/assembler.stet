@@ -34,6 +34,10 @@ pub fn assemble(source: Str, role: Role) -> Program {
     invariant every definition in definitions { definition.is_from(index) }
 
     line = index + 1
+    if text.has('\r') {
+      refuse(line, "a line has to end with LF or CR LF, and not CR alone")
+    }
+
     words = split_words(text)
     match words {
       [] => {}
