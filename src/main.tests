@@ -167,6 +167,14 @@ test "a tape that doesn't fit is refused" with scenarios {
   })
 }
 
+test "a tape isn't blamed when the generator runs out of steps partway through it" with scenarios {
+  with_tool(() => {
+    expect run_command("replay list.gen sort.check 1,5,1,6,0 --steps 20") == refused(
+      "the generator used up its 20 steps after 3 of the tape's choices: try a higher --steps"
+    )
+  })
+}
+
 test "a file that's missing or wrong is refused" with scenarios {
   with_tool(() => {
     expect run_command("replay x sort.check 0") == refused(`"x": no such file or folder`)
