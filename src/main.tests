@@ -175,6 +175,18 @@ test "a tape isn't blamed when the generator runs out of steps partway through i
   })
 }
 
+test "whatever --steps is, a tape that fits is replayed or the steps are blamed" with scenarios {
+  (generator, tape) =
+    each(("list.gen", "1,5,1,6,0"), ("counted.gen", "2,5,1,7,0"), ("expression.gen", "2,0,4,0,0"))
+  command = each("replay", "shrink")
+  with_tool(() => {
+    for steps in 1..80 by 3 {
+      result = run_command("{command} {generator} zigzag.check {tape} --steps {steps}")
+      expect result.stderr.is_empty() or result.stderr.ends_with("try a higher --steps\n")
+    }
+  })
+}
+
 test "a file that's missing or wrong is refused" with scenarios {
   with_tool(() => {
     expect run_command("replay x sort.check 0") == refused(`"x": no such file or folder`)
