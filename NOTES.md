@@ -34,6 +34,8 @@
 - While shrinking, a choice that's over its draw's limit is lowered to it, and a tape that ends early
   goes on with zeros. The tape that's compared and printed has the choices that were really made.
 - A tape on the command line has to fit its generator exactly. One with no choices is written `empty`.
+- A tape doesn't record `--steps`. If the generator runs out of steps before the tape's end, the tape is
+  refused with a message that says so.
 - Draws are even, except in every second run. There, a quarter of those with a limit of 256 or more
   are small, at or just under the limit, or at or just under an earlier choice.
 - If `--edits` runs out, the simplest failure so far is reported, with a line that says so.

@@ -75,6 +75,12 @@ fn replay_argument(property: Property, argument: Str) -> Run {
   if run.tape == tape { return run }
 
   at = tape.common_prefix(run.tape).size
+  if at == run.tape.size and run.outcome is :unfinished {
+    steps = property.step_limit.with_noun("step")
+    used = "the generator used up its {steps} after {at} of the tape's choices"
+    fail Refusal { message: "{used}: try a higher --steps" }
+  }
+
   reason: Text = if at == tape.size {
     "it has too few choices"
   } else if at == run.tape.size {
