@@ -33,6 +33,12 @@ test "a choice is listed under its own call, after an inner one has returned" {
   ]
 }
 
+test "a very long name is cut short in the list of calls" {
+  name = "f".repeat(20_000)
+  subject = subject_of("fn main\ncall {name}\nfn {name}\nx = draw 0", "fn main")
+  expect subject.describe_calls(subject.property.replay([0])).lines()[2] == "    {name[..100]}..."
+}
+
 test "a search's summary has each count, and says if nothing was tested" {
   subject = subject_of("fn main", "fn main\nassert 0 == 1")
   expect subject.describe_search(Search { passed: 1, discarded: 2, unfinished: 3 }, 9)
