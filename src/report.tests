@@ -39,6 +39,20 @@ test "a very long name is cut short in the list of calls" {
   expect subject.describe_calls(subject.property.replay([0])).lines()[2] == "    {name[..100]}..."
 }
 
+// A run's space limits its calls and choices, so this limits the memory that --calls takes.
+test "each call and each choice takes one short line, whatever the generator is" {
+  name = "f".repeat(each(1, 100, 101, 5000))
+  depth = each(1, 30, 2000)
+  limit = tapes.Choice(each(0, Int.max_value()))
+  generator = "fn main\ncall {name} {depth}\nfn {name} left\nx = draw {limit} # {name}\n"
+    + "left = left - 1\nif left == 0 goto done\ncall {name} left\ndone:"
+  source = Source { name, text: generator }
+  subject = Subject(property_of(generator, "fn main"), source, Source { name, text: "fn main" })
+  listing = subject.describe_calls(subject.property.replay(List.filled(depth, limit)))
+  expect listing.lines().size == 2 + 2 * depth
+  expect listing.lines().count(line => line.size > 200) == 0
+}
+
 test "a search's summary has each count, and says if nothing was tested" {
   subject = subject_of("fn main", "fn main\nassert 0 == 1")
   expect subject.describe_search(Search { passed: 1, discarded: 2, unfinished: 3 }, 9)
