@@ -41,4 +41,5 @@
 - If `--edits` runs out, the simplest failure so far is reported, with a line that says so.
 - A generator or a check of over 16,000,000 bytes is refused, and so is a tape of over 400,000,000.
 - Lines end with LF or CR LF. A file with a CR anywhere else, even in a comment, is refused.
+- `--calls` shows only the first 100 characters of a function's name.
 - An instruction's word, such as `size` or `call`, can't be a variable.

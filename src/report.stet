@@ -51,7 +51,8 @@ pub fn Subject.describe_calls(self, run: Run) -> Text {
   var text = "calls:\n", next_call = 0
   for position, draw in recording.draws {
     while recording.calls.get(next_call) is some(call) and call.start == position {
-      text.add("{indent(call.depth + 1)}{@property.generator.functions[call.function].name}\n")
+      name = @property.generator.functions[call.function].name
+      text.add("{indent(call.depth + 1)}{shortened(name)}\n")
       next_call += 1
     }
 
@@ -60,6 +61,13 @@ pub fn Subject.describe_calls(self, run: Run) -> Text {
   }
 
   text
+}
+
+// A name is repeated for each call, so a huge one could use up the memory.
+const longest_name = 100
+
+fn shortened(name: Str) -> Text {
+  if name.size > longest_name { "{name.first_bytes(longest_name)}..." } else { name }
 }
 
 // A deeper level is shown as a number, or a long recursion would print little but spaces.
