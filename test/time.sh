@@ -21,3 +21,26 @@ yes 0 | head -n 200000 | paste -sd , > zeros.tape
 # Each draw has a line of its own.
 { echo 'fn main'; yes 'x = draw 9' | head -n 200000; } > lines.gen
 expect_quickly 'example: []' shrink lines.gen always.check - --edits 0 < zeros.tape
+
+# A low --edits makes a shrink quick, whatever the shape of the generator and the tape. The first
+# choice is the limit of the others, so one edit can turn them all into zeros.
+for choice in 0 1 9; do yes $choice | head -n 200001 | paste -sd , > $choice.tape; done
+start='fn main\nlimit = draw 9\n'
+repeat='i = i + 1\nif i < 200000 goto again\n'
+part='fn part limit\nx = draw limit\n'
+printf "${start}again:\nx = draw limit\n$repeat" > loop.shape
+printf "${start}again:\ncall part limit\n$repeat$part" > calls.shape
+printf "${start}call part limit 1\nfn part limit i\nx = draw limit\n" > recursion.shape
+printf 'if i == 200000 goto done\ni = i + 1\ncall part limit i\ndone:\n' >> recursion.shape
+{ printf "$start"; yes 'x = draw limit' | head -n 200000; } > lines.shape
+{
+  printf "$start"
+  seq 200000 | sed 's/.*/call f& limit/'
+  seq 200000 | awk '{ print "fn f" $1 " limit\nx = draw limit" }'
+} > functions.shape
+
+for generator in *.shape; do
+  for tape in ?.tape; do
+    expect_quickly 'example: []' shrink "$generator" always.check - --edits 20 < "$tape"
+  done
+done
