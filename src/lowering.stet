@@ -18,15 +18,29 @@ pub fn lower_lines(edit shrinker: Shrinker) {
   claim terminates
   claim shrinker.follows(old shrinker)
 
-  for line in Set.of(shrinker.best.draws.map(draw => draw.line)) {
-    for ceiling in [Choice(0), Choice(1)] {
-      var edited = copy shrinker.tape()
-      for position, draw in shrinker.best.draws {
-        if draw.line == line { edited[position] = min(edited[position], ceiling) }
-      }
+  var done = Set<Int>(), position = 0
+  while shrinker.tape().get(position) is some(choice) {
+    decreases max(shrinker.tape().size - position, 0)
 
-      if shrinker.attempt(edited) { break }
+    // An edit that changes nothing isn't counted, so the limit on edits wouldn't limit its time.
+    line = shrinker.best.draws[position].line
+    if choice > 0 and done.add(line) { lower_line(edit shrinker, line) }
+    position += 1
+  }
+}
+
+fn lower_line(edit shrinker: Shrinker, line: Int) {
+  claim never panics
+  claim terminates
+  claim shrinker.follows(old shrinker)
+
+  for ceiling in [Choice(0), Choice(1)] {
+    var edited = copy shrinker.tape()
+    for position, draw in shrinker.best.draws {
+      if draw.line == line { edited[position] = min(edited[position], ceiling) }
     }
+
+    if shrinker.attempt(edited) { return }
   }
 }
 
@@ -117,8 +131,8 @@ pub fn nudge_choices(edit shrinker: Shrinker) {
   while shrinker.tape().get(position) is some(choice) {
     decreases max(shrinker.tape().size - position, 0)
 
-    var edited = copy shrinker.tape()
     for value in guesses_below(choice) {
+      var edited = copy shrinker.tape()
       edited[position] = value
       if shrinker.attempt(edited) { break }
     }
