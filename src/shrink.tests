@@ -56,6 +56,12 @@ test "numbers that depend on each other are lowered all the way" (seed: Int) {
   expect simplest(generator, check, seed) == [challenge.a, challenge.b]
 }
 
+test "a large number that has to be a multiple of 3 is lowered all the way" {
+  generator = "fn main\nx = draw 1000000000000\nemit x"
+  check = "fn main\nx = item 0\nassume x > 1000\nx = x % 3\nassert x != 0"
+  expect shrunk_tape(generator, check, [102_179_113_230]) == [1002]
+}
+
 test "a check that never ends is shrunk like any other failure" {
   check = "fn main\nn = size\nassume n > 0\nx = item 0\nagain:\nif x > 700 goto again"
   expect simplest(sample("list.gen"), check, 1) == [701]
