@@ -62,6 +62,34 @@ test "a large number that has to be a multiple of 3 is lowered all the way" {
   expect shrunk_tape(generator, check, [102_179_113_230]) == [1002]
 }
 
+// Lines that tie the numbers a, b and c together in some way that these values meet.
+fn random_tie(edit rng: random.Rng, values: [Choice]) -> Text {
+  first = rng.below(2)
+  second = first + 1 + rng.below(2 - first)
+  (x, y) = (["a", "b", "c"][first], ["a", "b", "c"][second])
+  n = 2 + rng.below(7)
+  match rng.below(4) {
+    0 => "d = {y} % {n}\nassume d == {values[second] % n}\n"
+    1 => "d = {x} % {n}\nassume d == {values[first] % n}\n"
+    2 => {
+      near = values[second] - values[first] - rng.below(n)
+      "d = {y} - {x}\nassume d >= {near}\nassume d < {near + n}\n"
+    }
+    else => "d = {y} / {n}\nd = d - {x}\nassume d == {values[second] / n - values[first]}\n"
+  }
+}
+
+test "the edits that a failure takes don't grow with the size of its numbers" (seed: Int) {
+  var rng = random.new(seed)
+  values = List.filled_by(3, _ => Choice(1000 + rng.below(1 << 50)))
+  var check = "fn main\na = item 0\nb = item 1\nc = item 2\nassume a >= 1000\n"
+  for _ in 0..1 + rng.below(3) { check.add(random_tie(edit rng, values)) }
+  generator = "fn main\n" + "x = draw 9223372036854775807\nemit x\n".repeat(3)
+  property = property_of(generator, check + "assert 0 == 1")
+  failure = property.replay(values)
+  expect failure.outcome is :failed(_) and shrink(property, failure, 100_000).is_complete
+}
+
 test "a check that never ends is shrunk like any other failure" {
   check = "fn main\nn = size\nassume n > 0\nx = item 0\nagain:\nif x > 700 goto again"
   expect simplest(sample("list.gen"), check, 1) == [701]
