@@ -56,6 +56,13 @@ test "numbers that depend on each other are lowered all the way" (seed: Int) {
   expect simplest(generator, check, seed) == [challenge.a, challenge.b]
 }
 
+test "a large number is lowered all the way when the choice after it doesn't matter" {
+  second = each("x = draw 1000000000\nemit x", "call other\nfn other\nx = draw 9")
+  generator = "fn main\nx = draw 1000000000\nemit x\n{second}"
+  check = "fn main\nx = item 0\nassert x < 1000"
+  expect shrunk_tape(generator, check, [702_921_834, 5]) == [1000, 0]
+}
+
 test "a large number that has to be a multiple of 3 is lowered all the way" {
   generator = "fn main\nx = draw 1000000000000\nemit x"
   check = "fn main\nx = item 0\nassume x > 1000\nx = x % 3\nassert x != 0"
