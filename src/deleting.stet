@@ -42,7 +42,9 @@ fn in_batches(edit shrinker: Shrinker, attempt: fn(edit Shrinker, Int) -> Bool f
   var count = 1
   while count > 0 {
     invariant shrinker.follows(old shrinker)
-    decreases (shrinker.edits_left(), count)
+
+    // It's the tape's length that ends this, so it can't creep on until the edits run out.
+    decreases (shrinker.tape().size, count)
 
     count = if attempt(edit shrinker, count) { count * 2 } else { count / 2 }
   }

@@ -63,6 +63,20 @@ test "a large number is lowered all the way when the choice after it doesn't mat
   expect shrunk_tape(generator, check, [702_921_834, 5]) == [1000, 0]
 }
 
+test "any one of several numbers is lowered to its threshold in a few tries" (seed: Int) {
+  var rng = random.new(seed), generator = "fn main\n"
+  size = 1 + rng.below(5)
+  for _ in 0..size {
+    generator.add(if rng.below(2) == 0 { "call number\n" } else { "x = draw 1000000000\nemit x\n" })
+  }
+
+  generator.add("fn number\nx = draw 1000000000\nemit x")
+  (position, threshold) = (rng.below(size), rng.below(1_000_000))
+  check = "fn main\nx = item {position}\nassert x < {threshold}"
+  expect simplest(generator, check, seed)
+    == List.filled_by(size, at => if at == position { threshold } else { 0 })
+}
+
 test "a large number that has to be a multiple of 3 is lowered all the way" {
   generator = "fn main\nx = draw 1000000000000\nemit x"
   check = "fn main\nx = item 0\nassume x > 1000\nx = x % 3\nassert x != 0"
