@@ -46,7 +46,10 @@ fn in_batches(edit shrinker: Shrinker, attempt: fn(edit Shrinker, Int) -> Bool f
     // It's the tape's length that ends this, so it can't creep on until the edits run out.
     decreases (shrinker.tape().size, count)
 
-    count = if attempt(edit shrinker, count) { count * 2 } else { count / 2 }
+    // An edit can be kept and delete nothing, if the generator fills the gap with zeros.
+    size = shrinker.tape().size
+    is_shorter = attempt(edit shrinker, count) and shrinker.tape().size < size
+    count = if is_shorter { count * 2 } else { count / 2 }
   }
 }
 
@@ -115,17 +118,19 @@ fn delete_items(edit shrinker: Shrinker, start: Int, end: Int, count: Int, lengt
   claim shrinker.follows(old shrinker)
   claim if succeeds { result == (shrinker.effort.kept > old shrinker.effort.kept) }
 
+  size = shrinker.tape().size
   var edited = spliced(shrinker.tape(), start, end)
-  if shrinker.attempt(edited) { return true }
+  var is_kept = shrinker.attempt(edited)
   for position in lengths {
+    if shrinker.tape().size < size { break }
     length = edited[position]
     if length < count { continue }
     edited[position] = length - count
-    if shrinker.attempt(edited) { return true }
+    if shrinker.attempt(edited) { is_kept = true }
     edited[position] = length
   }
 
-  false
+  is_kept
 }
 
 fn hoist_later_branch(edit shrinker: Shrinker, index: Size) -> Bool {
