@@ -11,6 +11,10 @@ const partner_count = 3
 // How far a choice is nudged, and how many of the smallest values are tried one by one.
 const nudge_reach = 8
 
+// A change that can't be repeated this often is probably not a whole cycle of small changes. Making
+// it would upset the cycle before that was found.
+const fewest_repeats = 16
+
 // Lowers everything that a line of the generator drew to 0, or else to 1. On a long tape, that does
 // in one try what would take thousands.
 pub fn lower_lines(edit shrinker: Shrinker) {
@@ -153,6 +157,44 @@ fn guesses_below(choice: Choice) -> List<Choice> {
   guesses.sort()
   guesses.dedup()
   guesses
+}
+
+// Repeats the change from an earlier tape to this one, as often as works, and returns whether it
+// did. Numbers that are tied together, or have to stay a multiple of 3, may fall by little in each
+// round.
+pub fn repeat_change(edit shrinker: Shrinker, earlier: [Choice]) -> Bool {
+  claim never panics
+  claim terminates
+  claim shrinker.follows(old shrinker)
+
+  if earlier.size != shrinker.tape().size { return false }
+  tape = copy shrinker.tape()
+  var most = Int.max_value()
+  for position, choice in tape {
+    if choice < earlier[position] { most = min(most, choice / (earlier[position] - choice)) }
+  }
+
+  if most < fewest_repeats { return false }
+  kept = shrinker.effort.kept
+  find_largest_amount(most - fewest_repeats + 1, amount => {
+    edited = extrapolated(earlier, tape, fewest_repeats - 1 + amount) else return false
+    shrinker.attempt(edited)
+  })
+
+  shrinker.effort.kept > kept
+}
+
+// It's none if a choice would be negative, or too large for any draw.
+fn extrapolated(earlier: [Choice], tape: [Choice], times: Int) -> List<Choice>? {
+  proved require earlier.size == tape.size
+
+  var edited = List<Choice>()
+  for position, choice in tape {
+    change = try times.checked_mul(choice - earlier[position])
+    edited.push(try Choice.of(try choice.checked_add(change)))
+  }
+
+  edited
 }
 
 // Subtracts the same amount from the choices at these positions.

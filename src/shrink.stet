@@ -34,23 +34,36 @@ pub fn shrink(property: Property, failure: Run, edit_limit: Size) -> Shrunk {
 fn edit_until_stuck(edit shrinker: Shrinker) {
   claim shrinker.follows(old shrinker)
 
-  loop {
+  // Small changes may come in a cycle of any number of rounds, so the tape that they're measured
+  // from is held for twice as many each time.
+  var earlier = copy shrinker.tape(), rounds = Size(0)
+  while edit_once(edit shrinker) {
     decreases shrinker.edits_left()
 
-    kept = shrinker.effort.kept
-
-    // This takes the fewest tries, so even a tape that uses up the limit on edits gets its benefit.
-    lowering.lower_lines(edit shrinker)
-    deleting.delete_calls(edit shrinker)
-    deleting.delete_choices(edit shrinker)
-    lowering.lower_duplicates(edit shrinker)
-    lowering.lower_choices(edit shrinker)
-    lowering.lower_pairs(edit shrinker)
-    if shrinker.effort.kept > kept { continue }
-
-    // These seldom help, so they wait until nothing else does.
-    deleting.empty_calls(edit shrinker)
-    lowering.nudge_choices(edit shrinker)
-    if shrinker.effort.kept == kept { return }
+    rounds += 1
+    if lowering.repeat_change(edit shrinker, earlier) { rounds = 0 }
+    if rounds == 0 or rounds.is_power_of_two() { earlier = copy shrinker.tape() }
   }
+}
+
+// One round of edits. It returns whether any was kept.
+fn edit_once(edit shrinker: Shrinker) -> Bool {
+  claim shrinker.follows(old shrinker)
+  claim if succeeds { result == (shrinker.effort.kept > old shrinker.effort.kept) }
+
+  kept = shrinker.effort.kept
+
+  // This takes the fewest tries, so even a tape that uses up the limit on edits gets its benefit.
+  lowering.lower_lines(edit shrinker)
+  deleting.delete_calls(edit shrinker)
+  deleting.delete_choices(edit shrinker)
+  lowering.lower_duplicates(edit shrinker)
+  lowering.lower_choices(edit shrinker)
+  lowering.lower_pairs(edit shrinker)
+  if shrinker.effort.kept > kept { return true }
+
+  // These seldom help, so they wait until nothing else does.
+  deleting.empty_calls(edit shrinker)
+  lowering.nudge_choices(edit shrinker)
+  shrinker.effort.kept > kept
 }
