@@ -16,7 +16,7 @@ expect_quickly() {
 }
 
 printf 'fn main\nassert 0 == 1\n' > always.check
-yes 0 | head -n 200000 | paste -sd , > zeros.tape
+yes 0 | head -n 200000 | paste -sd , - > zeros.tape
 
 # Each draw has a line of its own.
 { echo 'fn main'; yes 'x = draw 9' | head -n 200000; } > lines.gen
@@ -24,7 +24,7 @@ expect_quickly 'example: []' shrink lines.gen always.check - --edits 0 < zeros.t
 
 # A low --edits makes a shrink quick, whatever the shape of the generator and the tape. The first
 # choice is the limit of the others, so one edit can turn them all into zeros.
-for choice in 0 1 9; do yes $choice | head -n 200001 | paste -sd , > $choice.tape; done
+for choice in 0 1 9; do yes $choice | head -n 200001 | paste -sd , - > $choice.tape; done
 start='fn main\nlimit = draw 9\n'
 repeat='i = i + 1\nif i < 200000 goto again\n'
 part='fn part limit\nx = draw limit\n'
@@ -44,3 +44,20 @@ for generator in *.shape; do
     expect_quickly 'example: []' shrink "$generator" always.check - --edits 20 < "$tape"
   done
 done
+
+# A block of 65,536 random bytes, of which only two neighbors matter.
+printf 'fn main\nagain:\nx = draw 255\nemit x\ni = i + 1\nif i < 65536 goto again\n' > block.gen
+cat > neighbors.check <<'END'
+fn main
+again:
+  previous = byte
+  byte = item i
+  if previous != 200 goto next
+  assert byte < 200
+next:
+  i = i + 1
+  if i < 65536 goto again
+END
+expect_quickly 'failed: an assertion failed' run block.gen neighbors.check --seed 2
+left=$(sed -n 's/^tape: //p' out | tr , '\n' | grep -vx 0 | head -n 9 | paste -sd , -)
+[ "$left" = 200,200 ] || { echo "expected zeros and 200,200, but got $left"; exit 1; }
