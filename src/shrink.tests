@@ -129,6 +129,28 @@ test "a failure that has to be long is flattened before the edits run out" {
   expect shrunk.run.example == List.filled(500, 0) and not shrunk.is_complete
 }
 
+// Generators of 1,200 bytes, by a loop, by a call for each, and by a call for each three.
+const blocks: List<Text> = [
+  "fn main\nagain:\nx = draw 255\nemit x\ni = i + 1\nif i < 1200 goto again",
+  "fn main\nagain:\ncall byte\ni = i + 1\nif i < 1200 goto again\nfn byte\nx = draw 255\nemit x",
+  "fn main\nagain:\ncall pixel\ni = i + 1\nif i < 400 goto again\nfn pixel\n"
+    + "x = draw 255\nemit x\n".repeat(3),
+]
+
+test "a long example of a fixed size takes fewer edits than it has choices" (seed: Int) {
+  var rng = random.new(seed), check = "fn main\n", expected = List.filled(1200, 0)
+  for _ in 0..1 + rng.below(2) {
+    position = rng.below(1200)
+    check.add("x = item {position}\nassume x >= 100\n")
+    expected[position] = 100
+  }
+
+  property = property_of(blocks[rng.below(blocks.size)], check + "assert 0 == 1")
+  failure = property.replay(expected.map(least => Choice(least + rng.below(156))))
+  shrunk = shrink(property, failure, 1199)
+  expect shrunk.run.example == expected and shrunk.is_complete
+}
+
 // Replaces one word by another from the same text, or by nothing.
 fn damaged(edit rng: random.Rng, source: Str) -> Text {
   var words = source.split(' ').list()
