@@ -21,8 +21,13 @@ pub fn delete_calls(edit shrinker: Shrinker) {
   claim shrinker.follows(old shrinker)
 
   var index = 0
-  while index < shrinker.best.calls.size {
+  while shrinker.best.calls.get(index) is some(call) {
     decreases (shrinker.edits_left(), max(shrinker.best.calls.size - index, 0))
+
+    if is_amid_zeros(shrinker.tape(), call.start, call.end) {
+      index += 1
+      continue
+    }
 
     in_batches(edit shrinker, (edit trying, count) => delete_siblings(edit trying, index, count))
 
@@ -34,6 +39,15 @@ pub fn delete_calls(edit shrinker: Shrinker) {
 
     if not hoist_later_branch(edit shrinker, index) { index += 1 }
   }
+}
+
+// Deleting a few choices well inside a run of zeros gives the same tape as it does at the run's
+// start. A long example that can't get shorter is mostly zeros, and would use up the edits that
+// way.
+fn is_amid_zeros(tape: [Choice], start: Size, end: Size) -> Bool {
+  end - start <= longest_run
+    and tape.slice(start - longest_run, end) is some(choices)
+    and choices.all(choice => choice == 0)
 }
 
 // Doubles the batch when it works and halves it when it doesn't, so that n things in a row are
@@ -171,11 +185,11 @@ pub fn empty_calls(edit shrinker: Shrinker) {
     decreases (shrinker.edits_left(), max(shrinker.best.calls.size - index, 0))
 
     (start, end) = (call.start, call.end)
+    index += 1
+    if is_amid_zeros(shrinker.tape(), start, end) { continue }
     for size in 1..=min(end - start, longest_run) {
       if shrinker.attempt(spliced(shrinker.tape(), start, end, zeros[..size])) { break }
     }
-
-    index += 1
   }
 }
 
@@ -191,6 +205,7 @@ pub fn delete_choices(edit shrinker: Shrinker) {
     decreases max(shrinker.tape().size - start, 0)
 
     for size in 1..=longest_run {
+      if is_amid_zeros(shrinker.tape(), start, start + size) { continue }
       in_batches(edit shrinker, (edit trying, count) => {
         end = start + size * count
         if end > trying.tape().size { return false }

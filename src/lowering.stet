@@ -15,6 +15,12 @@ const nudge_reach = 8
 // it would upset the cycle before that was found.
 const fewest_repeats = 16
 
+// A line that drew fewer choices than this can afford a try for each of them.
+const many_choices = 128
+
+// How many of a line's choices may turn out to matter, before the rest are left for other edits.
+const most_that_matter = 16
+
 // Lowers everything that a line of the generator drew to 0, or else to 1. On a long tape, that does
 // in one try what would take thousands.
 pub fn lower_lines(edit shrinker: Shrinker) {
@@ -28,7 +34,11 @@ pub fn lower_lines(edit shrinker: Shrinker) {
 
     // An edit that changes nothing isn't counted, so the limit on edits wouldn't limit its time.
     line = shrinker.best.draws[position].line
-    if choice > 0 and done.add(line) { lower_line(edit shrinker, line) }
+    if choice > 0 and done.add(line) {
+      lower_line(edit shrinker, line)
+      clear_line(edit shrinker, line)
+    }
+
     position += 1
   }
 }
@@ -46,6 +56,43 @@ fn lower_line(edit shrinker: Shrinker, line: Int) {
 
     if shrinker.attempt(edited) { return }
   }
+}
+
+// Sets a line's choices to 0 in bulk, around the few that matter, which a binary search finds.
+fn clear_line(edit shrinker: Shrinker, line: Int) {
+  claim never panics
+  claim terminates
+  claim shrinker.follows(old shrinker)
+
+  var positions = nonzero_positions(shrinker, line, 0)
+  if positions.size < many_choices { return }
+  for _ in 0..most_that_matter {
+    first = positions.first() else return
+    before = copy shrinker.tape()
+    find_largest_amount(positions.size, count => {
+      var edited = copy before
+      for position in positions[..count] { edited[position] = 0 }
+      shrinker.attempt(edited)
+    })
+
+    // The first one that's left is the one that matters.
+    positions = nonzero_positions(shrinker, line, first)
+    if not positions.is_empty() { _ = positions.remove(0) }
+  }
+}
+
+fn nonzero_positions(shrinker: Shrinker, line: Int, from: Size) -> List<Size> {
+  claim never panics
+  claim every position in result { position < shrinker.tape().size }
+
+  var found = List<Size>()
+  for position in from..shrinker.tape().size {
+    if shrinker.tape()[position] > 0 and shrinker.best.draws[position].line == line {
+      found.push(position)
+    }
+  }
+
+  found
 }
 
 pub fn lower_choices(edit shrinker: Shrinker) {
