@@ -41,6 +41,12 @@ test "a caller's choice to go on is deleted with the call" {
   expect after(generator, [2, 1, 3, 1, 7, 0], delete_calls).tape() == [7, 0]
 }
 
+test "an item that's made by two calls is deleted whole" {
+  generator = "fn main\nagain:\nmore = call coin\nif more == 0 goto done\ncall number\ngoto again\n"
+    + "done:\nfn coin\nx = draw 1\nreturn x{number}"
+  expect after(generator, [1, 0, 1, 0, 1, 7, 0], delete_calls).tape() == [1, 7, 0]
+}
+
 test "a tree is replaced by a subtree, on either side" {
   // This is (1+((2/7)+3)).
   tape: List<Choice> = [1, 0, 1, 1, 2, 0, 2, 0, 7, 0, 3]
