@@ -129,6 +129,27 @@ test "a failure that has to be long is flattened before the edits run out" {
   expect shrunk.run.example == List.filled(500, 0) and not shrunk.is_complete
 }
 
+// The usual ways to write a list, as the lines before and after those that make an item.
+table ListStyle     | before: Str                                       | after: Str {
+  coin_first        | "again:\nmore = draw 19\nif more == 0 goto done"  | "goto again"
+  coin_call_first   | "again:\nmore = call number 19\nif more == 0 goto done" | "goto again"
+  length_first      | "n = draw 40\nagain:\nif n == 0 goto done"        | "n = n - 1\ngoto again"
+  length_call_first | "n = call number 40\nagain:\nif n == 0 goto done" | "n = n - 1\ngoto again"
+  recursive         | "more = call number 19\nif more == 0 goto done"   | "call main"
+}
+
+test "however a list is written, the items that don't matter are deleted" (seed: Int) {
+  var rng = random.new(seed), item = ""
+  style = ListStyle.all[rng.below(ListStyle.all.size)]
+  for _ in 0..rng.below(3) { item.add("call padding {1 + rng.below(9)}\n") }
+  generator = "fn main\n{style.before}\nx = call number 9\nemit x\n{item}{style.after}\ndone:\n"
+    + "fn number limit\nx = draw limit\nreturn x\n"
+    + "fn padding left\nagain:\nx = draw 255\nleft = left - 1\nif left > 0 goto again"
+  check = "fn main\nn = size\nagain:\nif i == n goto done\nx = item i\ni = i + 1\n"
+    + "if x < 9 goto again\nnines = nines + 1\ngoto again\ndone:\nassert nines < 2"
+  expect simplest(generator, check, seed) == [9, 9]
+}
+
 // Generators of 1,200 bytes, by a loop, by a call for each, and by a call for each three.
 const blocks: List<Text> = [
   "fn main\nagain:\nx = draw 255\nemit x\ni = i + 1\nif i < 1200 goto again",
