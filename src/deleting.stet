@@ -12,9 +12,10 @@ const length_guesses = 2
 // The longest run of choices that's deleted without regard to calls, or put in place of a call.
 const longest_run = 6
 
-// Deletes each call along with as many of its later siblings as can go, and then the calls between
-// it and a recursive call inside it. Both are tried on a call before either is on the next, or the
-// kind that doesn't suit a long tape could use up the limit on edits.
+// Deletes each call along with as many of its later siblings as can go, then whole iterations of
+// the loop that made it, and then the calls between it and a recursive call inside it. All are
+// tried on a call before any is on the next, or a kind that doesn't suit a long tape could use up
+// the edits.
 pub fn delete_calls(edit shrinker: Shrinker) {
   claim never panics
   claim terminates
@@ -30,6 +31,7 @@ pub fn delete_calls(edit shrinker: Shrinker) {
     }
 
     in_batches(edit shrinker, (edit trying, count) => delete_siblings(edit trying, index, count))
+    in_batches(edit shrinker, (edit trying, count) => delete_iterations(edit trying, index, count))
 
     // A recursive list is a chain of calls, of which many can go at once.
     in_batches(edit shrinker, (edit trying, count) => {
@@ -93,13 +95,40 @@ fn delete_siblings(edit shrinker: Shrinker, index: Size, count: Int) -> Bool {
     return true
   }
 
-  lengths = lengths_before_siblings(shrinker.best.calls[..=index])
+  lengths = lengths_before_siblings(shrinker.best.calls[..=index], call => call.site == first.site)
   delete_items(edit shrinker, first.start, end, count, lengths)
+}
+
+// A loop may make each item by several calls, such as one for whether to go on, and none of them
+// can go without the others.
+fn delete_iterations(edit shrinker: Shrinker, index: Size, count: Int) -> Bool {
+  proved require count >= 1
+  claim if succeeds and result { count <= old shrinker.best.calls.size }
+  claim never panics
+  claim terminates
+  claim shrinker.follows(old shrinker)
+  claim if succeeds { result == (shrinker.effort.kept > old shrinker.effort.kept) }
+
+  calls = shrinker.best.calls[..]
+  first = calls.get(index) else return false
+  second = shrinker.best.next_iteration(index) else return false
+  if calls[second].start == first.end { return false }  // `delete_siblings` has tried this.
+
+  var next = second
+  for found in 1..count {
+    invariant index + found <= next < calls.size
+
+    next = shrinker.best.next_iteration(next) else return false
+  }
+
+  sites = Set.of(calls[index..second].map(call => call.site))
+  lengths = lengths_before_siblings(calls[..=index], call => sites.has(call.site))
+  delete_items(edit shrinker, first.start, calls[next].start, count, lengths)
 }
 
 // The positions that may hold the length of the list that the last of these calls is an item of.
 // They're the nearest earlier choices that weren't made for another item.
-fn lengths_before_siblings(calls: [Call]) -> List<Int> {
+fn lengths_before_siblings(calls: [Call], is_for_item: fn(Call) -> Bool) -> List<Int> {
   proved require calls.size > 0
     and every call in calls { call.start <= calls[calls.size - 1].start }
   claim never panics
@@ -111,7 +140,7 @@ fn lengths_before_siblings(calls: [Call]) -> List<Int> {
     invariant 0 <= end <= item.start and every position in positions { 0 <= position < item.start }
 
     if positions.size >= length_guesses or earlier.depth < item.depth { break }
-    if earlier.depth > item.depth or earlier.function != item.function { continue }
+    if earlier.depth > item.depth or not is_for_item(earlier) { continue }
     for position in reverse max(earlier.end, end - length_guesses)..end { positions.push(position) }
     end = earlier.start
   }

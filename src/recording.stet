@@ -1,4 +1,5 @@
 // A run, with the call that made each of its choices and saved states to resume it from.
+import ./bytecode { Address }
 import ./generation { Generation }
 import ./machine { Machine, Space }
 import ./property { Property, Run, fitted_choice }
@@ -13,8 +14,9 @@ const save_spacing = 32
 // The draw that took a choice, and the index of the innermost call at the time.
 pub data Draw { line: Int, limit: Choice, call: Size }
 
-// A call that made the choices `start..end`, itself or through other calls.
-pub data Call { function: u32, caller: Size?, depth: Size, start: Size, end: Size }
+// A call that made the choices `start..end`, itself or through other calls. Its site is the address
+// that it returns to, which tells apart two lines that call the same function.
+pub data Call { function: u32, site: Address, caller: Size?, depth: Size, start: Size, end: Size }
 
 // A generator at its start or waiting at a draw. An example only grows, so what it had emitted by
 // then is the start of the run's example, and isn't stored again.
@@ -221,6 +223,23 @@ pub fn Recording.next_sibling(self, index: Size) -> Size? {
   if (try @calls.get(next)).caller == @calls[index].caller { next } else { none }
 }
 
+// The next call that the same caller made from the same line, as a loop does.
+pub fn Recording.next_iteration(self, index: Size) -> Size? {
+  proved require index < @calls.size
+  claim never panics
+  claim terminates
+  claim if result is some(next) { index < next < @calls.size }
+
+  var next = index
+  loop {
+    invariant index <= next < @calls.size
+    decreases @calls.size - next
+
+    next = try @next_sibling(next)
+    if @calls[next].site == @calls[index].site { return next }
+  }
+}
+
 // Finds a call of the same function inside `outer`, from the index `from` on.
 pub fn Recording.recursive_call(self, outer: Size, from: Size, skipping: Size = 0) -> Size? {
   claim if result is some(index) {
@@ -270,8 +289,16 @@ fn add_draw(
 
   var innermost = end_calls(draws, edit calls, old_frames)
   for depth in old_frames..frames.size {
-    function = frames[depth].function
-    calls.push(Call { function, caller: innermost, depth, start: position, end: position + 1 })
+    (function, site) = (frames[depth].function, frames[depth].return_to)
+    calls.push(Call {
+      function,
+      site,
+      caller: innermost,
+      depth,
+      start: position,
+      end: position + 1,
+    })
+
     innermost = calls.size - 1
   }
 

@@ -26,11 +26,11 @@ test "each choice is recorded with its call, and calls without choices are left 
     Draw { line: 10, limit: 5, call: 4 },
   ]
   expect recording.calls == [
-    Call { function: 0, caller: none, depth: 0, start: 0, end: 4 },
-    Call { function: 1, caller: 0, depth: 1, start: 0, end: 1 },
-    Call { function: 2, caller: 1, depth: 2, start: 0, end: 1 },
-    Call { function: 2, caller: 0, depth: 1, start: 2, end: 3 },
-    Call { function: 2, caller: 0, depth: 1, start: 3, end: 4 },
+    Call { function: 0, site: 0, caller: none, depth: 0, start: 0, end: 4 },
+    Call { function: 1, site: 1, caller: 0, depth: 1, start: 0, end: 1 },
+    Call { function: 2, site: 7, caller: 1, depth: 2, start: 0, end: 1 },
+    Call { function: 2, site: 4, caller: 0, depth: 1, start: 2, end: 3 },
+    Call { function: 2, site: 5, caller: 0, depth: 1, start: 3, end: 4 },
   ]
 }
 
