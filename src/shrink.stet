@@ -38,6 +38,7 @@ fn edit_until_stuck(edit shrinker: Shrinker) {
   // from is held for twice as many each time.
   var earlier = copy shrinker.tape(), rounds = Size(0)
   while edit_once(edit shrinker) {
+    invariant rounds <= shrinker.effort.kept
     decreases shrinker.edits_left()
 
     rounds += 1
