@@ -69,6 +69,11 @@ const max_tape_bytes = 20 * max_space
 fn replay_argument(property: Property, argument: Str) -> Run {
   claim if succeeds { property.makes(result) }
 
+  // What's run is the very tape that was read.
+  claim if succeeds {
+    any tapes.parse returned parsed { parsed == result.tape }
+  }
+
   text: Text = if argument == "-" { io.read_stdin(max_tape_bytes).utf8_lossy() } else { argument }
   tape = tapes.parse(text) else fail Refusal { message: "expected a tape such as 3,0,12 or empty" }
   run = property.replay(tape)
@@ -103,6 +108,18 @@ fn report_run(subject: Subject, run: Run, heading: Str, shows_calls: Bool) -> Re
 // Shrinks the run first, if it failed the check.
 fn report_simplest(subject: Subject, run: Run, heading: Str, options: Options) -> Report {
   proved require subject.property.makes(run)
+
+  // What's shown is the shrinker's result, so it's the same failure, and the exit code says so.
+  claim before Subject.describe(_, shown) {
+    shown.outcome == run.outcome
+      and if run.outcome is :failed(_) {
+        any shrink.shrink returned made { shown == made.run }
+      } else {
+        shown == run
+      }
+  }
+
+  claim (result.exit_code == 1) == (run.outcome is :failed(_))
 
   if run.outcome is not :failed(_) { return report_run(subject, run, heading, options.calls) }
   shrunk = shrink.shrink(subject.property, run, options.edits)

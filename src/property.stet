@@ -137,6 +137,9 @@ pub fn Property.judge(self, generator_ending: Ending, edit example: List<Int>) -
     result is not :passed | :failed(_)
   }
 
+  // A bug in the generator is never passed over as a discarded example.
+  claim if generator_ending is :fault(problem, line) { result == :generator_fault(problem, line) }
+
   match generator_ending {
     :returned => {}
     :discarded => return :discarded
