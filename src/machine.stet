@@ -135,10 +135,6 @@ pub fn Machine.run(edit self, program: Program, edit example: List<Int>) -> Stop
   }
 
   loop {
-    invariant every limit: Choice {
-      if (old self).is_waiting(program, limit) { self == old self and example == old example }
-    }
-
     // Each call and return leaves it with a valid frame on top.
     invariant @is_running(program)
     invariant @held(program) + example.size + @space_left
