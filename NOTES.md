@@ -4,9 +4,17 @@
 - **What form does bytecode take?** The spec names none. It's read as text, one instruction to a
   line, so that a maintainer can write it without a compiler. There's no binary file format.
 - **What is "the same check"?** Here it's the same line of the check file, going wrong in the same
-  way. So an `assert` in a helper is one check, whoever calls the helper.
+  way. So an `assert` in a helper is one check, whoever calls the helper. If two lines
+  call one `assert_equal` helper, shrinking can move from the first one's bug to the second's, and the
+  report names only the helper's line. The alternative is to compare the callers' lines too, which
+  would stop a recursive check's failure from moving to a shallower call.
 - **What about a program that never ends?** An edited tape can send a generator into an endless
-  loop, so each run has a limit on its steps, which the user can change.
+  loop, so each run has a limit on its steps, which the user can change. A generator that reaches it has
+  that example discarded, so `run` still exits with 0 if any other passed. The alternative is to call it
+  the generator's bug.
+- **Should an interrupted run leave anything?** Nothing is printed until shrinking has ended, and only
+  `--edits` and `--steps` limit how long that takes. So Ctrl-C loses the failure, and the seed if none
+  was given. The alternative is to print the seed first, and the simplest failure so far on Ctrl-C.
 - **How much memory may a run take?** The spec doesn't say. It may hold 20,000,000 values, whatever
   `--steps` is. There's no option for more, since a high one would let a program crash the command.
 
@@ -21,7 +29,8 @@
 
 ## Other rules that a user would notice
 - An instruction costs one step, and a false `assume` or `assert` one more. A call also costs one for
-  each of the function's variables and different constants, and `alloc` one for each cell.
+  each of the function's variables and different constants, and `alloc` one for each cell. The
+  constants always include 0, and a function that ignores a call's result has one more variable.
 - The values that a run holds are its cells, its items, its choices, and the variables and constants
   of each call that's still running or that made a choice. The generator and the check are counted
   apart. Going over the limit is a fault at that line, and can't happen with the default `--steps`.
@@ -42,4 +51,4 @@
 - A generator or a check of over 16,000,000 bytes is refused, and so is a tape of over 400,000,000.
 - Lines end with LF or CR LF. A file with a CR anywhere else, even in a comment, is refused.
 - `--calls` shows only the first 100 characters of a function's name.
-- An instruction's word, such as `size` or `call`, can't be a variable.
+- An instruction's word, such as `size` or `call`, can't be a variable. `show` and `_` can.

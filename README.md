@@ -8,8 +8,8 @@ code of its own.
     $ stet build -o out/whittle
     $ out/whittle run samples/counted.gen samples/total.check --seed 1
     seed 1: 2 examples passed
-    shrunk from 85 choices to 7, keeping 71 of 539 edits
-    resumed 55 of them from saved states, skipping 3,250 steps
+    shrunk from 85 choices to 7, keeping 25 of 440 edits
+    resumed 1 of them from saved states, skipping 51 steps
     failed: an assertion failed
       samples/total.check:12: assert total == exact  # the total is right
     example: [48, 1000, 1000]
@@ -86,23 +86,26 @@ runs out of steps.
 
 Generators shrink best if 0 is the simplest choice at each draw, and each part of the example is made
 by a call of its own. The result is the simplest that the edits reach, and a simpler one may exist.
+For example, a large number that only fails as a multiple of 10 may stay large.
 
 ## What's proved, and what isn't
 **Proved,** for every generator, check, tape and option, as long as the computer's memory lasts:
 - **The example is real.** Any example that's shown is the one that the generator makes from the tape
   beside it, with no choice over its draw's limit, and the outcome is the one that the check gives it.
-  Replaying the tape of a search's or a shrink's result gives that very result.
-- **It's the same failure.** Shrinking ends with the outcome that it began with: the same line of the
-  check, going wrong in the same way.
+  With the same `--steps`, replaying the tape of a search's or a shrink's result gives that very result.
+  A tape's text reads back as that tape, and a tape that you give is run exactly as it is or refused.
+- **It's the same failure.** What's shown after shrinking has the outcome that it began with: the same
+  line of the check, going wrong in the same way. That line may have been reached from another caller.
 - **Shrinking never makes things worse.** An edit is kept only if its tape is shorter, or equally long
   and smaller at the first difference. One that isn't kept leaves the best failure as it was.
 - **Resuming from a saved state gives exactly the result of a full replay.** It stops early just when
   that replay would need more choices than the best tape has. So until `--edits` runs out, a simpler
   edit is kept just when its full replay is simpler too, and fails the same check.
 - **A pass means that something was tested.** An example passes only if the generator finished it and
-  the check ran to its end. Each of a search's counts is of the runs that had that outcome, and it stops
-  early only at a failure or a generator's bug. `run` exits with 0 just when an example passed and it
-  found neither. Apart from help, no command exits with 0 unless the check passes on some real example.
+  the check ran to its end. Each of a search's counts is of the runs that had that outcome, and it
+  stops early only at a failure or a generator's bug, which is never counted as a discard. `run` exits
+  with 0 just when an example passed and it found neither. Apart from help, no command exits with 0
+  unless the check passes on some real example.
 - **Nothing crashes it,** from reading the files to wording the report. That rests on what's proved of
   the assembler: every register is in its frame, every jump stays in its function, every call has its
   arguments, and every function ends with a return.
@@ -122,10 +125,12 @@ registers and arguments. It's the one exception to "nothing crashes it".
   random programs and at the limits on steps and values. Damaged programs are refused, or agree too.
 - Edits really are resumed, and don't just start again. The saved states, and the record of calls that
   have returned, count toward a limit on values.
-- The edits find the simplest failure of the samples above and of some harder cases.
-- What's printed, that a tape's text reads back as that tape, and the exit codes other than 0.
-- A tape that doesn't fit, and a file or a tape that's too large, are refused.
+- How far the edits get, and how soon. The proofs would allow a shrink that changed nothing. The tests
+  have the samples above, large numbers that are tied together, lists in several styles, and long
+  examples of a fixed size.
+- What's printed, and the exit codes other than 0.
+- A tape that fits is accepted, and a file or a tape that's too large is refused.
 
 On one core, a tape of 1.4 million choices, about the most that the default steps allow for
-samples/list.gen, shrinks to a five-item example in about 3 seconds and 200 MB. The largest runs and
-inputs that were tried at the limits took up to 2 GB.
+samples/list.gen, shrinks to five choices in about 10 seconds and 250 MB. The largest runs and inputs
+that were tried at the limits took up to 2.6 GB.
