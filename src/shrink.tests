@@ -122,6 +122,13 @@ test "a generator's bug that an edit runs into isn't reported as the failure" {
   expect shrink(property, property.replay([500]), 100).run.example == [1]
 }
 
+test "a failure in a helper isn't swapped for another caller's" {
+  generator = "fn main\na = draw 1000\nemit a\nb = draw 1000\nemit b"
+  check = "fn main\na = item 0\nb = item 1\ncall at_least a 1\ncall at_least 499 b\n"
+    + "fn at_least x y\nassert x >= y"
+  expect shrunk_tape(generator, check, [800, 900]) == [1, 500]
+}
+
 test "a failure that has to be long is flattened before the edits run out" {
   property = property_of(sample("list.gen"), "fn main\nn = size\nassert n < 500")
   failure = property.replay([Choice(7), Choice(321)].repeat(800))
