@@ -99,6 +99,36 @@ pub fn random_sources(edit rng: random.Rng) -> Sources {
   Sources { generator, check }
 }
 
+// Functions that call each other and main from several lines, and may divide by zero. `read` is the
+// line that puts a digit in x, to decide each of those. A 0 never makes a call.
+fn random_calls(edit rng: random.Rng, read: Str) -> Text {
+  names = ["main", "f", "g", "h"]
+  var text = ""
+  for name in names {
+    text.add("fn {name}\nx = alloc 1\n")
+    for part in 0..2 + rng.below(3) {
+      text.add("{read}\n")
+      if name != "main" and rng.below(3) == 0 {
+        text.add("x = x - {rng.below(4)}\nx = 1 / x\n")
+      } else {
+        callee = names[rng.below(names.size)]
+        text.add("if x <= {rng.below(4)} goto skip{part}\ncall {callee}\nskip{part}:\n")
+      }
+    }
+  }
+
+  text
+}
+
+// A list of digits, and a check whose calls are decided by one digit after another.
+pub fn random_nested_check(edit rng: random.Rng) -> Sources {
+  generator = "fn main\nagain:\nx = draw 9\nemit x\nx = draw 9\nif x > 0 goto again"
+  check = random_calls(edit rng, "x = call next")
+    + "fn next\nat = load 0\nn = size\nif at == n goto done\n"
+    + "x = item at\nat = at + 1\nstore 0 at\ndone:\nreturn x"
+  Sources { generator, check }
+}
+
 // Mostly small choices, since a large one is lowered to its draw's limit.
 pub fn random_tape(edit rng: random.Rng) -> List<Choice> {
   size = rng.below(80)

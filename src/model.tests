@@ -7,6 +7,9 @@ import ./tapes { Choice }
 // A call that made the choices `start..end`.
 pub data Span { name: Text, start: Int, end: Int }
 
+// A call that hasn't returned, and the line that it has reached.
+data Running { name: Text, line: Int }
+
 data Stopped { ending: Ending }
 
 type Model {
@@ -19,6 +22,7 @@ type Model {
   tape: List<Choice> = [],
   example: List<Int> = [],
   spans: List<Span> = [],
+  running: List<Running> = [],
 }
 
 // Returns a tape's run, and the generator's calls that made choices, in the order that they began.
@@ -45,6 +49,27 @@ pub fn replay(
   }
 
   (Run { tape: model.tape, example: model.example, outcome }, spans)
+}
+
+// The callers of the line at which this tape's example fails the check.
+pub fn callers(generator: Str, check: Str, step_limit: Int, tape: [Choice]) -> List<Int> {
+  var model = Model { space: 20_000_000, offered: tape }
+  _ = model.run(generator, step_limit)
+  _ = model.run(check, step_limit)
+  model.callers()
+}
+
+// Starts at main, notes the line that the function's innermost running call has reached, and goes
+// on with the function that's called there, until it comes to the failing line.
+fn Model.callers(self) -> List<Int> {
+  var noted = List<Int>(), name: Text = "main"
+  loop {
+    innermost = @running.last_where(call => call.name == name) else panic("it's running")
+    if @running.last() == innermost { return noted.reversed() }
+    noted.push(innermost.line)
+    words = @lines[innermost.line - 1]
+    name = words[if words[0] == "call" { 1 } else { 3 }]
+  }
 }
 
 fn Model.run(edit self, source: Str, step_limit: Int) -> Ending {
@@ -100,12 +125,14 @@ fn value(variables: Map<Text, Int>, word: Str) -> Int {
 fn Model.call(edit self, name: Str, arguments: [Int]) -> Int fails Stopped {
   span = @spans.size
   @spans.push(Span { name, start: @tape.size, end: @tape.size })
+  @running.push(Running { name, line: 0 })
   result = @run_body(name, arguments) catch e {
     @spans[span].end = @tape.size
     fail e
   }
 
   @spans[span].end = @tape.size
+  _ = @running.pop()
   result
 }
 
@@ -117,6 +144,7 @@ fn Model.run_body(edit self, name: Str, arguments: [Int]) -> Int fails Stopped {
     words = copy @lines[line]
     line += 1
     if words.is_empty() or words[0].ends_with(":") { continue }
+    @running[@running.size - 1].line = line
     @pay(1)
     values = words.map(word => value(variables, word))
     match words[0] {

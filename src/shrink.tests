@@ -1,5 +1,5 @@
 import random
-import ./helpers { property_of, random_sources, random_tape, sample }
+import ./helpers { Sources, property_of, random_nested_check, random_sources, random_tape, sample }
 import ./model
 import ./assembler
 import ./search
@@ -18,6 +18,20 @@ test "on random programs, what's reported is real, the same failure, and no wors
     expect model.replay(sources.generator, sources.check, 1000, simplest.tape).0 == simplest
     expect simplest.outcome == failure.outcome
     expect (simplest.tape.size, simplest.tape) <= (failure.tape.size, failure.tape)
+    return
+  }
+}
+
+test "however a check's functions call each other, a failure keeps its callers" (seed: Int) {
+  var rng = random.new(seed)
+  loop {
+    Sources { generator, check } = random_nested_check(edit rng)
+    (failure, _) = model.replay(generator, check, 1000, random_tape(edit rng))
+    if failure.outcome is not :failed(:fault(_, _)) { continue }
+
+    simplest = shrink(property_of(generator, check, 1000), failure, 300).run
+    expect model.callers(generator, check, 1000, simplest.tape)
+      == model.callers(generator, check, 1000, failure.tape)
     return
   }
 }
