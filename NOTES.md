@@ -3,11 +3,6 @@
 ## Open questions about the spec
 - **What form does bytecode take?** The spec names none. It's read as text, one instruction to a
   line, so that a maintainer can write it without a compiler. There's no binary file format.
-- **What is "the same check"?** Here it's the same line of the check file, going wrong in the same
-  way. So an `assert` in a helper is one check, whoever calls the helper. If two lines
-  call one `assert_equal` helper, shrinking can move from the first one's bug to the second's, and the
-  report names only the helper's line. The alternative is to compare the callers' lines too, which
-  would stop a recursive check's failure from moving to a shallower call.
 - **What about a program that never ends?** An edited tape can send a generator into an endless
   loop, so each run has a limit on its steps, which the user can change. A generator that reaches it has
   that example discarded, so `run` still exits with 0 if any other passed. The alternative is to call it
@@ -20,7 +15,8 @@
 
 ## Rules that must always hold
 1. The example that I'm shown is one that my generator really makes, and the printed tape replays it.
-2. It fails the same check as the failure that was first found, and never some other one.
+2. It fails at the same line, in the same way and from the same callers as the failure that was first
+   found.
 3. Shrinking never makes things worse: an edit is kept only if its tape is shorter, or equally long
    and smaller.
 4. Resuming from a saved state gives exactly the result of a full replay.
@@ -35,7 +31,7 @@
   of each call that's still running or that made a choice. The generator and the check are counted
   apart. Going over the limit is a fault at that line, and can't happen with the default `--steps`.
 - Saved states stop being added once they hold that many values too. Later edits resume from the last.
-- Running out of steps is one and the same failure, whichever line the check was on.
+- Running out of steps is one and the same failure, with no line and no callers.
 - A generator that runs out of steps has its example discarded. Discarded examples count toward
   `--runs`, and the report says how many there were.
 - Any other fault in the generator stops a search, and is reported without being shrunk. While

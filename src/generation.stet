@@ -52,6 +52,6 @@ pub fn Generation.finish(take self) -> Run {
 
   :ended(ending) = @stop else panic("the generator has ended")
   var example = take @example
-  outcome = @property.judge(ending, edit example)
+  outcome = @property.judge(@machine, ending, edit example)
   Run { tape: take @tape, example, outcome }
 }

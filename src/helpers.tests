@@ -101,7 +101,7 @@ pub fn random_sources(edit rng: random.Rng) -> Sources {
 
 // Functions that call each other and main from several lines, and may divide by zero. `read` is the
 // line that puts a digit in x, to decide each of those. A 0 never makes a call.
-fn random_calls(edit rng: random.Rng, read: Str) -> Text {
+pub fn random_calls(edit rng: random.Rng, read: Str) -> Text {
   names = ["main", "f", "g", "h"]
   var text = ""
   for name in names {

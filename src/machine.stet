@@ -204,6 +204,22 @@ pub fn Machine.choose(edit self, program: Program, choice: Choice) {
 // The source line of the draw at which `run` stopped.
 pub fn Machine.line(self, program: Program) -> Int { program.lines[@next] }
 
+// The lines of the calls that led to where it is, innermost first. Recursion is folded: from main
+// on, only each function's innermost call counts.
+pub fn Machine.callers(self, program: Program) -> List<Int> {
+  var innermost = Map<u32, Size>()
+  for depth, frame in @frames { innermost[frame.function] = depth }
+
+  var lines = List<Int>(), depth = innermost[program.main]
+  while @frames.get(depth + 1) is some(callee) {
+    lines.push(program.lines[callee.return_to - 1])
+    depth = innermost[callee.function]
+  }
+
+  lines.reverse()
+  lines
+}
+
 // Roughly how many words a copy of it takes.
 pub fn Machine.footprint(self) -> Int { @registers.size + @memory.size + 4 * @frames.size }
 

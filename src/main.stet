@@ -42,7 +42,7 @@ fn exit_code(outcome: Outcome) -> u8 {
   match outcome {
     :passed => 0
     :failed(_) => 1
-    :discarded | :unfinished | :generator_fault(_, _) => 3
+    :discarded | :unfinished | :generator_fault(_) => 3
   }
 }
 

@@ -1,7 +1,7 @@
 // A slow, plain interpreter that works straight from the source text, as README.md describes it. It
 // shares only types with the real code, and it assumes that the text is valid.
 import ./machine { Ending, Problem }
-import ./property { Outcome, Run }
+import ./property { Fault, Outcome, Run }
 import ./tapes { Choice }
 
 // A call that made the choices `start..end`.
@@ -39,24 +39,16 @@ pub fn replay(
   outcome: Outcome = match generator_ending {
     :discarded => :discarded
     :out_of_steps => :unfinished
-    :fault(problem, line) => :generator_fault(problem, line)
+    :fault(problem, line) => :generator_fault(Fault { problem, line, callers: model.callers() })
     :returned => match model.run(check, step_limit) {
       :returned => :passed
       :discarded => :discarded
       :out_of_steps => :failed(:out_of_steps)
-      :fault(problem, line) => :failed(:fault(problem, line))
+      :fault(problem, line) => :failed(:fault(Fault { problem, line, callers: model.callers() }))
     }
   }
 
   (Run { tape: model.tape, example: model.example, outcome }, spans)
-}
-
-// The callers of the line at which this tape's example fails the check.
-pub fn callers(generator: Str, check: Str, step_limit: Int, tape: [Choice]) -> List<Int> {
-  var model = Model { space: 20_000_000, offered: tape }
-  _ = model.run(generator, step_limit)
-  _ = model.run(check, step_limit)
-  model.callers()
 }
 
 // Starts at main, notes the line that the function's innermost running call has reached, and goes

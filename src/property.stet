@@ -56,7 +56,7 @@ pub spec fn Property.makes(self, run: Run) -> Bool {
   state = @state_after(run.tape) else return false
   state.stop is :ended(ending)
     and state.example == run.example
-    and @verdict(ending, run.example) is some(outcome)
+    and @verdict(state.machine, ending, run.example) is some(outcome)
     and outcome == run.outcome
 }
 
@@ -75,16 +75,19 @@ pub spec fn Property.is_fitted(self, offered: [Choice], made: [Choice], at: Int)
     and made[at] == min(offered.get(at) else 0, limit)
 }
 
+// What went wrong, at which line, and the lines that called it, innermost first.
+pub data Fault { problem: Problem, line: Int, callers: List<Int> }
+
 // Two runs fail the same check if their Failures are equal. A check that runs out of steps has no
-// line, since it's chance where in a loop that happens.
-pub type Failure = fault(Problem, line: Int) | out_of_steps
+// line and no callers, since it's chance where in a loop that happens.
+pub type Failure = fault(Fault) | out_of_steps
 
 pub type Outcome =
   | passed
   | failed(Failure)
   | discarded   // An `assume` was false.
   | unfinished  // The generator ran out of steps.
-  | generator_fault(Problem, line: Int)
+  | generator_fault(Fault)
 
 pub data Run { tape: List<Choice>, example: List<Int>, outcome: Outcome }
 
@@ -121,7 +124,12 @@ pub fn fitted_choice(tape: [Choice], position: Size, limit: Choice) -> Choice {
 
 // Runs the check, if the generator finished its example. A check can't emit, so it leaves the
 // example as it is.
-pub fn Property.judge(self, generator_ending: Ending, edit example: List<Int>) -> Outcome {
+pub fn Property.judge(
+  self,
+  generator: Machine,
+  generator_ending: Ending,
+  edit example: List<Int>,
+) -> Outcome {
   claim example == old example
 
   // An example passes only if the generator finished it, and the check then ran to its return.
@@ -131,20 +139,24 @@ pub fn Property.judge(self, generator_ending: Ending, edit example: List<Int>) -
       :returned => result is :passed
       :discarded => result is :discarded
       :out_of_steps => result is :failed(:out_of_steps)
-      :fault(problem, line) => result == :failed(:fault(problem, line))
+      :fault(problem, line) =>
+        result == :failed(:fault(Fault { problem, line, callers: state.machine.callers(@check) }))
     }
   } else {
     result is not :passed | :failed(_)
   }
 
   // A bug in the generator is never passed over as a discarded example.
-  claim if generator_ending is :fault(problem, line) { result == :generator_fault(problem, line) }
+  claim if generator_ending is :fault(problem, line) {
+    result == :generator_fault(Fault { problem, line, callers: generator.callers(@generator) })
+  }
 
   match generator_ending {
     :returned => {}
     :discarded => return :discarded
     :out_of_steps => return :unfinished
-    :fault(problem, line) => return :generator_fault(problem, line)
+    :fault(problem, line) =>
+      return :generator_fault(Fault { problem, line, callers: generator.callers(@generator) })
   }
 
   var check = Machine(@check, @step_limit, @space)
@@ -153,11 +165,17 @@ pub fn Property.judge(self, generator_ending: Ending, edit example: List<Int>) -
     :returned => :passed
     :discarded => :discarded
     :out_of_steps => :failed(:out_of_steps)
-    :fault(problem, line) => :failed(:fault(problem, line))
+    :fault(problem, line) =>
+      :failed(:fault(Fault { problem, line, callers: check.callers(@check) }))
   }
 }
 
 // This is `judge` on a copy, for claims to call.
-pub fn Property.verdict(self, generator_ending: Ending, take example: List<Int>) -> Outcome? {
-  @judge(generator_ending, edit example)
+pub fn Property.verdict(
+  self,
+  generator: Machine,
+  generator_ending: Ending,
+  take example: List<Int>,
+) -> Outcome? {
+  @judge(generator, generator_ending, edit example)
 }

@@ -1,5 +1,7 @@
 import random
-import ./helpers { property_of, random_sources, random_tape, sample }
+import ./helpers {
+  property_of, random_calls, random_nested_check, random_sources, random_tape, sample,
+}
 import ./model { Span }
 import ./recording { Recording }
 
@@ -50,7 +52,35 @@ test "those programs reach every kind of outcome" {
   expect outcomes.count(outcome => outcome is :passed) >= 20
   expect outcomes.count(outcome => outcome is :failed(_)) >= 100
   expect outcomes.has(:discarded) and outcomes.has(:unfinished)
-  expect outcomes.any(outcome => outcome is :generator_fault(_, _))
+  expect outcomes.any(outcome => outcome is :generator_fault(_))
+}
+
+// Compares a check whose functions call each other at random, and a generator whose functions do.
+fn compare_random_calls(edit rng: random.Rng) -> [Outcome; 2] {
+  sources = random_nested_check(edit rng)
+  generator = random_calls(edit rng, "x = draw 9")
+  space: Space = if rng.below(4) == 0 { rng.below(200) } else { max_space }
+  [
+    compare(sources.generator, sources.check, 1000, random_tape(edit rng), space),
+    compare(generator, "fn main", 1000, random_tape(edit rng), space),
+  ]
+}
+
+test "a fault has the callers that it has in the plain interpreter" (seed: Int) {
+  var rng = random.new(seed)
+  for _ in 0..5 { _ = compare_random_calls(edit rng) }
+}
+
+test "those faults have from no callers to three" {
+  var rng = random.new(1), in_checks = Set<Int>(), in_generators = Set<Int>()
+  for _ in 0..300 {
+    [checked, generated] = compare_random_calls(edit rng)
+    if checked is :failed(:fault(fault)) { in_checks.add(fault.callers.size) }
+    if generated is :generator_fault(fault) { in_generators.add(fault.callers.size) }
+  }
+
+  expect in_checks.keys().sorted() == [0, 1, 2, 3]
+  expect in_generators.keys().sorted() == [0, 1, 2, 3]
 }
 
 test "the samples run as they do in the plain interpreter" (seed: Int) {

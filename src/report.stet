@@ -1,8 +1,7 @@
 // Words what happened in a run.
 import printf
 import ./bytecode { Program }
-import ./machine { Problem }
-import ./property { Property, Run }
+import ./property { Fault, Property, Run }
 import ./recording { Recording }
 import ./replaying { faults_have_lines }
 import ./search { Search }
@@ -32,11 +31,11 @@ pub fn Subject.describe(self, run: Run) -> Text {
   steps = @property.step_limit.with_noun("step")
   outcome: Text = match run.outcome {
     :passed => "passed"
-    :failed(:fault(problem, line)) => "failed: {@check.locate(problem, line)}"
+    :failed(:fault(fault)) => "failed: {@check.locate(fault)}"
     :failed(:out_of_steps) => "failed: the check didn't end within {steps}"
     :discarded => "discarded: an assumption was false"
     :unfinished => "discarded: the generator didn't end within {steps}"
-    :generator_fault(problem, line) => "the generator has a bug: {@generator.locate(problem, line)}"
+    :generator_fault(fault) => "the generator has a bug: {@generator.locate(fault)}"
   }
 
   example = if @property.generator.shows_text { quote(run.example) } else { "{run.example}" }
@@ -109,9 +108,9 @@ pub fn describe_shrinking(original: Run, shrunk: Shrunk) -> Text {
   text
 }
 
-fn Source.locate(self, problem: Problem, line: Int) -> Text {
-  code = @text.lines()[line - 1].trim().replace("\t", " ")
-  "{problem.text}\n  {printf.replace_control_chars("{@name}:{line}: {code}")}"
+fn Source.locate(self, fault: Fault) -> Text {
+  code = @text.lines()[fault.line - 1].trim().replace("\t", " ")
+  "{fault.problem.text}\n  {printf.replace_control_chars("{@name}:{fault.line}: {code}")}"
 }
 
 // Shows printable ASCII as it is, and any other item as its number, as in \(10).

@@ -31,7 +31,7 @@ pub fn search(property: Property, seed: Int, run_count: Int) -> Search {
   claim if result.found is some(run) {
     made < run_count
       and run == random_run(property, seed, made)
-      and run.outcome is :failed(_) | :generator_fault(_, _)
+      and run.outcome is :failed(_) | :generator_fault(_)
   }
 
   // It never says that anything passed when nothing was tested.
@@ -53,7 +53,7 @@ pub fn search(property: Property, seed: Int, run_count: Int) -> Search {
       :passed => tally.passed += 1
       :discarded => tally.discarded += 1
       :unfinished => tally.unfinished += 1
-      :failed(_) | :generator_fault(_, _) => return Search { ..tally, found: run }
+      :failed(_) | :generator_fault(_) => return Search { ..tally, found: run }
     }
   }
 

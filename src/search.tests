@@ -1,9 +1,10 @@
 import ./helpers { property_of, sample }
+import ./property { Fault }
 
 test "what a search finds is replayed by its tape, and found again from its seed" (seed: Int) {
   property = property_of(sample("counted.gen"), sample("sort.check"))
   found = try search(property, seed, 100).found
-  expect found.outcome == :failed(:fault(:assertion, 18))
+  expect found.outcome == :failed(:fault(Fault { problem: :assertion, line: 18, callers: [] }))
   expect property.replay(found.tape) == found
   expect search(property, seed, 100).found == found
 }

@@ -27,11 +27,10 @@ test "however a check's functions call each other, a failure keeps its callers" 
   loop {
     Sources { generator, check } = random_nested_check(edit rng)
     (failure, _) = model.replay(generator, check, 1000, random_tape(edit rng))
-    if failure.outcome is not :failed(:fault(_, _)) { continue }
+    if failure.outcome is not :failed(:fault(_)) { continue }
 
     simplest = shrink(property_of(generator, check, 1000), failure, 300).run
-    expect model.callers(generator, check, 1000, simplest.tape)
-      == model.callers(generator, check, 1000, failure.tape)
+    expect model.replay(generator, check, 1000, simplest.tape).0.outcome == failure.outcome
     return
   }
 }
