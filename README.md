@@ -39,6 +39,19 @@ choice:
 The exit code is 0 if the check passed, and 1 if it failed. It's 2 for a wrong option, file or tape,
 and 3 if the generator has a bug or nothing was tested.
 
+## Which failure you're shown
+Shrinking keeps to the failure that was first found: the same line, going wrong in the same way, with
+the same callers. They're listed under the failing line, innermost first, for a generator's bug too:
+
+    failed: an assertion failed
+      two.check:7: assert x >= y
+      called from two.check:5: call at_least 499 b  # b is small
+
+To find the callers, start at `main`. Note the line that this function's innermost running call has
+reached, and go on likewise with the function that's called there, until you come to the failing line.
+So recursion is folded, no function counts twice, and a deep failure can shrink to a shallow one. A
+failure in `main` itself has no callers.
+
 ## Samples
 | Generator | Check | Simplest failure |
 |-|-|-|

@@ -3,6 +3,73 @@ import server/scenarios { CommandResult, run_command, start_command }
 
 const samples = embed "../samples/"
 
+const pair_gen = """
+  fn main
+    a = draw 1000
+    emit a
+    b = draw 1000
+    emit b
+  """
+
+const two_check = """
+  fn main
+    a = item 0
+    b = item 1
+    call at_least a 1
+    call at_least 499 b  # b is small
+  fn at_least x y
+    assert x >= y
+  """
+
+const deep_check = """
+  fn main
+    n = item 0
+    call down n
+  fn down n
+    if n == 0 goto bottom
+    n = n - 1
+    call down n
+    return
+  bottom:
+    b = item 1
+    q = call divide 1 b
+  fn divide a b
+    q = a / b
+    return q
+  """
+
+const mutual_check = """
+  fn main
+    n = item 0
+    call even n
+  fn even n
+    assert n != 0
+    n = n - 1
+    call odd n
+  fn odd n
+    assert n != 0
+    n = n - 1
+    call even n
+  """
+
+const ratio_gen = """
+  fn main
+    a = draw 9
+    emit a
+    call ratio a
+  fn ratio a
+    q = 10 / a
+    emit q
+  """
+
+const spin_check = """
+  fn main
+    call spin
+  fn spin
+  again:
+    goto again
+  """
+
 fn with_tool(scene: fn()) {
   var files: List<(Str, [u8])> = [
     ("broken.gen", "fn main\nx = draw 3\nx = 6 / x\nemit x"),
@@ -11,6 +78,12 @@ fn with_tool(scene: fn()) {
     ("picky.check", "fn main\nassume 0 == 1"),
     ("carriage.check", "fn main  # Its lines end with CR.\rassert 0 == 1\r"),
     ("endless.check", "fn main\nagain:\ngoto again"),
+    ("pair.gen", pair_gen),
+    ("two.check", two_check),
+    ("deep.check", deep_check),
+    ("mutual.check", mutual_check),
+    ("ratio.gen", ratio_gen),
+    ("spin.check", spin_check),
   ]
   for (name, bytes) in samples { files.push((name, bytes)) }
   scenarios.run(main, autostart: false, files: files, scene)
@@ -50,6 +123,100 @@ test "replay reports each outcome" with scenarios {
       "example: []",
       "tape: 0",
     ])
+  })
+}
+
+test "a failure in a helper stays with its caller, which is listed" with scenarios {
+  with_tool(() => {
+    expect run_command("shrink pair.gen two.check 800,900") == printed(1, [
+      "shrunk from 2 choices to 2, keeping 6 of 62 edits",
+      "resumed 0 of them from saved states, skipping 0 steps",
+      "failed: an assertion failed",
+      "  two.check:7: assert x >= y",
+      "  called from two.check:5: call at_least 499 b  # b is small",
+      "example: [1, 500]",
+      "tape: 1,500",
+    ])
+    expect run_command("replay pair.gen two.check 0,0") == printed(1, [
+      "failed: an assertion failed",
+      "  two.check:7: assert x >= y",
+      "  called from two.check:4: call at_least a 1",
+      "example: [0, 0]",
+      "tape: 0,0",
+    ])
+  })
+}
+
+test "a recursion is folded, so a deep failure shrinks to a shallow one" with scenarios {
+  with_tool(() => {
+    expect run_command("replay pair.gen deep.check 900,0") == printed(1, [
+      "failed: a number was divided by zero",
+      "  deep.check:13: q = a / b",
+      "  called from deep.check:11: q = call divide 1 b",
+      "  called from deep.check:3: call down n",
+      "example: [900, 0]",
+      "tape: 900,0",
+    ])
+    expect run_command("shrink pair.gen deep.check 900,0") == printed(1, [
+      "shrunk from 2 choices to 2, keeping 1 of 10 edits",
+      "resumed 0 of them from saved states, skipping 0 steps",
+      "failed: a number was divided by zero",
+      "  deep.check:13: q = a / b",
+      "  called from deep.check:11: q = call divide 1 b",
+      "  called from deep.check:3: call down n",
+      "example: [0, 0]",
+      "tape: 0,0",
+    ])
+  })
+}
+
+test "mutual recursion is folded too" with scenarios {
+  with_tool(() => {
+    expect run_command("replay pair.gen mutual.check 4,0") == printed(1, [
+      "failed: an assertion failed",
+      "  mutual.check:5: assert n != 0",
+      "  called from mutual.check:3: call even n",
+      "example: [4, 0]",
+      "tape: 4,0",
+    ])
+    expect run_command("replay pair.gen mutual.check 5,0") == printed(1, [
+      "failed: an assertion failed",
+      "  mutual.check:9: assert n != 0",
+      "  called from mutual.check:7: call odd n",
+      "  called from mutual.check:3: call even n",
+      "example: [5, 0]",
+      "tape: 5,0",
+    ])
+  })
+}
+
+test "a generator's bug has callers, and running out of steps has none" with scenarios {
+  with_tool(() => {
+    expect run_command("replay ratio.gen two.check 0") == printed(3, [
+      "the generator has a bug: a number was divided by zero",
+      "  ratio.gen:6: q = 10 / a",
+      "  called from ratio.gen:4: call ratio a",
+      "example: [0]",
+      "tape: 0",
+    ])
+    expect run_command("replay pair.gen spin.check 3,4 --steps 1000") == printed(1, [
+      "failed: the check didn't end within 1,000 steps",
+      "example: [3, 4]",
+      "tape: 3,4",
+    ])
+  })
+}
+
+test "whatever the seed, run shows the caller of the failure that it found" with scenarios {
+  with_tool(() => {
+    for seed in 1..=30 {
+      command = "run pair.gen two.check --seed {seed}"
+      found = run_command("{command} --edits 0").stdout
+      caller = found.lines().first_where(line => line.starts_with("  called from "))
+        else panic("the failure has a caller")
+      example = if caller.contains("at_least a 1") { "[0, 0]" } else { "[1, 500]" }
+      expect run_command(command).stdout.contains("\n{caller}\nexample: {example}\n")
+    }
   })
 }
 
@@ -117,12 +284,17 @@ test "the seed that run prints repeats it" with scenarios {
 }
 
 test "the tape that run prints replays what it reported" (seed: u16) with scenarios {
-  files = each("list.gen sort.check", "counted.gen total.check", "expression.gen calculator.check")
+  files = each(
+    "list.gen sort.check",
+    "counted.gen total.check",
+    "expression.gen calculator.check",
+    "pair.gen two.check",
+  )
   with_tool(() => {
     found = run_command("run {files} --seed {seed}")
     lines = found.stdout.lines()
     expect found.exit_code == 1 and lines[1].starts_with("shrunk from ")
-    tape = lines[6].trim_prefix("tape: ")
+    tape = lines[lines.size - 1].trim_prefix("tape: ")
     expect run_command("replay {files} {tape}") == printed(1, lines[3..])
   })
 }

@@ -108,9 +108,20 @@ pub fn describe_shrinking(original: Run, shrunk: Shrunk) -> Text {
   text
 }
 
+// The problem, then the failing line, and then each of its callers.
 fn Source.locate(self, fault: Fault) -> Text {
-  code = @text.lines()[fault.line - 1].trim().replace("\t", " ")
-  "{fault.problem.text}\n  {printf.replace_control_chars("{@name}:{fault.line}: {code}")}"
+  lines = @text.lines()
+  var text = "{fault.problem.text}\n  {quote_line(@name, lines, fault.line)}"
+  for caller in fault.callers {
+    text.add("\n  called from {quote_line(@name, lines, caller)}")
+  }
+
+  text
+}
+
+fn quote_line(file_name: Str, lines: [Str], line: Int) -> Text {
+  code = lines[line - 1].trim().replace("\t", " ")
+  printf.replace_control_chars("{file_name}:{line}: {code}")
 }
 
 // Shows printable ASCII as it is, and any other item as its number, as in \(10).

@@ -15,6 +15,23 @@ test "a source line can't send control characters to the terminal" {
     == "  a.check:2: assert 0 == 1 # \u{fffd}[2J\u{fffd}"
 }
 
+test "nor can a caller's line" {
+  subject = subject_of("fn main", "fn main\r\n\tcall\tf # \u{1b}[2J\r\nfn f\r\nassert 0 == 1")
+  expect subject.describe(subject.property.replay([])).lines()[2]
+    == "  called from a.check:2: call f # \u{fffd}[2J"
+}
+
+test "a call that runs out of space is the failing line, and isn't its own caller" {
+  check = "fn main\ncall f\nfn f\ncall g\nfn g"
+  subject = Subject(
+    property_of("fn main", check, space: 2),
+    Source { name: "a.gen", text: "fn main" },
+    Source { name: "a.check", text: check },
+  )
+  expect subject.describe(subject.property.replay([])).lines()[1..4]
+    == ["  a.check:4: call g", "  called from a.check:2: call f", "example: []"]
+}
+
 test "a fault in the last line, or in a file with a byte order mark, shows that line" {
   subject = subject_of("\u{feff}fn main\n\nx = 1 / 0", "fn main")
   expect subject.describe(subject.property.replay([])).lines()[1] == "  a.gen:3: x = 1 / 0"

@@ -45,6 +45,16 @@ for generator in *.shape; do
   done
 done
 
+# A failure with 700,000 callers, which fill nearly the largest file.
+awk 'BEGIN {
+  print "fn main"
+  for (i = 0; i < 700000; i++) printf "call f%x\nfn f%x\n", i, i
+  print "assert 0 == 1"
+}' > chain.check
+printf 'fn main\nx = draw 9\n' > digit.gen
+expect_quickly '  called from chain.check:2: call f0' shrink digit.gen chain.check 9
+[ "$(grep -c 'called from' out)" = 700000 ] || { echo "expected 700,000 callers"; exit 1; }
+
 # A block of 65,536 random bytes, of which only two neighbors matter.
 printf 'fn main\nagain:\nx = draw 255\nemit x\ni = i + 1\nif i < 65536 goto again\n' > block.gen
 cat > neighbors.check <<'END'
