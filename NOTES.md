@@ -14,7 +14,8 @@
   `--steps` is. There's no option for more, since a high one would let a program crash the command.
 
 ## Rules that must always hold
-1. The example that I'm shown is one that my generator really makes, and the printed tape replays it.
+1. The example that I'm shown is one that my generator really makes, and the printed tape replays it,
+   with the very callers that I'm shown.
 2. It fails at the same line, in the same way and from the same callers as the failure that was first
    found.
 3. Shrinking never makes things worse: an edit is kept only if its tape is shorter, or equally long

@@ -108,7 +108,8 @@ For example, a large number that only fails as a multiple of 10 may stay large.
   With the same `--steps`, replaying the tape of a search's or a shrink's result gives that very result.
   A tape's text reads back as that tape, and a tape that you give is run exactly as it is or refused.
 - **It's the same failure.** What's shown after shrinking has the outcome that it began with: the same
-  line of the check, going wrong in the same way. That line may have been reached from another caller.
+  line of the check, going wrong in the same way, with the same callers. They're the ones that the rule
+  above finds among the machine's running calls, and the ones that a replay of the tape gives.
 - **Shrinking never makes things worse.** An edit is kept only if its tape is shorter, or equally long
   and smaller at the first difference. One that isn't kept leaves the best failure as it was.
 - **Resuming from a saved state gives exactly the result of a full replay.** It stops early just when
@@ -128,14 +129,15 @@ For example, a large number that only fails as a multiple of 10 may stay large.
   is waiting for never add up to over 20,000,000 values, however high `--steps` is.
 
 These proofs take the machine as the meaning of a program. They don't say that an instruction does
-what the table above says, or that a fault names the right line.
+what the table above says, or that an instruction has the right line number.
 
 **Checked as it runs:** that a file within the limit on size has fewer than 2^32 instructions,
 registers and arguments. It's the one exception to "nothing crashes it".
 
 **Only tested:**
-- The assembler, the machine and the record of calls agree with a plain interpreter of the source, on
-  random programs and at the limits on steps and values. Damaged programs are refused, or agree too.
+- The assembler, the machine, a fault's line and callers, and the record of calls agree with a plain
+  interpreter of the source, on random programs and at the limits on steps and values. Damaged programs
+  are refused, or agree too.
 - Edits really are resumed, and don't just start again. The saved states, and the record of calls that
   have returned, count toward a limit on values.
 - How far the edits get, and how soon. The proofs would allow a shrink that changed nothing. The tests

@@ -65,6 +65,7 @@ pub spec fn Machine.is_running(self, program: Program) -> Bool {
       frame = frames[depth]
       frames[depth - 1].is_at(program, frame.return_to, frame.base)
         and frame.result < frame.base
+        and frame.return_to > 0
         and frame.base >= program.functions[program.main].registers.size
     }
 }
@@ -124,7 +125,7 @@ pub fn Machine.run(edit self, program: Program, edit example: List<Int>) -> Stop
 
   claim @choice_count == old @choice_count and (old example).is_prefix_of(example)
   claim if result is :draw(limit) { @is_running(program) and @is_waiting(program, limit) }
-  claim if result is :ended(:fault(_, line)) { program.lines.has(line) }
+  claim if result is :ended(:fault(_, line)) { program.lines.has(line) and @is_running(program) }
   claim if program.suits(:check) { result is :ended(_) and example == old example }
 
   // One that's waiting at a draw stays as it is, which is why a saved one can be run again.
@@ -207,17 +208,50 @@ pub fn Machine.line(self, program: Program) -> Int { program.lines[@next] }
 // The lines of the calls that led to where it is, innermost first. Recursion is folded: from main
 // on, only each function's innermost call counts.
 pub fn Machine.callers(self, program: Program) -> List<Int> {
+  proved require @is_running(program)
+  claim never panics
+  claim terminates
+  claim every line in result { program.lines.has(line) }
+  claim result == callers_from(program, @frames, program.main)
+
   var innermost = Map<u32, Size>()
-  for depth, frame in @frames { innermost[frame.function] = depth }
+  for depth, frame in @frames {
+    invariant every function: u32 {
+      innermost.get(function) == innermost_call(@frames[..depth], function)
+    }
+
+    innermost[frame.function] = depth
+  }
 
   var lines = List<Int>(), depth = innermost[program.main]
   while @frames.get(depth + 1) is some(callee) {
+    invariant depth < @frames.size and innermost_call(@frames, @frames[depth].function) == depth
+    invariant every line in lines { program.lines.has(line) }
+    invariant callers_from(program, @frames, program.main)
+      == callers_from(program, @frames, @frames[depth].function) + lines.reversed()
+    decreases @frames.size - depth
+
     lines.push(program.lines[callee.return_to - 1])
     depth = innermost[callee.function]
   }
 
   lines.reverse()
   lines
+}
+
+// Notes the line that the function's innermost running call has reached, and goes on likewise with
+// the function that's called there, until it comes to the call that's running now.
+spec fn callers_from(program: Program, frames: [Frame], function: u32) -> [Int] {
+  decreases frames.size - (innermost_call(frames, function) else 0)
+
+  depth = innermost_call(frames, function) else return []
+  callee = frames.get(depth + 1) else return []
+  line = program.lines.get(Int(callee.return_to) - 1) else return []
+  callers_from(program, frames, callee.function) + [line]
+}
+
+spec fn innermost_call(frames: [Frame], function: u32) -> Int? {
+  frames.find_last_where(frame => frame.function == function)
 }
 
 // Roughly how many words a copy of it takes.

@@ -33,7 +33,7 @@ pub spec fn Property.state_after(self, choices: [Choice]) -> Paused? {
   }
 
   claim if result is some(state) and state.stop is :ended(:fault(_, line)) {
-    @generator.lines.has(line)
+    @generator.lines.has(line) and state.machine.is_running(@generator)
   }
 
   // Its cells, registers, choices and items never take more than its space.
@@ -77,6 +77,11 @@ pub spec fn Property.is_fitted(self, offered: [Choice], made: [Choice], at: Int)
 
 // What went wrong, at which line, and the lines that called it, innermost first.
 pub data Fault { problem: Problem, line: Int, callers: List<Int> }
+
+// The program has its line, and each of its callers.
+pub spec fn Fault.is_in(self, program: Program) -> Bool {
+  program.lines.has(@line) and every caller in @callers { program.lines.has(caller) }
+}
 
 // Two runs fail the same check if their Failures are equal. A check that runs out of steps has no
 // line and no callers, since it's chance where in a loop that happens.
@@ -130,6 +135,7 @@ pub fn Property.judge(
   generator_ending: Ending,
   edit example: List<Int>,
 ) -> Outcome {
+  proved require if generator_ending is :fault(_, _) { generator.is_running(@generator) }
   claim example == old example
 
   // An example passes only if the generator finished it, and the check then ran to its return.
@@ -177,5 +183,7 @@ pub fn Property.verdict(
   generator_ending: Ending,
   take example: List<Int>,
 ) -> Outcome? {
+  proved require if generator_ending is :fault(_, _) { generator.is_running(@generator) }
+
   @judge(generator, generator_ending, edit example)
 }

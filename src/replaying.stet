@@ -42,8 +42,8 @@ pub proof fn is_partway(property: Property, offered: [Choice], made: [Choice]) {
 
 pub proof fn faults_have_lines(property: Property, run: Run) {
   require property.makes(run)
-  claim if run.outcome is :failed(:fault(fault)) { property.check.lines.has(fault.line) }
-  claim if run.outcome is :generator_fault(fault) { property.generator.lines.has(fault.line) }
+  claim if run.outcome is :failed(:fault(fault)) { fault.is_in(property.check) }
+  claim if run.outcome is :generator_fault(fault) { fault.is_in(property.generator) }
 }
 
 // The tape of a run that the generator makes replays that very run.

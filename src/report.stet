@@ -110,6 +110,9 @@ pub fn describe_shrinking(original: Run, shrunk: Shrunk) -> Text {
 
 // The problem, then the failing line, and then each of its callers.
 fn Source.locate(self, fault: Fault) -> Text {
+  proved require every line in [fault.line] + fault.callers { 1 <= line <= @text.lines().size }
+  claim never panics
+
   lines = @text.lines()
   var text = "{fault.problem.text}\n  {quote_line(@name, lines, fault.line)}"
   for caller in fault.callers {
