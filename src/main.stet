@@ -132,6 +132,13 @@ fn run_search(subject: Subject, search_options: SearchOptions, options: Options)
     (result.exit_code == 0) == (tally.passed > 0 and tally.found is none)
   }
 
+  // Once shrinking has begun, the line with this search's seed has left the program.
+  claim before shrink.shrink(_, _, _) {
+    any search.search(_, seed, _) returned tally {
+      io.printed() == subject.describe_search(tally, seed) and last Stdout.flush returned :done
+    }
+  }
+
   seed = search_options.seed else Random.below(1_000_000_000)
   tally = search.search(subject.property, seed, search_options.runs)
   summary = subject.describe_search(tally, seed)
