@@ -7,9 +7,6 @@
   loop, so each run has a limit on its steps, which the user can change. A generator that reaches it has
   that example discarded, so `run` still exits with 0 if any other passed. The alternative is to call it
   the generator's bug.
-- **Should an interrupted run leave anything?** Nothing is printed until shrinking has ended, and only
-  `--edits` and `--steps` limit how long that takes. So Ctrl-C loses the failure, and the seed if none
-  was given. The alternative is to print the seed first, and the simplest failure so far on Ctrl-C.
 - **How much memory may a run take?** The spec doesn't say. It may hold 20,000,000 values, whatever
   `--steps` is. There's no option for more, since a high one would let a program crash the command.
 
@@ -23,6 +20,7 @@
 4. Resuming from a saved state gives exactly the result of a full replay.
 5. No generator, check or tape, however wrong, crashes the command or hangs it.
 6. I'm never told that my check passed when nothing was tested.
+7. Once shrinking has begun, I already have the seed.
 
 ## Other rules that a user would notice
 - An instruction costs one step, and a false `assume` or `assert` one more. A call also costs one for
@@ -44,6 +42,9 @@
   refused with a message that says so.
 - Draws are even, except in every second run. There, a quarter of those with a limit of 256 or more
   are small, at or just under the limit, or at or just under an earlier choice.
+- If `run` can't write its first line, it exits with 2 and doesn't shrink. Signals aren't handled, so a
+  shrink that's stopped leaves just that line.
+- If the reader of the output has gone, the exit code is 141, as it may be for `run ... | head -1`.
 - If `--edits` runs out, the simplest failure so far is reported, with a line that says so.
 - A generator or a check of over 16,000,000 bytes is refused, and so is a tape of over 400,000,000.
 - Lines end with LF or CR LF. A file with a CR anywhere else, even in a comment, is refused.

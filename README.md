@@ -36,6 +36,9 @@ choice:
           5 of 1000 (line 13)
           1 of 1 (line 14)
 
+`run` writes its first line, which has the seed, before it begins to shrink. If you stop a long shrink,
+the same `--seed` with a low `--edits` gets the failure back quickly.
+
 The exit code is 0 if the check passed, and 1 if it failed. It's 2 for a wrong option, file or tape,
 and 3 if the generator has a bug or nothing was tested.
 
@@ -110,6 +113,8 @@ For example, a large number that only fails as a multiple of 10 may stay large.
 - **It's the same failure.** What's shown after shrinking has the outcome that it began with: the same
   line of the check, going wrong in the same way, with the same callers. They're the ones that the rule
   above finds among the machine's running calls, and the ones that a replay of the tape gives.
+- **The seed comes first.** `run` only begins to shrink once its summary of that search and seed has
+  been written and flushed. The summary's wording, and that it outlasts a kill, are only tested.
 - **Shrinking never makes things worse.** An edit is kept only if its tape is shorter, or equally long
   and smaller at the first difference. One that isn't kept leaves the best failure as it was.
 - **Resuming from a saved state gives exactly the result of a full replay.** It stops early just when

@@ -97,6 +97,13 @@ fn replay_argument(property: Property, argument: Str) -> Run {
   fail Refusal { message: "the tape doesn't fit the generator: {reason}" }
 }
 
+// When this returns, none of the text is left in a buffer.
+fn print(text: Str) {
+  io.with_stdout(add => add(text)) catch e {
+    fail Refusal { message: "the output is incomplete: {e}" }
+  }
+}
+
 fn report_run(subject: Subject, run: Run, heading: Str, shows_calls: Bool) -> Report {
   proved require subject.property.makes(run)
 
@@ -105,7 +112,8 @@ fn report_run(subject: Subject, run: Run, heading: Str, shows_calls: Bool) -> Re
   Report { text, exit_code: exit_code(run.outcome) }
 }
 
-// Shrinks the run first, if it failed the check.
+// Shrinks the run first, if it failed the check. The command may be stopped while it shrinks, so in
+// that case the heading is printed beforehand, and isn't in the report.
 fn report_simplest(subject: Subject, run: Run, heading: Str, options: Options) -> Report {
   proved require subject.property.makes(run)
 
@@ -119,17 +127,20 @@ fn report_simplest(subject: Subject, run: Run, heading: Str, options: Options) -
       }
   }
 
-  claim (result.exit_code == 1) == (run.outcome is :failed(_))
+  claim if succeeds { (result.exit_code == 1) == (run.outcome is :failed(_)) }
 
   if run.outcome is not :failed(_) { return report_run(subject, run, heading, options.calls) }
+  print(heading)
   shrunk = shrink.shrink(subject.property, run, options.edits)
-  report_run(subject, shrunk.run, heading + report.describe_shrinking(run, shrunk), options.calls)
+  report_run(subject, shrunk.run, report.describe_shrinking(run, shrunk), options.calls)
 }
 
 fn run_search(subject: Subject, search_options: SearchOptions, options: Options) -> Report {
   // A search succeeds just if an example passed, and nothing went wrong.
-  claim any search.search returned tally {
-    (result.exit_code == 0) == (tally.passed > 0 and tally.found is none)
+  claim if succeeds {
+    any search.search returned tally {
+      (result.exit_code == 0) == (tally.passed > 0 and tally.found is none)
+    }
   }
 
   // Once shrinking has begun, the line with this search's seed has left the program.
@@ -179,16 +190,14 @@ fn main() -> u8 {
   }
 
   options = cli.read<Options>("whittle") catch e { return cli.report(e) }
-  result = run_command_line(options) catch e {
-    return match e {
+  {
+    result = run_command_line(options)
+    print(result.text)
+    result.exit_code
+  } catch e {
+    match e {
       Refusal(refusal) => io.report(2, "whittle: {system.unquoted_line(refusal.message)}")
       io.Error(error) => io.report(2, "whittle: {error}")
     }
   }
-
-  io.with_stdout(add => add(result.text)) catch e {
-    return io.report(2, "whittle: the output is incomplete: {e}")
-  }
-
-  result.exit_code
 }

@@ -267,10 +267,24 @@ test "run passes only if something was tested" with scenarios {
   })
 }
 
+test "a run that finishes prints its first line once, and then the rest" with scenarios {
+  with_tool(() => {
+    expect run_command("run counted.gen total.check --seed 1") == printed(1, [
+      "seed 1: 2 examples passed",
+      "shrunk from 85 choices to 7, keeping 25 of 440 edits",
+      "resumed 1 of them from saved states, skipping 51 steps",
+      "failed: an assertion failed",
+      "  total.check:12: assert total == exact  # the total is right",
+      "example: [48, 1000, 1000]",
+      "tape: 3,48,0,1000,0,1000,0",
+    ])
+  })
+}
+
 test "run stops at a bug in the generator" with scenarios {
   with_tool(() => {
     result = run_command("run broken.gen zigzag.check")
-    expect result.exit_code == 3
+    expect result.exit_code == 3 and result.stdout.starts_with("seed ")
     expect result.stdout.ends_with("  broken.gen:3: x = 6 / x\nexample: []\ntape: 0\n")
   })
 }

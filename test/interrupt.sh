@@ -41,6 +41,13 @@ mkfifo pipe
 cat pipe > out &
 expect_seed_before_kill pipe
 
+# If the seed can't be written, shrinking doesn't begin.
+if [ -w /dev/full ]; then
+  code=0
+  timeout 30 "$PROGRAM" run list.gen spin.check --seed 1 --steps 200000000 > /dev/full 2> out || code=$?
+  [ $code = 2 ] && grep -qF 'the output is incomplete' out || { echo "lost seed: $code"; exit 1; }
+fi
+
 # The seed and a low --edits get the failure back.
 code=0
 "$PROGRAM" run list.gen spin.check --seed 1 --edits 0 > out || code=$?
