@@ -1,14 +1,7 @@
 # Notes
 
 ## Open questions about the spec
-- **What form does bytecode take?** The spec names none. It's read as text, one instruction to a
-  line, so that a maintainer can write it without a compiler. There's no binary file format.
-- **What about a program that never ends?** An edited tape can send a generator into an endless
-  loop, so each run has a limit on its steps, which the user can change. A generator that reaches it has
-  that example discarded, so `run` still exits with 0 if any other passed. The alternative is to call it
-  the generator's bug.
-- **How much memory may a run take?** The spec doesn't say. It may hold 20,000,000 values, whatever
-  `--steps` is. There's no option for more, since a high one would let a program crash the command.
+None.
 
 ## Rules that must always hold
 1. The example that I'm shown is one that my generator really makes, and the printed tape replays it,
@@ -23,16 +16,18 @@
 7. Once shrinking has begun, I already have the seed.
 
 ## Other rules that a user would notice
+- Bytecode is text, one instruction to a line. There's no binary file format.
 - An instruction costs one step, and a false `assume` or `assert` one more. A call also costs one for
   each of the function's variables and different constants, and `alloc` one for each cell. The
   constants always include 0, and a function that ignores a call's result has one more variable.
 - The values that a run holds are its cells, its items, its choices, and the variables and constants
   of each call that's still running or that made a choice. The generator and the check are counted
   apart. Going over the limit is a fault at that line, and can't happen with the default `--steps`.
+- The limit of 20,000,000 values is fixed, whatever `--steps` is. No option changes it.
 - Saved states stop being added once they hold that many values too. Later edits resume from the last.
 - Running out of steps is one and the same failure, with no line and no callers.
 - A generator that runs out of steps has its example discarded. Discarded examples count toward
-  `--runs`, and the report says how many there were.
+  `--runs`, and the report says how many there were. `run` still exits with 0 if the others passed.
 - Any other fault in the generator stops a search, and is reported without being shrunk. While
   shrinking, an edit that causes one, or fails a different check, is dropped without a word.
 - While shrinking, a choice that's over its draw's limit is lowered to it, and a tape that ends early
