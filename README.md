@@ -134,7 +134,7 @@ For example, a large number that only fails as a multiple of 10 may stay large.
   is waiting for never add up to over 20,000,000 values, however high `--steps` is.
 
 These proofs take the machine as the meaning of a program. They don't say that an instruction does
-what the table above says, or that an instruction has the right line number.
+what the table above says, or that a fault or a caller names the right line.
 
 **Checked as it runs:** that a file within the limit on size has fewer than 2^32 instructions,
 registers and arguments. It's the one exception to "nothing crashes it".
