@@ -1,19 +1,28 @@
 # Notes
 
 ## Open questions about the spec
-None.
+- With `--exec`, an edit that makes the command hang costs a whole `--timeout`, and so does each edit
+  that's kept when a timeout is the failure. Only `--edits` limits the total. Is that enough?
+- If the command stops being runnable partway through `run`'s search, whittle exits with 2 and prints
+  no seed, as it does when that happens at the first example. Should it print the seed's line there?
 
 ## Rules that must always hold
 1. The example that I'm shown is one that my generator really makes, and the printed tape replays it,
-   with the very callers that I'm shown.
+   with the very callers that I'm shown. With `--exec`, the replay's outcome is up to my command.
 2. It fails at the same line, in the same way and from the same callers as the failure that was first
-   found.
+   found. With `--exec`, it fails with the same code or signal and the same label, or both time out.
 3. Shrinking never makes things worse: an edit is kept only if its tape is shorter, or equally long
    and smaller.
 4. Resuming from a saved state gives exactly the result of a full replay.
 5. No generator, check or tape, however wrong, crashes the command or hangs it.
 6. I'm never told that my check passed when nothing was tested.
 7. Once shrinking has begun, I already have the seed.
+8. Unless it's marked flaky, the shrunk example that I'm shown has failed the first failure's check in
+   two separate runs of my command.
+9. A command that couldn't be run, or didn't end, never counts as a pass.
+10. No command, whatever it reads, writes or starts, crashes whittle or keeps it waiting much past the
+    timeout.
+11. Without `--exec`, nothing is started.
 
 ## Other rules that a user would notice
 - Bytecode is text, one instruction to a line. There's no binary file format.
@@ -45,3 +54,15 @@ None.
 - Lines end with LF or CR LF. A file with a CR anywhere else, even in a comment, is refused.
 - `--calls` shows only the first 100 characters of a function's name.
 - An instruction's word, such as `size` or `call`, can't be a variable. `show` and `_` can.
+- A tape that doesn't fit is refused before the command is run.
+- A command's lines end with LF, and the last needs none. Blank and trimmed go by ASCII spaces, tabs,
+  CRs and form feeds. The cut at 200 bytes leaves out a character that it would split.
+- A label is compared byte for byte, with any space at its end. Only 0 to 9 are digits.
+- A message is only shown for a failure, or a command that couldn't be run. Bytes that aren't UTF-8 are
+  shown as U+FFFD.
+- If `sh` itself can't be started, that's a command that couldn't be run. If the last run after
+  shrinking can't be run, the example is marked flaky.
+- A signal is one that killed the shell. If the shell outlives a program that's killed, it exits with
+  128 plus the signal, which is an exit code like any other.
+- The command runs in the background, so one that reads the terminal is stopped, and times out.
+- An item that isn't a byte is only a bug with `--exec`, and in an example that the generator finished.
