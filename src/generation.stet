@@ -45,10 +45,10 @@ pub fn Generation.choose(edit self, choice: Choice) {
   @stop = @machine.run(@property.generator, edit @example)
 }
 
-// Gives the example to the check.
+// Gives the example to the check, unless that's a command.
 pub fn Generation.finish(take self) -> Run {
   proved require @stop is :ended(_)
-  claim @property.makes(result) and result.tape == @tape
+  claim @property.makes(result) and result.tape == @tape and result.reply is none
 
   :ended(ending) = @stop else panic("the generator has ended")
   var example = take @example

@@ -20,7 +20,7 @@ pub fn property_of(
 ) -> Property {
   Property(
     assembler.assemble(generator, :generator),
-    assembler.assemble(check, :check),
+    :bytecode(assembler.assemble(check, :check)),
     step_limit,
     space,
   )

@@ -4,10 +4,11 @@ import io
 import system
 import ./assembler
 import ./bytecode { Program, Role }
-import ./machine { Steps, max_space }
+import ./machine { max_space }
 import ./property { Outcome, Property, Run }
 import ./report { Source, Subject }
 import ./search
+import ./shell { CommandLine, NotRun }
 import ./shrink
 import ./tapes
 
@@ -18,8 +19,12 @@ data Options {
   steps: Positive = 10_000_000,  // how long the generator or the check may run for one example
   edits: Size = 100_000,         // how many edits to try on a failure
   calls: Bool,                   // list each choice under the call that made it
+  exec: Bool,                    // run CHECK as a command line, with the example as its input
+  timeout: Positive?,            // how many milliseconds that command may take (default: 5000)
   command: Command,
-}
+} where exec or timeout is none, "--timeout needs --exec"
+
+const default_timeout_ms = 5000
 
 type Command =
   | run(generator: cli.File, check: cli.File, SearchOptions)  // try random examples
@@ -42,7 +47,8 @@ fn exit_code(outcome: Outcome) -> u8 {
   match outcome {
     :passed => 0
     :failed(_) => 1
-    :discarded | :unfinished | :generator_fault(_) => 3
+    :discarded | :unfinished | :generator_fault(_) | :not_a_byte => 3
+    :awaits_command => panic("the command has been asked")
   }
 }
 
@@ -55,10 +61,19 @@ fn read_program(file: cli.File, role: Role) -> (Program, Source) {
   (program, Source { name: file.text(), text })
 }
 
-fn read_subject(generator_file: cli.File, check_file: cli.File, step_limit: Steps) -> Subject {
+fn read_subject(generator_file: cli.File, check: cli.File, options: Options) -> Subject {
   (generator, generator_source) = read_program(generator_file, :generator)
-  (check, check_source) = read_program(check_file, :check)
-  Subject(Property(generator, check, step_limit), generator_source, check_source)
+  if options.exec {
+    command = CommandLine {
+      text: check.text(),
+      timeout_ms: options.timeout else default_timeout_ms,
+    }
+
+    return Subject(Property(generator, :command(command), options.steps), generator_source, none)
+  }
+
+  (program, check_source) = read_program(check, :check)
+  Subject(Property(generator, :bytecode(program), options.steps), generator_source, check_source)
 }
 
 // The longest tape that can be printed has 19 digits and a separator for each choice.
@@ -77,7 +92,7 @@ fn replay_argument(property: Property, argument: Str) -> Run {
   text: Text = if argument == "-" { io.read_stdin(max_tape_bytes).utf8_lossy() } else { argument }
   tape = tapes.parse(text) else fail Refusal { message: "expected a tape such as 3,0,12 or empty" }
   run = property.replay(tape)
-  if run.tape == tape { return run }
+  if run.tape == tape { return property.ask_command(run) }
 
   at = tape.common_prefix(run.tape).size
   if at == run.tape.size and run.outcome is :unfinished {
@@ -171,13 +186,13 @@ fn run_command_line(options: Options) -> Report {
 
   match options.command {
     :run(generator, check, search_options) =>
-      run_search(read_subject(generator, check, options.steps), search_options, options)
+      run_search(read_subject(generator, check, options), search_options, options)
     :shrink(generator, check, tape) => {
-      subject = read_subject(generator, check, options.steps)
+      subject = read_subject(generator, check, options)
       report_simplest(subject, replay_argument(subject.property, tape), "", options)
     }
     :replay(generator, check, tape) => {
-      subject = read_subject(generator, check, options.steps)
+      subject = read_subject(generator, check, options)
       report_run(subject, replay_argument(subject.property, tape), "", options.calls)
     }
   }
@@ -197,6 +212,10 @@ fn main() -> u8 {
   } catch e {
     match e {
       Refusal(refusal) => io.report(2, "whittle: {system.unquoted_line(refusal.message)}")
+      NotRun(problem) => io.report(
+        2,
+        "whittle: the command couldn't be run: {system.unquoted_line(problem.message)}",
+      )
       io.Error(error) => io.report(2, "whittle: {error}")
     }
   }

@@ -2,25 +2,34 @@
 import ./bytecode { Program }
 import ./generation { Generation }
 import ./machine { Ending, Machine, Paused, Problem, Space, Steps, max_space }
+import ./messages { label }
+import ./shell { CommandLine, NotRun, Reply, are_bytes }
 import ./tapes { Choice }
+
+pub type Check = bytecode(Program) | command(CommandLine)
+
+spec fn Check.is_valid(self) -> Bool {
+  :bytecode(program) = self else return true
+  program.is_valid() and program.suits(:check)
+}
 
 pub type Property {
   pub readonly generator: Program,
-  pub readonly check: Program,
+  pub readonly check: Check,
 
-  // The generator and the check each get this many steps, and this much space, in each run.
+  // The generator and a bytecode check each get this many steps, and this much space, in each run.
   pub readonly step_limit: Steps,
   pub readonly space: Space,
 }
-  claim @generator.is_valid() and @check.is_valid() and @check.suits(:check)
+  claim @generator.is_valid() and @check.is_valid()
 
 pub fn Property.new(
   take generator: Program,
-  take check: Program,
+  take check: Check,
   step_limit: Steps,
   space: Space = max_space,
 ) -> Property {
-  proved require generator.is_valid() and check.is_valid() and check.suits(:check)
+  proved require generator.is_valid() and check.is_valid()
 
   Property { generator, check, step_limit, space }
 }
@@ -51,13 +60,28 @@ pub spec fn Property.state_after(self, choices: [Choice]) -> Paused? {
 }
 
 // The generator really makes this example from exactly this tape, and the check has this outcome.
+// If the check is a command that has been run, that's the outcome of its reply to this example.
 pub spec fn Property.makes(self, run: Run) -> Bool {
   opaque
   state = @state_after(run.tape) else return false
   state.stop is :ended(ending)
     and state.example == run.example
     and @verdict(state.machine, ending, run.example) is some(outcome)
-    and outcome == run.outcome
+    and if run.reply is some(reply) {
+      outcome is :awaits_command and reply.example == run.example and is_meant(run.outcome, reply)
+    } else {
+      outcome == run.outcome
+    }
+}
+
+// Its tape gives this very run again. A command has the same example to judge, but may not agree.
+pub spec fn Property.replays(self, run: Run) -> Bool {
+  again = @replay(run.tape)
+  if @check is :bytecode(_) {
+    again == run
+  } else {
+    again.tape == run.tape and again.example == run.example
+  }
 }
 
 // The check really passed on an example of the generator's.
@@ -85,26 +109,39 @@ pub spec fn Fault.is_in(self, program: Program) -> Bool {
 
 // Two runs fail the same check if their Failures are equal. A check that runs out of steps has no
 // line and no callers, since it's chance where in a loop that happens.
-pub type Failure = fault(Fault) | out_of_steps
+pub type Failure =
+  | fault(Fault)
+  | out_of_steps
+  | exited(code: Int, label: List<u8>)
+  | killed(signal: Int, label: List<u8>)
+  | timed_out
 
 pub type Outcome =
   | passed
   | failed(Failure)
-  | discarded   // An `assume` was false.
+  | discarded   // An `assume` was false, or the command exited with 77.
   | unfinished  // The generator ran out of steps.
   | generator_fault(Fault)
+  | not_a_byte      // A bug in the generator: its text can't be sent to the command.
+  | awaits_command  // The example is ready, and `ask_command` will give its real outcome.
 
-pub data Run { tape: List<Choice>, example: List<Int>, outcome: Outcome }
+pub data Run {
+  tape: List<Choice>,
+  example: List<Int>,
+  outcome: Outcome,
+  reply: Reply? = none,  // What the command said, once it has been run.
+}
 
 pub fn Property.new_generator(self) -> Machine { Machine(@generator, @step_limit, @space) }
 
 // A full replay. The result's tape has the choices that were really made, so it equals `tape` only
-// if that fits the generator.
+// if that fits the generator. It doesn't run a command, so the same tape always has the same
+// result.
 pub fn Property.replay(self, tape: [Choice]) -> Run {
   // No generator, check or tape crashes a run or hangs it.
   claim never panics
   claim terminates
-  claim @makes(result) and @fits(tape, result.tape)
+  claim @makes(result) and @fits(tape, result.tape) and result.reply is none
 
   var generation = Generation(self)
   while generation.stop is :draw(limit) {
@@ -127,8 +164,8 @@ pub fn fitted_choice(tape: [Choice], position: Size, limit: Choice) -> Choice {
   if position < tape.size { min(tape[position], limit) } else { 0 }
 }
 
-// Runs the check, if the generator finished its example. A check can't emit, so it leaves the
-// example as it is.
+// Runs a bytecode check, if the generator finished its example. A check can't emit, so it leaves
+// the example as it is.
 pub fn Property.judge(
   self,
   generator: Machine,
@@ -139,18 +176,24 @@ pub fn Property.judge(
   claim example == old example
 
   // An example passes only if the generator finished it, and the check then ran to its return.
-  spec checked = Machine(@check, @step_limit, @space).after_run(@check, old example)
-  claim if generator_ending is :returned {
+  claim if generator_ending is :returned and @check is :bytecode(program) {
+    checked = Machine(program, @step_limit, @space).after_run(program, old example)
     checked is some(state) and state.stop is :ended(ending) and match ending {
       :returned => result is :passed
       :discarded => result is :discarded
       :out_of_steps => result is :failed(:out_of_steps)
       :fault(problem, line) =>
-        result == :failed(:fault(Fault { problem, line, callers: state.machine.callers(@check) }))
+        result == :failed(:fault(Fault { problem, line, callers: state.machine.callers(program) }))
     }
   } else {
     result is not :passed | :failed(_)
   }
+
+  // The command gets each example that's finished, unless it's text that has more than bytes.
+  spec is_for_command = generator_ending is :returned and @check is :command(_)
+  spec can_be_sent = not @generator.shows_text or are_bytes(old example)
+  claim (result is :awaits_command) == (is_for_command and can_be_sent)
+  claim (result is :not_a_byte) == (is_for_command and not can_be_sent)
 
   // A bug in the generator is never passed over as a discarded example.
   claim if generator_ending is :fault(problem, line) {
@@ -165,14 +208,19 @@ pub fn Property.judge(
       return :generator_fault(Fault { problem, line, callers: generator.callers(@generator) })
   }
 
-  var check = Machine(@check, @step_limit, @space)
-  :ended(ending) = check.run(@check, edit example) else panic("a check can't draw")
+  :bytecode(program) = @check else {
+    is_unsendable = @generator.shows_text and example.any(item => u8.of(item) is none)
+    return if is_unsendable { :not_a_byte } else { :awaits_command }
+  }
+
+  var check = Machine(program, @step_limit, @space)
+  :ended(ending) = check.run(program, edit example) else panic("a check can't draw")
   match ending {
     :returned => :passed
     :discarded => :discarded
     :out_of_steps => :failed(:out_of_steps)
     :fault(problem, line) =>
-      :failed(:fault(Fault { problem, line, callers: check.callers(@check) }))
+      :failed(:fault(Fault { problem, line, callers: check.callers(program) }))
   }
 }
 
@@ -186,4 +234,45 @@ pub fn Property.verdict(
   proved require if generator_ending is :fault(_, _) { generator.is_running(@generator) }
 
   @judge(generator, generator_ending, edit example)
+}
+
+// Runs the command, if the example awaits it. Any other run is left as it is.
+pub fn Property.ask_command(self, take run: Run) -> Run fails NotRun {
+  proved require @makes(run)
+  claim never panics
+  claim if old run.outcome is not :awaits_command { succeeds and result == old run }
+  claim if succeeds {
+    @makes(result) and result.tape == old run.tape and result.outcome is not :awaits_command
+  }
+
+  if run.outcome is not :awaits_command { return run }
+  :command(command) = @check else panic("only a command is awaited")
+  reply = command.run(run.example, @generator.shows_text)
+  Run { ..run, outcome: outcome_of(reply), reply }
+}
+
+fn outcome_of(reply: Reply) -> Outcome {
+  claim is_meant(result, reply)
+
+  match reply.status {
+    :exited(0) => :passed
+    :exited(77) => :discarded
+    :exited(code) => :failed(:exited(code, label(reply.message)))
+    :killed(signal) => :failed(:killed(signal, label(reply.message)))
+    :timed_out => :failed(:timed_out)
+  }
+}
+
+// Only an exit with 0 is a pass, and only one with 77 is a discard. Anything else is a failure.
+pub spec fn is_meant(outcome: Outcome, reply: Reply) -> Bool {
+  match outcome {
+    :passed => reply.status is :exited(0)
+    :discarded => reply.status is :exited(77)
+    :failed(:exited(code, its_label)) =>
+      reply.status == :exited(code) and code is not 0 | 77 and its_label == label(reply.message)
+    :failed(:killed(signal, its_label)) =>
+      reply.status == :killed(signal) and its_label == label(reply.message)
+    :failed(:timed_out) => reply.status is :timed_out
+    else => false
+  }
 }

@@ -42,14 +42,17 @@ pub proof fn is_partway(property: Property, offered: [Choice], made: [Choice]) {
 
 pub proof fn faults_have_lines(property: Property, run: Run) {
   require property.makes(run)
-  claim if run.outcome is :failed(:fault(fault)) { fault.is_in(property.check) }
+  claim if run.outcome is :failed(:fault(fault)) {
+    property.check is :bytecode(check) and fault.is_in(check)
+  }
+
   claim if run.outcome is :generator_fault(fault) { fault.is_in(property.generator) }
 }
 
-// The tape of a run that the generator makes replays that very run.
+// The tape of a run that the generator makes replays that very run, but for what a command said.
 pub proof fn tape_replays(property: Property, run: Run) {
   require property.makes(run)
-  claim property.replay(run.tape) == run
+  claim property.replays(run)
 
   prove every at in 0..run.tape.size { property.is_fitted(run.tape, run.tape, at) } by {
     passes_through(property, run.tape, at)

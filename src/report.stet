@@ -1,7 +1,7 @@
 // Words what happened in a run.
 import printf
 import ./bytecode { Program }
-import ./property { Fault, Property, Run }
+import ./property { Check, Fault, Property, Run }
 import ./recording { Recording }
 import ./replaying { faults_have_lines }
 import ./search { Search }
@@ -10,14 +10,23 @@ import ./tapes
 
 pub data Source { name: Text, text: Text }
 
-// A property, and the files that it came from.
-pub type Subject { pub readonly property: Property, generator: Source, check: Source }
-  claim @generator.is_of(@property.generator) and @check.is_of(@property.check)
+// A property, and the files that it came from. A command has no file.
+pub type Subject { pub readonly property: Property, generator: Source, check: Source? }
+  claim @generator.is_of(@property.generator) and has_source(@property.check, @check)
+
+pub spec fn has_source(check: Check, source: Source?) -> Bool {
+  :bytecode(program) = check else return true
+  source is some(file) and file.is_of(program)
+}
 
 pub spec fn Source.is_of(self, program: Program) -> Bool { program.is_from(@text.lines().size) }
 
-pub fn Subject.new(take property: Property, take generator: Source, take check: Source) -> Subject {
-  proved require generator.is_of(property.generator) and check.is_of(property.check)
+pub fn Subject.new(
+  take property: Property,
+  take generator: Source,
+  take check: Source?,
+) -> Subject {
+  proved require generator.is_of(property.generator) and has_source(property.check, check)
 
   Subject { property, generator, check }
 }
@@ -25,17 +34,29 @@ pub fn Subject.new(take property: Property, take generator: Source, take check: 
 // The outcome, the example and the tape, each on a line of its own.
 pub fn Subject.describe(self, run: Run) -> Text {
   // No example is shown unless the generator makes it from this tape, with this outcome.
-  proved require @property.makes(run)
+  proved require @property.makes(run) and run.outcome is not :awaits_command
 
   proof faults_have_lines(@property, run)
   steps = @property.step_limit.with_noun("step")
   outcome: Text = match run.outcome {
     :passed => "passed"
-    :failed(:fault(fault)) => "failed: {@check.locate(fault)}"
+    :failed(:fault(fault)) => {
+      source = @check else panic("only bytecode has faults")
+      "failed: {source.locate(fault)}"
+    }
     :failed(:out_of_steps) => "failed: the check didn't end within {steps}"
+    :failed(:exited(code, _)) => "failed: the command exited with {code}{message_line(run)}"
+    :failed(:killed(signal, _)) =>
+      "failed: the command was killed by signal {signal}{message_line(run)}"
+    :failed(:timed_out) => {
+      :command(command) = @property.check else panic("only a command times out")
+      "failed: the command didn't end within {command.timeout_ms.with_commas()} ms"
+    }
     :discarded => "discarded: an assumption was false"
     :unfinished => "discarded: the generator didn't end within {steps}"
     :generator_fault(fault) => "the generator has a bug: {@generator.locate(fault)}"
+    :not_a_byte => "the generator has a bug: an item isn't a byte"
+    :awaits_command => panic("the command has been asked")
   }
 
   example = if @property.generator.shows_text { quote(run.example) } else { "{run.example}" }
@@ -123,9 +144,15 @@ fn Source.locate(self, fault: Fault) -> Text {
 }
 
 fn quote_line(file_name: Str, lines: [Str], line: Int) -> Text {
-  code = lines[line - 1].trim().replace("\t", " ")
-  printf.replace_control_chars("{file_name}:{line}: {code}")
+  "{printf.replace_control_chars(file_name)}:{line}: {printable(lines[line - 1].trim())}"
 }
+
+fn message_line(run: Run) -> Text {
+  reply = run.reply else panic("a command's failure comes from its reply")
+  if reply.message.is_empty() { "" } else { "\n  {printable(reply.message.utf8_lossy())}" }
+}
+
+fn printable(line: Str) -> Text { printf.replace_control_chars(line.replace("\t", " ")) }
 
 // Shows printable ASCII as it is, and any other item as its number, as in \(10).
 fn quote(example: [Int]) -> Text {

@@ -17,48 +17,57 @@ pub fn search(property: Property, seed: Int, run_count: Int) -> Search {
   claim never panics
   claim terminates
 
-  // What it finds comes from the generator, and its tape replays it.
-  claim if result.found is some(run) { property.makes(run) and property.replay(run.tape) == run }
+  // It only gives up if a command couldn't be run.
+  claim if property.check is :bytecode(_) { succeeds }
 
-  // It only comes back with nothing once it has made every run.
-  claim if result.found is none {
-    result.passed + result.discarded + result.unfinished == run_count
+  // What it finds comes from the generator, and its tape replays it.
+  claim if succeeds and result.found is some(run) {
+    property.makes(run)
+      and property.replays(run)
+      and run.outcome is :failed(_) | :generator_fault(_) | :not_a_byte
   }
 
+  // It only comes back with nothing once it has made every run.
+  claim if succeeds and result.found is none { result.total() == run_count }
+
   // Each count is of the runs that had that outcome, and it stops at the first with any other.
-  spec made = result.passed + result.discarded + result.unfinished
-  claim result.counts(property, seed, made)
-  claim if result.found is some(run) {
-    made < run_count
-      and run == random_run(property, seed, made)
-      and run.outcome is :failed(_) | :generator_fault(_)
+  claim if succeeds and property.check is :bytecode(_) {
+    result.counts(property, seed, result.total())
+      and if result.found is some(run) {
+        result.total() < run_count and run == random_run(property, seed, result.total())
+      } else {
+        true
+      }
   }
 
   // It never says that anything passed when nothing was tested.
-  claim if result.passed > 0 {
+  claim if succeeds and result.passed > 0 {
     any run: Run { property.is_pass(run) }
   }
 
   var tally = Search {}
   for number in 0..run_count {
-    invariant tally.found is none and tally.passed + tally.discarded + tally.unfinished == number
-    invariant tally.counts(property, seed, number)
+    invariant tally.found is none and tally.total() == number
+    invariant if property.check is :bytecode(_) { tally.counts(property, seed, number) }
     invariant if tally.passed > 0 {
       any run: Run { property.is_pass(run) }
     }
 
-    run = random_run(property, seed, number)
+    run = property.ask_command(random_run(property, seed, number))
     proof tape_replays(property, run)
     match run.outcome {
       :passed => tally.passed += 1
       :discarded => tally.discarded += 1
       :unfinished => tally.unfinished += 1
-      :failed(_) | :generator_fault(_) => return Search { ..tally, found: run }
+      :failed(_) | :generator_fault(_) | :not_a_byte => return Search { ..tally, found: run }
+      :awaits_command => panic("the command has been asked")
     }
   }
 
   tally
 }
+
+spec fn Search.total(self) -> Int { @passed + @discarded + @unfinished }
 
 // The counts are those of the seed's first runs.
 spec fn Search.counts(self, property: Property, seed: Int, run_count: Int) -> Bool {
@@ -81,7 +90,7 @@ const wide_limit = 256
 // Even choices from a wide range hardly ever hit an edge or repeat each other, which is where bugs
 // are. So every second run makes a quarter of its wide choices that way.
 fn random_run(property: Property, seed: Int, number: Int) -> Run {
-  claim property.makes(result)
+  claim property.makes(result) and result.reply is none
 
   var rng = random.stream(seed, number), earlier = List<Choice>(), generation = Generation(property)
   while generation.stop is :draw(limit) {

@@ -12,7 +12,7 @@ pub data CommandLine { text: Text, timeout_ms: Int }
 pub type Status = exited(Int) | killed(signal: Int) | timed_out
 
 pub type Reply {
-  pub readonly example: ProofOnly<List<Int>>,
+  pub readonly example: List<Int>,
   pub readonly status: Status,
   pub readonly message: List<u8>,
 }
@@ -49,8 +49,13 @@ pub fn CommandLine.run(self, example: [Int], is_text: Bool) -> Reply fails NotRu
   var last_line = LastLine()
   status = supervise(start(@text), input, Duration.from_ms(@timeout_ms), edit last_line)
   message: List<u8> = if status is :timed_out { [] } else { last_line.message() }
-  if status is :exited(126 | 127) { fail NotRun { message: message.utf8_lossy() } }
-  Reply { example: proof_only(example), status, message }
+  if status is :exited(code) and code is 126 | 127 {
+    fail NotRun {
+      message: if message.is_empty() { "it exited with {code}" } else { message.utf8_lossy() },
+    }
+  }
+
+  Reply { example, status, message }
 }
 
 // In a tree, whatever the shell starts is killed when it ends, even if that has left its group.

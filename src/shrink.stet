@@ -22,7 +22,7 @@ pub fn shrink(property: Property, failure: Run, edit_limit: Size) -> Shrunk {
   claim property.makes(result.run)
   claim result.run.outcome == failure.outcome
   claim result.run.tape == failure.tape or precedes(result.run.tape, failure.tape)
-  claim result.run == property.replay(result.run.tape)
+  claim property.replays(result.run)
 
   var shrinker = Shrinker(property, failure, edit_limit), is_complete = true
   edit_until_stuck(edit shrinker) catch _ { is_complete = false }

@@ -3,6 +3,7 @@
 // `attempt` is the only way to change it, so the code that proposes edits can't break its rules.
 import ./property { Property, Run }
 import ./recording { Recording }
+import ./shell { NotRun }
 import ./tapes { Choice, is_simpler, precedes }
 
 pub data Effort {
@@ -79,7 +80,8 @@ pub fn Shrinker.attempt(edit self, edited: [Choice]) -> Bool fails OutOfEdits {
   @effort.resumed += Int(resumed.steps_skipped > 0)
   @effort.steps_skipped = @effort.steps_skipped.saturating_add(resumed.steps_skipped)
 
-  run = take resumed.run else return false
+  generated = take resumed.run else return false
+  run = @best.property.ask_command(generated) catch NotRun(_) { return false }
   if run.outcome != @best.run.outcome or not is_simpler(run.tape, @tape()) { return false }
   @effort.kept += 1
   @best.switch_to(run)

@@ -1,0 +1,153 @@
+// Runs the real main with --exec on a simulated machine. test/exec.sh has the real shell.
+import exec { Exec, Script }
+import io
+import server/scenarios { CommandResult, run_command }
+import ./assembler
+import ./helpers { sample }
+import ./machine { Machine, max_space }
+import ./main as whittle
+
+with scenarios
+
+const pair_gen = "fn main\na = draw 1000\nemit a\nb = draw 1000\nemit b"
+const text_gen = "show text\nfn main\nemit 'h'\nc = draw 300\nc = c - 1\nemit c"
+
+// Stands in for `sh -c NAME`, and judges its input by the sample check of that name. Each fault has
+// a label of its own, in which digits are written as letters.
+fn judge_by_sample() -> u8 {
+  name = "{Env.args()[1]}"
+  input = io.read_stdin()
+  var example: List<Int> = if name == "calculator.check" {
+    input.map(Int)
+  } else {
+    input.utf8_lossy().lines().map(line => line.to_int() else panic("each line is a number"))
+  }
+
+  program = assembler.assemble(sample(name), :check)
+  var check = Machine(program, 100_000, max_space)
+  match check.run(program, edit example) {
+    :ended(:returned) => 0
+    :ended(:discarded) => 77
+    :ended(:fault(problem, line)) => {
+      place = "{problem.name} {line} {check.callers(program)}".bytes.map(
+        byte => if byte.is_digit() { byte - '0' + 'A' } else { byte }
+      )
+      io.print_error("{place.utf8_lossy()}: {example}")
+      1
+    }
+    else => panic("the samples end")
+  }
+}
+
+fn with_tool(scene: fn()) {
+  var files: List<(Str, [u8])> = [("pair.gen", pair_gen), ("text.gen", text_gen)]
+  for (name, bytes) in embedded { files.push((name, bytes)) }
+  scenarios.run(
+    whittle.main,
+    autostart: false,
+    files: files,
+    other_programs: _ => judge_by_sample(),
+    scene,
+  )
+}
+
+const embedded = embed "../samples/"
+
+fn exits(code: Int, errors: Str = "") -> Script {
+  Script { code, steps: [:read_to_end, :stderr(errors)] }
+}
+
+// The command's runs play these scripts in turn, and then the last one for good.
+fn answer(scripts: [Script]) {
+  for script in scripts { Exec.register_once("sh", script) }
+  Exec.register("sh", scripts[scripts.size - 1])
+}
+
+fn printed(exit_code: u8, lines: [Str]) -> CommandResult {
+  CommandResult { exit_code, stdout: lines.join("\n") + "\n" }
+}
+
+fn without_failure(report: Str) -> List<Str> {
+  report.lines().filter(line => not line.starts_with("failed: ") and not line.starts_with("  "))
+}
+
+test "a command that judges as a check does gets the same search and result" {
+  files = each("list.gen sort.check", "counted.gen total.check", "expression.gen calculator.check")
+  with_tool(() => {
+    command = "run {files} --seed 1 --edits 100"
+    (expected, found) = (run_command(command), run_command("{command} --exec"))
+    expect found.exit_code == 1
+      and without_failure(found.stdout) == without_failure(expected.stdout)
+  })
+}
+
+test "replay reports each answer, with a message only for a failure" {
+  (script, exit_code, outcome) = each<(Script, u8, Str)>(
+    (exits(0, "error: ignored"), 0, "passed"),
+    (exits(77, "ignored"), 3, "discarded: an assumption was false"),
+    (exits(3), 1, "failed: the command exited with 3"),
+    (exits(125, "a\tb\u{1b}[2J\r\n"), 1, "failed: the command exited with 125\n  a b\u{fffd}[2J"),
+    (
+      Script { steps: [:stderr("hm"), :sleep(1h)] },
+      1,
+      "failed: the command didn't end within 5,000 ms",
+    ),
+  )
+  with_tool(() => {
+    answer([script])
+    expect run_command("replay pair.gen check 3,4 --exec")
+      == printed(exit_code, [outcome, "example: [3, 4]", "tape: 3,4"])
+    expect Exec.calls.size == 1
+  })
+}
+
+test "a command that couldn't be run stops a search, even after a pass" {
+  with_tool(() => {
+    answer([exits(0), exits(each(126, 127), "check: not found")])
+    expect run_command("run pair.gen check --exec") == CommandResult {
+      exit_code: 2,
+      stderr: "whittle: the command couldn't be run: check: not found\n",
+    }
+  })
+}
+
+test "an edit is dropped unless it has the same code and label" {
+  hangs = Script { steps: [:sleep(1h)] }
+  other = each(exits(0), exits(77), exits(127), exits(2, "big: 1"), exits(1, "bigger: 1"), hangs)
+  with_tool(() => {
+    answer([exits(1, "big: 9"), other, exits(1, "big: 4"), exits(1, "big: 5")])
+    result = run_command("shrink pair.gen check 8,9 --exec --edits 2 --timeout 500")
+    expect result.exit_code == 1 and result.stderr.is_empty()
+    expect result.stdout.starts_with("shrunk from 2 choices to 2, keeping 1 of 2 edits\n")
+    expect result.stdout.ends_with("with 1\n  big: 4\nexample: [1, 9]\ntape: 1,9\n")
+  })
+}
+
+test "text that isn't bytes is a bug in the generator, and isn't sent" {
+  (tape, item) = each((0, -1), (257, 256))
+  with_tool(() => {
+    expect run_command("shrink text.gen check {tape} --exec") == printed(3, [
+      "the generator has a bug: an item isn't a byte",
+      "example: \"h\\({item})\"",
+      "tape: {tape}",
+    ])
+    expect Exec.calls.is_empty()
+
+    answer([exits(0)])
+    result = run_command("run text.gen check --exec --seed 1")
+    expect result.exit_code == 3 and result.stdout.contains("\nthe generator has a bug: an item")
+  })
+}
+
+test "nothing is started for a wrong option or tape, or an example that isn't finished" {
+  (command, exit_code) = each(
+    ("replay pair.gen sort.check 3,4 --timeout 5000", 2),
+    ("replay pair.gen check 3,4 --exec --timeout 0", 2),
+    ("replay pair.gen check 3,4,5 --exec", 2),
+    ("run pair.gen check --exec --steps 2", 3),
+    ("replay pair.gen sort.check 3,4", 0),
+  )
+  with_tool(() => {
+    expect run_command(command).exit_code == exit_code and Exec.calls.is_empty()
+  })
+}
