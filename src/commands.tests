@@ -123,6 +123,44 @@ test "an edit is dropped unless it has the same code and label" {
   })
 }
 
+test "the result is run once more, and is flaky unless it fails the same check" {
+  (again, is_flaky) = each(
+    (exits(1, "lost: 2"), false),
+    (exits(1, "found: 1"), true),
+    (exits(2, "lost: 1"), true),
+    (exits(0), true),
+    (exits(77), true),
+    (exits(127, "lost: 1"), true),
+    (Script { runnable: false }, true),
+    (Script { steps: [:sleep(1h)] }, true),
+  )
+  with_tool(() => {
+    answer([exits(1, "lost: 1"), again])
+    flaky = if is_flaky { "flaky: it didn't fail this way when it was run again\n" } else { "" }
+    expect run_command("shrink pair.gen check 8,9 --exec --edits 0") == printed(1, [
+      "shrunk from 2 choices to 2, keeping 0 of 0 edits",
+      "resumed 0 of them from saved states, skipping 0 steps",
+      "stopped early: a higher --edits may shrink it further",
+      "{flaky}failed: the command exited with 1",
+      "  lost: 1",
+      "example: [8, 9]",
+      "tape: 8,9",
+    ])
+    expect Exec.calls.size == 2
+  })
+}
+
+test "it's the shrunk example that's run again, and timeouts are all one failure" {
+  with_tool(() => {
+    answer(["a", "b", "c"].map(text => Script { steps: [:read_to_end, :stderr(text), :sleep(1h)] }))
+    result = run_command("shrink pair.gen check 8,0 --exec --timeout 100")
+    expect result.stdout.ends_with(
+      "steps\nfailed: the command didn't end within 100 ms\nexample: [0, 0]\ntape: 0,0\n"
+    )
+    expect Exec.stdin_of(Exec.calls.size - 1) == "0\n0\n"
+  })
+}
+
 test "text that isn't bytes is a bug in the generator, and isn't sent" {
   (tape, item) = each((0, -1), (257, 256))
   with_tool(() => {

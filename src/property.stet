@@ -251,6 +251,19 @@ pub fn Property.ask_command(self, take run: Run) -> Run fails NotRun {
   Run { ..run, outcome: outcome_of(reply), reply }
 }
 
+// Runs the command once more, and returns whether it gives this example the same outcome.
+pub fn Property.confirms(self, run: Run) -> Bool {
+  proved require @makes(run) and run.reply is not none
+  claim result
+    == any CommandLine.run(_, example, _) returned again {
+      example == run.example and is_meant(run.outcome, again)
+    }
+
+  :command(command) = @check else panic("only a command replies")
+  again = command.run(run.example, @generator.shows_text) catch _ { return false }
+  outcome_of(again) == run.outcome
+}
+
 fn outcome_of(reply: Reply) -> Outcome {
   claim is_meant(result, reply)
 

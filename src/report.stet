@@ -126,6 +126,10 @@ pub fn describe_shrinking(original: Run, shrunk: Shrunk) -> Text {
     text.add("stopped early: a higher --edits may shrink it further\n")
   }
 
+  if shrunk.is_flaky {
+    text.add("flaky: it didn't fail this way when it was run again\n")
+  }
+
   text
 }
 

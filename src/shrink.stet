@@ -9,7 +9,8 @@ import ./tapes { precedes }
 pub data Shrunk {
   run: Run,
   effort: Effort,
-  is_complete: Bool,  // False if it reached the limit on edits.
+  is_complete: Bool,       // False if it reached the limit on edits.
+  is_flaky: Bool = false,  // The command didn't fail the same check when it was run again.
 }
 
 pub fn shrink(property: Property, failure: Run, edit_limit: Size) -> Shrunk {
@@ -24,11 +25,25 @@ pub fn shrink(property: Property, failure: Run, edit_limit: Size) -> Shrunk {
   claim result.run.tape == failure.tape or precedes(result.run.tape, failure.tape)
   claim property.replays(result.run)
 
+  // Unless it's flaky, the command gave this outcome in the run that the result's reply is from,
+  // and then in another.
+  claim if property.check is :command(_)
+      and result.run.outcome is :failed(_)
+      and not result.is_flaky {
+    result.run.reply is not none
+      and last Property.confirms(_, confirmed) returned true
+      and confirmed == result.run
+  }
+
+  claim if property.check is :bytecode(_) { not result.is_flaky }
+
   var shrinker = Shrinker(property, failure, edit_limit), is_complete = true
   edit_until_stuck(edit shrinker) catch _ { is_complete = false }
 
-  proof tape_replays(property, shrinker.best.run)
-  Shrunk { run: shrinker.best.run, effort: shrinker.effort, is_complete }
+  run = shrinker.best.run
+  proof tape_replays(property, run)
+  is_flaky = run.reply is not none and not property.confirms(run)
+  Shrunk { run, effort: shrinker.effort, is_complete, is_flaky }
 }
 
 fn edit_until_stuck(edit shrinker: Shrinker) {
