@@ -20,7 +20,7 @@ data Options {
   edits: Size = 100_000,         // how many edits to try on a failure
   calls: Bool,                   // list each choice under the call that made it
   exec: Bool,                    // run CHECK as a command line, with the example as its input
-  timeout: Positive?,            // how many milliseconds that command may take (default: 5000)
+  timeout: Positive?,            // how many milliseconds that command may take (5000 by default)
   command: Command,
 } where exec or timeout is none, "--timeout needs --exec"
 

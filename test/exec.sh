@@ -1,0 +1,130 @@
+#!/bin/sh
+# Runs the built program, $PROGRAM, with --exec and real commands.
+set -eu
+cp "$(dirname "$0")"/../samples/* .
+
+# Takes an exit code and the arguments. Its input is all that has to be printed.
+expect() {
+  expected_code=$1 code=0
+  shift
+  cat > expected
+  timeout 60 "$PROGRAM" "$@" < /dev/null > out 2> errors || code=$?
+  if [ "$code" != "$expected_code" ] || ! cmp -s expected out; then
+    echo "$*: expected exit code $expected_code, and got $code"
+    diff expected out | cut -c 1-200 | head -n 20
+    head -n 5 errors
+    exit 1
+  fi
+}
+
+printf 'fn main\na = draw 1000\nemit a\nb = draw 1000\nemit b\n' > pair.gen
+printf "show text\nfn main\nemit 'h'\nemit 'i'\nc = draw 300\nemit c\n" > text.gen
+
+cat > two.sh <<'END'
+read a
+read b
+if [ "$a" -lt 1 ]; then echo "too small: $a" >&2; exit 1; fi
+if [ "$b" -gt 499 ]; then echo "too large: $b" >&2; exit 1; fi
+END
+expect 1 shrink pair.gen 'sh two.sh' 800,900 --exec <<'END'
+shrunk from 2 choices to 2, keeping 6 of 62 edits
+resumed 0 of them from saved states, skipping 0 steps
+failed: the command exited with 1
+  too large: 500
+example: [1, 500]
+tape: 1,500
+END
+
+cat > sum.sh <<'END'
+read a
+read b
+echo "ignored"
+echo "trying $a and $b" >&2
+if [ "$a" -lt 300 ]; then exit 77; fi
+if [ $((a + b)) -ge 1500 ]; then printf '  sum is %s \n\n' $((a + b)) >&2; exit 3; fi
+END
+expect 1 run pair.gen 'sh sum.sh' --exec --seed 3 <<'END'
+seed 3: 9 examples passed, 5 broke an assumption
+shrunk from 2 choices to 2, keeping 6 of 90 edits
+resumed 0 of them from saved states, skipping 0 steps
+failed: the command exited with 3
+  sum is 1500
+example: [500, 1000]
+tape: 500,1000
+END
+
+expect 1 replay text.gen 'wc -c >&2; exit 2' 200 --exec <<'END'
+failed: the command exited with 2
+  3
+example: "hi\(200)"
+tape: 200
+END
+
+expect 3 replay text.gen true 256 --exec <<'END'
+the generator has a bug: an item isn't a byte
+example: "hi\(256)"
+tape: 256
+END
+
+expect 1 replay pair.gen 'echo waiting >&2; sleep 20 & sleep 20' 3,4 --exec --timeout 1200 <<'END'
+failed: the command didn't end within 1,200 ms
+example: [3, 4]
+tape: 3,4
+END
+
+expect 1 replay pair.gen 'sleep 20 & kill -9 $$' 3,4 --exec --calls <<'END'
+failed: the command was killed by signal 9
+example: [3, 4]
+tape: 3,4
+calls:
+  main
+    3 of 1000 (line 2)
+    4 of 1000 (line 4)
+END
+
+for command in ./no-such-program ./pair.gen; do
+  expect 2 run pair.gen $command --exec --seed 1 < /dev/null
+  grep -q "couldn't be run: .*$command" errors || { echo "$command: no message"; exit 1; }
+done
+
+expect 1 shrink pair.gen 'test -e seen && exit 0; : > seen; echo lost >&2; exit 1' 8,0 --exec <<'END'
+shrunk from 2 choices to 2, keeping 0 of 23 edits
+resumed 0 of them from saved states, skipping 0 steps
+flaky: it didn't fail this way when it was run again
+failed: the command exited with 1
+  lost
+example: [8, 0]
+tape: 8,0
+END
+
+# A signal's label is kept too.
+expect 1 shrink pair.gen 'read a; [ $a -lt 5 ] || echo big >&2; kill -15 $$' 8,0 --exec <<'END'
+shrunk from 2 choices to 2, keeping 3 of 34 edits
+resumed 0 of them from saved states, skipping 0 steps
+failed: the command was killed by signal 15
+  big
+example: [5, 0]
+tape: 5,0
+END
+
+expect 1 run list.gen 'sh sort.sh' --exec --seed 1 <<'END'
+seed 1: 1 example passed
+shrunk from 41 choices to 5, keeping 8 of 81 edits
+resumed 4 of them from saved states, skipping 600 steps
+failed: the command exited with 1
+  numbers were lost: 2 went in, and 1 came out
+example: [0, 0]
+tape: 1,0,1,0,0
+END
+
+# It has the user's variables, and its message may be any bytes.
+export WHITTLE_ONE=a STET_WHITTLE_TWO=b
+expect 1 replay pair.gen 'printf "$WHITTLE_ONE$STET_WHITTLE_TWO\377\0" >&2; exit 255' 3,4 --exec <<'END'
+failed: the command exited with 255
+  ab��
+example: [3, 4]
+tape: 3,4
+END
+
+# No run leaves a file open.
+(ulimit -n 64; echo 'seed 1: 200 examples passed' | expect 0 run pair.gen true --exec --seed 1 --runs 200)
