@@ -2,6 +2,7 @@
 //
 // A kept edit replaces the shrinker's tape and recording, so these hold on to indexes and look them
 // up again after each attempt.
+import cost
 import ./recording { Call }
 import ./shrinker { OutOfEdits, Shrinker }
 import ./tapes { Choice }
@@ -19,28 +20,43 @@ const longest_run = 6
 pub fn delete_calls(edit shrinker: Shrinker) {
   claim never panics
   claim terminates
+  claim shrinker.may_wait() or cost.wait_time() <= 0s
   claim shrinker.follows(old shrinker)
 
-  var index = 0
+  // Each round goes on to the next call or keeps an edit. They're counted to prove that this ends.
+  var index = 0, rounds = 0
   while shrinker.best.calls.get(index) is some(call) {
-    decreases (shrinker.edits_left(), max(shrinker.best.calls.size - index, 0))
+    invariant rounds <= index + shrinker.effort.kept
+    invariant shrinker.follows(old shrinker)
+    invariant shrinker.may_wait() or cost.wait_time() <= 0s
+    decreases Int.max_value() - rounds
 
+    rounds += 1
     if is_amid_zeros(shrinker.tape(), call.start, call.end) {
       index += 1
       continue
     }
 
-    in_batches(edit shrinker, (edit trying, count) => delete_siblings(edit trying, index, count))
-    in_batches(edit shrinker, (edit trying, count) => delete_iterations(edit trying, index, count))
-
-    // A recursive list is a chain of calls, of which many can go at once.
-    in_batches(edit shrinker, (edit trying, count) => {
-      inner = trying.best.recursive_call(index, index + 1, skipping: count - 1) else return false
-      hoist(edit trying, index, inner)
-    })
-
+    delete_from_call(edit shrinker, index)
     if not hoist_later_branch(edit shrinker, index) { index += 1 }
   }
+}
+
+fn delete_from_call(edit shrinker: Shrinker, index: Size) {
+  proved require index < 1 << 56
+  claim never panics
+  claim terminates
+  claim shrinker.may_wait() or cost.wait_time() <= 0s
+  claim shrinker.follows(old shrinker)
+
+  in_batches(edit shrinker, (edit trying, count) => delete_siblings(edit trying, index, count))
+  in_batches(edit shrinker, (edit trying, count) => delete_iterations(edit trying, index, count))
+
+  // A recursive list is a chain of calls, of which many can go at once.
+  in_batches(edit shrinker, (edit trying, count) => {
+    inner = trying.best.recursive_call(index, index + 1, skipping: count - 1) else return false
+    hoist(edit trying, index, inner)
+  })
 }
 
 // Deleting a few choices well inside a run of zeros gives the same tape as it does at the run's
@@ -55,17 +71,20 @@ fn is_amid_zeros(tape: [Choice], start: Size, end: Size) -> Bool {
 // Doubles the batch when it works and halves it when it doesn't, so that n things in a row are
 // deleted in about log n tries.
 fn in_batches(edit shrinker: Shrinker, attempt: fn(edit Shrinker, Int) -> Bool fails OutOfEdits) {
-  var count = 1
+  var count = 1, size = shrinker.tape().size
   while count > 0 {
-    invariant shrinker.follows(old shrinker)
+    invariant shrinker.follows(old shrinker) and size == shrinker.tape().size
+    invariant shrinker.may_wait() or cost.wait_time() <= 0s
 
     // It's the tape's length that ends this, so it can't creep on until the edits run out.
-    decreases (shrinker.tape().size, count)
+    decreases (size, count)
 
     // An edit can be kept and delete nothing, if the generator fills the gap with zeros.
-    size = shrinker.tape().size
-    is_shorter = attempt(edit shrinker, count) and shrinker.tape().size < size
-    count = if is_shorter { count * 2 } else { count / 2 }
+    if attempt(edit shrinker, count) and shrinker.tape().size < size {
+      (count, size) = (count * 2, shrinker.tape().size)
+    } else {
+      count /= 2
+    }
   }
 }
 
@@ -74,6 +93,7 @@ fn delete_siblings(edit shrinker: Shrinker, index: Size, count: Int) -> Bool {
   claim if succeeds and result { count <= old shrinker.best.calls.size }
   claim never panics
   claim terminates
+  claim shrinker.may_wait() or cost.wait_time() <= 0s
   claim shrinker.follows(old shrinker)
   claim if succeeds { result == (shrinker.effort.kept > old shrinker.effort.kept) }
 
@@ -106,6 +126,7 @@ fn delete_iterations(edit shrinker: Shrinker, index: Size, count: Int) -> Bool {
   claim if succeeds and result { count <= old shrinker.best.calls.size }
   claim never panics
   claim terminates
+  claim shrinker.may_wait() or cost.wait_time() <= 0s
   claim shrinker.follows(old shrinker)
   claim if succeeds { result == (shrinker.effort.kept > old shrinker.effort.kept) }
 
@@ -152,12 +173,11 @@ fn lengths_before_siblings(calls: [Call], is_for_item: fn(Call) -> Bool) -> List
 // Deletes the choices `start..end`, which made `count` items of a list. If the list's length was
 // drawn first, that has to go down too, so each of the positions in `lengths` is tried as it.
 fn delete_items(edit shrinker: Shrinker, start: Int, end: Int, count: Int, lengths: [Int]) -> Bool {
-  proved require 0 <= start <= shrinker.tape().size
-    and 0 <= end <= shrinker.tape().size
-    and count >= 1
-  proved require every position in lengths { 0 <= position < start }
+  require 0 <= start <= shrinker.tape().size and 0 <= end <= shrinker.tape().size and count >= 1
+  require every position in lengths { 0 <= position < start }
   claim never panics
   claim terminates
+  claim shrinker.may_wait() or cost.wait_time() <= 0s
   claim shrinker.follows(old shrinker)
   claim if succeeds { result == (shrinker.effort.kept > old shrinker.effort.kept) }
 
@@ -180,12 +200,16 @@ fn hoist_later_branch(edit shrinker: Shrinker, index: Size) -> Bool {
   proved require index < 1 << 56  // So `index + 1` is a Size too.
   claim never panics
   claim terminates
+  claim shrinker.may_wait() or cost.wait_time() <= 0s
   claim shrinker.follows(old shrinker)
   claim if succeeds { result == (shrinker.effort.kept > old shrinker.effort.kept) }
 
   var inner = shrinker.best.recursive_call(index, index + 1) else return false
   loop {
-    decreases shrinker.best.calls.size - inner
+    invariant shrinker.follows(old shrinker)
+    invariant shrinker.may_wait() or cost.wait_time() <= 0s
+    invariant shrinker.effort.kept == old shrinker.effort.kept
+    decreases (1 << 56) - inner
 
     inner = shrinker.best.recursive_call(index, shrinker.best.after(inner)) else return false
     if hoist(edit shrinker, index, inner) { return true }
@@ -194,6 +218,10 @@ fn hoist_later_branch(edit shrinker: Shrinker, index: Size) -> Bool {
 
 // Replaces a call by one inside it, as a tree is replaced by a subtree.
 fn hoist(edit shrinker: Shrinker, outer_index: Size, inner_index: Size) -> Bool {
+  claim shrinker.may_wait() or cost.wait_time() <= 0s
+  claim shrinker.follows(old shrinker)
+  claim if succeeds { result == (shrinker.effort.kept > old shrinker.effort.kept) }
+
   outer = shrinker.best.calls[outer_index]
   inner = shrinker.best.calls[inner_index]
   tape = shrinker.tape()
@@ -205,18 +233,25 @@ fn hoist(edit shrinker: Shrinker, outer_index: Size, inner_index: Size) -> Bool 
 pub fn empty_calls(edit shrinker: Shrinker) {
   claim never panics
   claim terminates
+  claim shrinker.may_wait() or cost.wait_time() <= 0s
   claim shrinker.follows(old shrinker)
 
   zeros = [Choice(0); longest_run]
   var index = 0
   while shrinker.best.calls.get(index) is some(call) {
     invariant shrinker.follows(old shrinker)
-    decreases (shrinker.edits_left(), max(shrinker.best.calls.size - index, 0))
+    invariant shrinker.may_wait() or cost.wait_time() <= 0s
+    decreases (1 << 56) - index
 
     (start, end) = (call.start, call.end)
     index += 1
     if is_amid_zeros(shrinker.tape(), start, end) { continue }
+    spec kept = shrinker.effort.kept
     for size in 1..=min(end - start, longest_run) {
+      invariant shrinker.follows(old shrinker)
+      invariant shrinker.may_wait() or cost.wait_time() <= 0s
+      invariant shrinker.effort.kept == kept
+
       if shrinker.attempt(spliced(shrinker.tape(), start, end, zeros[..size])) { break }
     }
   }
@@ -227,11 +262,12 @@ pub fn empty_calls(edit shrinker: Shrinker) {
 pub fn delete_choices(edit shrinker: Shrinker) {
   claim never panics
   claim terminates
+  claim shrinker.may_wait() or cost.wait_time() <= 0s
   claim shrinker.follows(old shrinker)
 
   var start = 0
   while start < shrinker.tape().size {
-    decreases max(shrinker.tape().size - start, 0)
+    decreases (old shrinker).tape().size - start
 
     for size in 1..=longest_run {
       if is_amid_zeros(shrinker.tape(), start, start + size) { continue }

@@ -2,6 +2,7 @@
 //
 // Lowering a choice can change what the generator does next, so the tape may get shorter, and its
 // choices may move, whenever an edit is kept.
+import cost
 import ./shrinker { OutOfEdits, Shrinker }
 import ./tapes { Choice }
 
@@ -26,11 +27,14 @@ const most_that_matter = 16
 pub fn lower_lines(edit shrinker: Shrinker) {
   claim never panics
   claim terminates
+  claim shrinker.may_wait() or cost.wait_time() <= 0s
   claim shrinker.follows(old shrinker)
 
   var done = Set<Int>(), position = 0
   while shrinker.tape().get(position) is some(choice) {
-    decreases max(shrinker.tape().size - position, 0)
+    invariant shrinker.follows(old shrinker)
+    invariant shrinker.may_wait() or cost.wait_time() <= 0s
+    decreases (old shrinker).tape().size - position
 
     // An edit that changes nothing isn't counted, so the limit on edits wouldn't limit its time.
     line = shrinker.best.draws[position].line
@@ -46,6 +50,7 @@ pub fn lower_lines(edit shrinker: Shrinker) {
 fn lower_line(edit shrinker: Shrinker, line: Int) {
   claim never panics
   claim terminates
+  claim shrinker.may_wait() or cost.wait_time() <= 0s
   claim shrinker.follows(old shrinker)
 
   for ceiling in [Choice(0), Choice(1)] {
@@ -62,6 +67,7 @@ fn lower_line(edit shrinker: Shrinker, line: Int) {
 fn clear_line(edit shrinker: Shrinker, line: Int) {
   claim never panics
   claim terminates
+  claim shrinker.may_wait() or cost.wait_time() <= 0s
   claim shrinker.follows(old shrinker)
 
   var positions = nonzero_positions(shrinker, line, 0)
@@ -98,11 +104,12 @@ fn nonzero_positions(shrinker: Shrinker, line: Int, from: Size) -> List<Size> {
 pub fn lower_choices(edit shrinker: Shrinker) {
   claim never panics
   claim terminates
+  claim shrinker.may_wait() or cost.wait_time() <= 0s
   claim shrinker.follows(old shrinker)
 
   var position = 0
   while position < shrinker.tape().size {
-    decreases max(shrinker.tape().size - position, 0)
+    decreases (old shrinker).tape().size - position
 
     lower_together(edit shrinker, [position])
     position += 1
@@ -113,6 +120,7 @@ pub fn lower_choices(edit shrinker: Shrinker) {
 pub fn lower_duplicates(edit shrinker: Shrinker) {
   claim never panics
   claim terminates
+  claim shrinker.may_wait() or cost.wait_time() <= 0s
   claim shrinker.follows(old shrinker)
 
   var groups = Map<(Choice, Choice), List<Int>>()
@@ -138,12 +146,21 @@ pub fn lower_duplicates(edit shrinker: Shrinker) {
 pub fn lower_pairs(edit shrinker: Shrinker) {
   claim never panics
   claim terminates
+  claim shrinker.may_wait() or cost.wait_time() <= 0s
   claim shrinker.follows(old shrinker)
 
   size = shrinker.tape().size
   for first in 0..size {
+    invariant shrinker.follows(old shrinker)
+    invariant shrinker.may_wait() or cost.wait_time() <= 0s
+    invariant shrinker.tape().size == size
+
     if shrinker.tape()[first] == 0 { continue }
     for second in partners(shrinker, first) {
+      invariant shrinker.follows(old shrinker)
+      invariant shrinker.may_wait() or cost.wait_time() <= 0s
+      invariant shrinker.tape().size == size
+
       lower_together(edit shrinker, [first, second])
       if shrinker.tape().size == size { move_amount(edit shrinker, first, second) }
       if shrinker.tape().size != size { return }
@@ -176,11 +193,12 @@ fn partners(shrinker: Shrinker, first: Int) -> List<Int> {
 pub fn nudge_choices(edit shrinker: Shrinker) {
   claim never panics
   claim terminates
+  claim shrinker.may_wait() or cost.wait_time() <= 0s
   claim shrinker.follows(old shrinker)
 
   var position = 0
   while shrinker.tape().get(position) is some(choice) {
-    decreases max(shrinker.tape().size - position, 0)
+    decreases (old shrinker).tape().size - position
 
     for value in guesses_below(choice) {
       var edited = copy shrinker.tape()
@@ -212,6 +230,7 @@ fn guesses_below(choice: Choice) -> List<Choice> {
 pub fn repeat_change(edit shrinker: Shrinker, earlier: [Choice]) -> Bool {
   claim never panics
   claim terminates
+  claim shrinker.may_wait() or cost.wait_time() <= 0s
   claim shrinker.follows(old shrinker)
 
   if earlier.size != shrinker.tape().size { return false }
@@ -249,6 +268,7 @@ fn lower_together(edit shrinker: Shrinker, positions: [Int]) {
   proved require every position in positions { 0 <= position < shrinker.tape().size }
   claim never panics
   claim terminates
+  claim shrinker.may_wait() or cost.wait_time() <= 0s
   claim shrinker.follows(old shrinker)
 
   most = positions.map(position => shrinker.tape()[position]).min() else return
@@ -265,6 +285,7 @@ fn move_amount(edit shrinker: Shrinker, first: Int, second: Int) {
   proved require 0 <= first < second < shrinker.tape().size
   claim never panics
   claim terminates
+  claim shrinker.may_wait() or cost.wait_time() <= 0s
   claim shrinker.follows(old shrinker)
 
   (from, to) = (shrinker.tape()[first], shrinker.tape()[second])

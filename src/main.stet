@@ -62,6 +62,8 @@ fn read_program(file: cli.File, role: Role) -> (Program, Source) {
 }
 
 fn read_subject(generator_file: cli.File, check: cli.File, options: Options) -> Subject {
+  claim if succeeds { (result.property.check is :command(_)) == options.exec }
+
   (generator, generator_source) = read_program(generator_file, :generator)
   if options.exec {
     command = CommandLine {
@@ -82,7 +84,9 @@ const max_tape_bytes = 20 * max_space
 // Replays a tape that the user gave. One that doesn't fit was probably made by another generator,
 // so it's refused and not repaired.
 fn replay_argument(property: Property, argument: Str) -> Run {
-  claim if succeeds { property.makes(result) }
+  claim if succeeds {
+    property.makes(result) and result.outcome is not :awaits_command
+  }
 
   // What's run is the very tape that was read.
   claim if succeeds {
@@ -120,7 +124,7 @@ fn print(text: Str) {
 }
 
 fn report_run(subject: Subject, run: Run, heading: Str, shows_calls: Bool) -> Report {
-  proved require subject.property.makes(run)
+  proved require subject.property.makes(run) and run.outcome is not :awaits_command
 
   var text = heading + subject.describe(run)
   if shows_calls { text.add(subject.describe_calls(run)) }
@@ -130,7 +134,7 @@ fn report_run(subject: Subject, run: Run, heading: Str, shows_calls: Bool) -> Re
 // Shrinks the run first, if it failed the check. The command may be stopped while it shrinks, so in
 // that case the heading is printed beforehand, and isn't in the report.
 fn report_simplest(subject: Subject, run: Run, heading: Str, options: Options) -> Report {
-  proved require subject.property.makes(run)
+  proved require subject.property.makes(run) and run.outcome is not :awaits_command
 
   // What's shown is the shrinker's result, so it's the same failure, and the exit code says so.
   claim before Subject.describe(_, shown) {
@@ -203,6 +207,10 @@ fn main() -> u8 {
   claim if result == 0 {
     cli.read failed _ or any run_command_line returned made { made.exit_code == 0 }
   }
+
+  // Only a check that's a command is ever run, and only --exec makes one.
+  claim never uses programs except [Property.ask_command, Property.confirms]
+  claim never uses Property.new except [read_subject]
 
   options = cli.read<Options>("whittle") catch e { return cli.report(e) }
   {

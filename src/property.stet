@@ -242,7 +242,23 @@ pub fn Property.ask_command(self, take run: Run) -> Run fails NotRun {
   claim never panics
   claim if old run.outcome is not :awaits_command { succeeds and result == old run }
   claim if succeeds {
-    @makes(result) and result.tape == old run.tape and result.outcome is not :awaits_command
+    @makes(result)
+      and result.tape == old run.tape
+      and result.example == old run.example
+      and result.outcome is not :awaits_command
+  }
+
+  claim if @check is :bytecode(_) { CommandLine.run never called }
+
+  // The reply is from a run that's made just for this call.
+  claim if old run.outcome is :awaits_command {
+    CommandLine.run.calls.size == 1
+  } else {
+    CommandLine.run never called
+  }
+
+  claim if succeeds and old run.outcome is :awaits_command {
+    any CommandLine.run returned reply { result.reply == reply }
   }
 
   if run.outcome is not :awaits_command { return run }
@@ -254,6 +270,7 @@ pub fn Property.ask_command(self, take run: Run) -> Run fails NotRun {
 // Runs the command once more, and returns whether it gives this example the same outcome.
 pub fn Property.confirms(self, run: Run) -> Bool {
   proved require @makes(run) and run.reply is not none
+  claim @check is :command(_) and CommandLine.run.calls.size == 1
   claim result
     == any CommandLine.run(_, example, _) returned again {
       example == run.example and is_meant(run.outcome, again)

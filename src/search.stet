@@ -1,8 +1,10 @@
 // Looks for a failure by giving the generator random choices.
+import cost
 import random
 import ./generation { Generation }
 import ./property { Outcome, Property, Run }
 import ./replaying { tape_replays }
+import ./shell { CommandLine }
 import ./tapes { Choice }
 
 pub data Search {
@@ -16,6 +18,7 @@ pub fn search(property: Property, seed: Int, run_count: Int) -> Search {
   require run_count >= 0
   claim never panics
   claim terminates
+  claim if property.check is :bytecode(_) { cost.wait_time() <= 0s }
 
   // It only gives up if a command couldn't be run.
   claim if property.check is :bytecode(_) { succeeds }
@@ -45,10 +48,19 @@ pub fn search(property: Property, seed: Int, run_count: Int) -> Search {
     any run: Run { property.is_pass(run) }
   }
 
+  // A command's passes are the runs in which it exited with 0, and it could be run every time.
+  claim if succeeds and property.check is :command(_) {
+    result.passed == commands_that_passed() and CommandLine.run never failed
+  }
+
   var tally = Search {}
   for number in 0..run_count {
     invariant tally.found is none and tally.total() == number
     invariant if property.check is :bytecode(_) { tally.counts(property, seed, number) }
+    invariant if property.check is :command(_) {
+      tally.passed == commands_that_passed() and CommandLine.run never failed
+    }
+
     invariant if tally.passed > 0 {
       any run: Run { property.is_pass(run) }
     }
@@ -68,6 +80,10 @@ pub fn search(property: Property, seed: Int, run_count: Int) -> Search {
 }
 
 spec fn Search.total(self) -> Int { @passed + @discarded + @unfinished }
+
+spec fn commands_that_passed() -> Int {
+  CommandLine.run.calls.count(call => call.result is some(reply) and reply.status is :exited(0))
+}
 
 // The counts are those of the seed's first runs.
 spec fn Search.counts(self, property: Property, seed: Int, run_count: Int) -> Bool {

@@ -42,8 +42,10 @@ pub fn CommandLine.run(self, example: [Int], is_text: Bool) -> Reply fails NotRu
   claim never panics
   claim if succeeds { result.example == example }
 
-  // It only has an exit code if the shell was seen to exit with it.
-  claim if succeeds and result.status is :exited(code) { Exec.wait returned :exited(code) }
+  // It only has an exit code if the shell was seen to exit with it, without being told to stop.
+  claim if succeeds and result.status is :exited(code) {
+    Exec.wait returned :exited(code) and Exec.signal never called
+  }
 
   input = input_for(example, is_text)
   var last_line = LastLine()

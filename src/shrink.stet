@@ -1,4 +1,5 @@
 // Simplifies a failure, by trying each kind of edit until none of them helps.
+import cost
 import ./deleting
 import ./lowering
 import ./property { Property, Run }
@@ -19,6 +20,7 @@ pub fn shrink(property: Property, failure: Run, edit_limit: Size) -> Shrunk {
   // No failure crashes it, and it always comes to an end.
   claim never panics
   claim terminates
+  claim if property.check is :bytecode(_) { cost.wait_time() <= 0s }
 
   claim property.makes(result.run)
   claim result.run.outcome == failure.outcome
@@ -47,23 +49,29 @@ pub fn shrink(property: Property, failure: Run, edit_limit: Size) -> Shrunk {
 }
 
 fn edit_until_stuck(edit shrinker: Shrinker) {
+  claim shrinker.may_wait() or cost.wait_time() <= 0s
   claim shrinker.follows(old shrinker)
 
   // Small changes may come in a cycle of any number of rounds, so the tape that they're measured
   // from is held for twice as many each time.
-  var earlier = copy shrinker.tape(), rounds = Size(0)
+  var earlier = copy shrinker.tape(), round = Size(0), last_repeat = Size(0)
   while edit_once(edit shrinker) {
-    invariant rounds <= shrinker.effort.kept
-    decreases shrinker.edits_left()
+    invariant last_repeat <= round <= shrinker.effort.kept
+    invariant shrinker.follows(old shrinker)
+    invariant shrinker.may_wait() or cost.wait_time() <= 0s
+    decreases (1 << 56) - round
 
-    rounds += 1
-    if lowering.repeat_change(edit shrinker, earlier) { rounds = 0 }
-    if rounds == 0 or rounds.is_power_of_two() { earlier = copy shrinker.tape() }
+    round += 1
+    if lowering.repeat_change(edit shrinker, earlier) { last_repeat = round }
+    if round == last_repeat or (round - last_repeat).is_power_of_two() {
+      earlier = copy shrinker.tape()
+    }
   }
 }
 
 // One round of edits. It returns whether any was kept.
 fn edit_once(edit shrinker: Shrinker) -> Bool {
+  claim shrinker.may_wait() or cost.wait_time() <= 0s
   claim shrinker.follows(old shrinker)
   claim if succeeds { result == (shrinker.effort.kept > old shrinker.effort.kept) }
 

@@ -1,6 +1,7 @@
 // Holds the simplest failure so far, and decides which edits are kept.
 //
 // `attempt` is the only way to change it, so the code that proposes edits can't break its rules.
+import cost
 import ./property { Property, Run }
 import ./recording { Recording }
 import ./shell { NotRun }
@@ -39,13 +40,17 @@ pub spec fn Shrinker.edits_left(self) -> Int { @edit_limit - @effort.kept }
 
 // It's a later state of the same shrinker. Its tape is no longer, and only a kept edit changes it.
 pub spec fn Shrinker.follows(self, earlier: Shrinker) -> Bool {
-  @best.property == earlier.best.property
-    and @original == earlier.original
+  identical(@best.property, earlier.best.property)
+    and identical(@original, earlier.original)
     and @edit_limit == earlier.edit_limit
     and @effort.kept >= earlier.effort.kept
     and @best.run.tape.size <= earlier.best.run.tape.size
-    and (@effort.kept > earlier.effort.kept or @best == earlier.best)
+    and (@effort.kept > earlier.effort.kept or identical(@best, earlier.best))
 }
+
+// Only a command is ever waited for. A function that leads to a wait can only claim that it ends if
+// it also limits its waiting, so those that propose edits say that they don't wait for bytecode.
+pub spec fn Shrinker.may_wait(self) -> Bool { @best.property.check is :command(_) }
 
 // Runs an edited tape, and returns whether it was kept. What's compared and kept is the choices
 // that the generator really made, which differ from the edit's if that doesn't quite fit.
@@ -58,14 +63,28 @@ pub fn Shrinker.attempt(edit self, edited: [Choice]) -> Bool fails OutOfEdits {
 
   // No good edit is dropped: it's judged just as its full replay would be.
   spec full = (old @best.property).replay(edited)
-  claim if succeeds {
-    result
-      == (precedes(edited, old @best.run.tape)
-        and precedes(full.tape, old @best.run.tape)
-        and full.outcome == @original.outcome)
+  spec is_better = precedes(edited, old @best.run.tape) and precedes(full.tape, old @best.run.tape)
+  claim if succeeds and @best.property.check is :bytecode(_) {
+    result == (is_better and full.outcome == @original.outcome)
+      and (not result or @best.run == full)
   }
 
-  claim if succeeds and result { @best.run == full }
+  // It's the full replay's example that a command is asked about, and its answer decides.
+  claim before Property.ask_command(_, generated) {
+    generated == (old @best.property).replay(edited)
+  }
+
+  claim if succeeds and is_better { Property.ask_command called }
+  claim if succeeds {
+    result
+      == (is_better and any Property.ask_command returned run { run.outcome == @original.outcome })
+  }
+
+  claim if succeeds and result {
+    @best.run.tape == full.tape and @best.run.example == full.example
+  }
+
+  claim @may_wait() or cost.wait_time() <= 0s
 
   // It only gives up at the limit on edits.
   claim if fails { @effort.tried == @edit_limit }
