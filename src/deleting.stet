@@ -27,7 +27,6 @@ pub fn delete_calls(edit shrinker: Shrinker) {
   var index = 0, rounds = 0
   while shrinker.best.calls.get(index) is some(call) {
     invariant rounds <= index + shrinker.effort.kept
-    invariant shrinker.follows(old shrinker)
     invariant shrinker.may_wait() or cost.wait_time() <= 0s
     decreases Int.max_value() - rounds
 
@@ -239,18 +238,13 @@ pub fn empty_calls(edit shrinker: Shrinker) {
   zeros = [Choice(0); longest_run]
   var index = 0
   while shrinker.best.calls.get(index) is some(call) {
-    invariant shrinker.follows(old shrinker)
-    invariant shrinker.may_wait() or cost.wait_time() <= 0s
     decreases (1 << 56) - index
 
     (start, end) = (call.start, call.end)
     index += 1
     if is_amid_zeros(shrinker.tape(), start, end) { continue }
-    spec kept = shrinker.effort.kept
     for size in 1..=min(end - start, longest_run) {
-      invariant shrinker.follows(old shrinker)
       invariant shrinker.may_wait() or cost.wait_time() <= 0s
-      invariant shrinker.effort.kept == kept
 
       if shrinker.attempt(spliced(shrinker.tape(), start, end, zeros[..size])) { break }
     }

@@ -157,8 +157,6 @@ pub fn lower_pairs(edit shrinker: Shrinker) {
 
     if shrinker.tape()[first] == 0 { continue }
     for second in partners(shrinker, first) {
-      invariant shrinker.follows(old shrinker)
-      invariant shrinker.may_wait() or cost.wait_time() <= 0s
       invariant shrinker.tape().size == size
 
       lower_together(edit shrinker, [first, second])

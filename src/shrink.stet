@@ -57,7 +57,6 @@ fn edit_until_stuck(edit shrinker: Shrinker) {
   var earlier = copy shrinker.tape(), round = Size(0), last_repeat = Size(0)
   while edit_once(edit shrinker) {
     invariant last_repeat <= round <= shrinker.effort.kept
-    invariant shrinker.follows(old shrinker)
     invariant shrinker.may_wait() or cost.wait_time() <= 0s
     decreases (1 << 56) - round
 
