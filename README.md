@@ -42,6 +42,53 @@ the same `--seed` with a low `--edits` gets the failure back quickly.
 The exit code is 0 if the check passed, and 1 if it failed. It's 2 for a wrong option, file or tape,
 and 3 if the generator has a bug or nothing was tested.
 
+## Checking a real program
+With `--exec`, CHECK is a command line. `sh -c` runs it afresh, in your folder and with your
+environment, for each example that the generator finishes. This one's sort drops duplicates:
+
+    $ out/whittle run samples/list.gen 'sh samples/sort.sh' --exec --seed 1
+    seed 1: 1 example passed
+    shrunk from 41 choices to 5, keeping 8 of 81 edits
+    resumed 4 of them from saved states, skipping 600 steps
+    failed: the command exited with 1
+      numbers were lost: 2 went in, and 1 came out
+    example: [0, 0]
+    tape: 1,0,1,0,0
+
+The example is its standard input, which it needn't read: each item in decimal, and then a newline.
+Under `show text` each item is one byte, and one outside 0 to 255 is a generator's bug. Its standard
+output is ignored. Its *message* is the last line of its standard error that isn't blank, trimmed and
+then cut to 200 bytes.
+
+| If the command | Then |
+|-|-|
+| exits with 0 | The example passes. |
+| exits with 77 | It's discarded, as by a false `assume`. |
+| exits with 126 or 127 | It couldn't be run, and whittle exits with 2. While shrinking, that edit is dropped. |
+| exits with any other code, or is killed by a signal | It fails, and the message is shown. |
+| takes over `--timeout` milliseconds (5,000) | It's killed, and fails with no message. |
+
+Once it ends or is killed, so is whatever it started. The exceptions are a process that whittle may not
+signal, as under `sudo`, and what's left by a command that sends SIGKILL to its own parent. Each edit
+that hangs takes the whole timeout, so keep that low if some do.
+
+After shrinking, the command is run once more on the result. Unless it fails the same check, the report
+says `flaky: it didn't fail this way when it was run again`. Two runs can't rule out a flaky command.
+
+### Wording a message
+Two failures are the same check if both timed out, or if they have the same code or signal and the same
+*label*: the message up to its first colon or digit. So "too large: 900" may shrink to "too large: 500",
+but not to "too small: 0".
+
+**Write fixed words that name the bug, then a colon, and then whatever varies.** Make that the last
+line. The rule can go wrong both ways:
+- **Different bugs can share a label,** and one may then shrink to the other. "error: too large" and
+  "error: too small" do, as do "test 1 failed" and "test 2 failed", any two `AssertionError: ...`, and
+  any two messages that are empty or begin with a digit. So do two that end with the same closing line,
+  such as a runtime's hint about backtraces. Give those their own words or exit codes.
+- **One bug can have several labels,** and then it shrinks less. "can't parse abc" differs from "can't
+  parse a", and "sum is -5" from "sum is 5". Write "can't parse: abc" and "wrong sum: -5".
+
 ## Which failure you're shown
 Shrinking keeps to the failure that was first found: the same line, going wrong in the same way, with
 the same callers. They're listed under the failing line, innermost first, for a generator's bug too:
@@ -62,6 +109,7 @@ failure in `main` itself has no callers.
 | samples/counted.gen | samples/total.check | `[48, 1000, 1000]` |
 | samples/expression.gen | samples/calculator.check | `"(0/(0+0))"` |
 | samples/counted.gen | samples/zigzag.check | none, since it passes |
+| samples/list.gen | `'sh samples/sort.sh' --exec` | `[0, 0]` |
 
 ## Writing a generator or a check
 A generator emits an example, which is a list of numbers. A check reads it and asserts things. Each is
@@ -105,7 +153,7 @@ by a call of its own. The result is the simplest that the edits reach, and a sim
 For example, a large number that only fails as a multiple of 10 may stay large.
 
 ## What's proved, and what isn't
-**Proved,** for every generator, check, tape and option, as long as the computer's memory lasts:
+**Proved,** for every generator, bytecode check, tape and option, as long as the computer's memory lasts:
 - **The example is real.** Any example that's shown is the one that the generator makes from the tape
   beside it, with no choice over its draw's limit, and the outcome is the one that the check gives it.
   With the same `--steps`, replaying the tape of a search's or a shrink's result gives that very result.
@@ -133,6 +181,24 @@ For example, a large number that only fails as a multiple of 10 may stay large.
 - **A run's memory is bounded.** Its cells, items, choices and the variables of the calls that `main`
   is waiting for never add up to over 20,000,000 values, however high `--steps` is.
 
+**Proved with `--exec`,** whatever the command answers. Its answers may differ from run to run, so a
+tape is only proved to replay the example, and not the outcome.
+- **The example is real,** and a pass or a failure that's shown is from a run of the command on that
+  very example. How an example is written to the command's input is only tested.
+- **It's the same failure,** with the same code or signal and the same label, or a timeout again.
+- **Unless it's flaky, it has failed twice:** in the run that's shown, and in a separate one after
+  shrinking. Printing the `flaky:` line is only tested.
+- **Only an exit with 0 is a pass,** of a shell that was seen to exit and wasn't killed by whittle. A
+  search's count of passes is the number of such runs, and there's no count if one couldn't be run.
+- **Edits are judged fairly.** The command is asked about the example that a full replay makes, and until
+  `--edits` runs out, a simpler edit is kept just when that's simpler too and fails the same check.
+- **Once the command has started, whittle waits for it at most a second past the timeout.** This goes by
+  Stet's model of waits, and leaves out the time that whittle spends computing. That the timeout is
+  the one you gave is only tested.
+- The seed comes first, shrinking never makes things worse, nothing crashes whittle, and a search and a
+  shrink end, all as above. That assumes that the system's calls return and its time limits pass.
+- Without `--exec`, no program is started.
+
 These proofs take the machine as the meaning of a program. They don't say that an instruction does
 what the table above says, or that a fault or a caller names the right line.
 
@@ -148,6 +214,9 @@ registers and arguments. It's the one exception to "nothing crashes it".
 - How far the edits get, and how soon. The proofs would allow a shrink that changed nothing. The tests
   have the samples above, large numbers that are tied together, lists in several styles, and long
   examples of a fixed size.
+- With `--exec`: finding the message, in any amount of output; the command's environment; that it and
+  all that it started are killed; and that a command which judges as a sample check does gets the same
+  search, edits, counts and result.
 - What's printed, and the exit codes other than 0.
 - A tape that fits is accepted, and a file or a tape that's too large is refused.
 
