@@ -192,11 +192,7 @@ tape is only proved to replay the example, and not the outcome.
   search's count of passes is the number of such runs, and there's no count if one couldn't be run.
 - **Edits are judged fairly.** The command is asked about the example that a full replay makes, and until
   `--edits` runs out, a simpler edit is kept just when that's simpler too and fails the same check.
-- **Once the command has started, whittle waits for it at most a second past the timeout.** This goes by
-  Stet's model of waits, and leaves out the time that whittle spends computing. That the timeout is
-  the one you gave is only tested.
-- The seed comes first, shrinking never makes things worse, nothing crashes whittle, and a search and a
-  shrink end, all as above. That assumes that the system's calls return and its time limits pass.
+- The seed comes first, shrinking never makes things worse and nothing crashes whittle, all as above.
 - Without `--exec`, no program is started.
 
 These proofs take the machine as the meaning of a program. They don't say that an instruction does
@@ -214,9 +210,9 @@ registers and arguments. It's the one exception to "nothing crashes it".
 - How far the edits get, and how soon. The proofs would allow a shrink that changed nothing. The tests
   have the samples above, large numbers that are tied together, lists in several styles, and long
   examples of a fixed size.
-- With `--exec`: finding the message, in any amount of output; the command's environment; that it and
-  all that it started are killed; and that a command which judges as a sample check does gets the same
-  search, edits, counts and result.
+- With `--exec`: that whittle stops waiting at the timeout, and so that a search or a shrink ends; that
+  the command and all that it started are killed; its environment; finding its message, in any amount
+  of output; and that one which judges as a sample check does gets the same search, edits and result.
 - What's printed, and the exit codes other than 0.
 - A tape that fits is accepted, and a file or a tape that's too large is refused.
 

@@ -2,7 +2,6 @@
 //
 // A kept edit replaces the shrinker's tape and recording, so these hold on to indexes and look them
 // up again after each attempt.
-import cost
 import ./recording { Call }
 import ./shrinker { OutOfEdits, Shrinker }
 import ./tapes { Choice }
@@ -17,45 +16,30 @@ const longest_run = 6
 // the loop that made it, and then the calls between it and a recursive call inside it. All are
 // tried on a call before any is on the next, or a kind that doesn't suit a long tape could use up
 // the edits.
-pub fn delete_calls(edit shrinker: Shrinker) {
+pub fn delete_calls<commands>(edit shrinker: Shrinker<commands>) {
   claim never panics
-  claim terminates
-  claim shrinker.may_wait() or cost.wait_time() <= 0s
   claim shrinker.follows(old shrinker)
 
-  // Each round goes on to the next call or keeps an edit. They're counted to prove that this ends.
-  var index = 0, rounds = 0
+  var index = 0
   while shrinker.best.calls.get(index) is some(call) {
-    invariant rounds <= index + shrinker.effort.kept
-    invariant shrinker.may_wait() or cost.wait_time() <= 0s
-    decreases Int.max_value() - rounds
+    decreases (shrinker.edits_left(), max(shrinker.best.calls.size - index, 0))
 
-    rounds += 1
     if is_amid_zeros(shrinker.tape(), call.start, call.end) {
       index += 1
       continue
     }
 
-    delete_from_call(edit shrinker, index)
+    in_batches(edit shrinker, (edit trying, count) => delete_siblings(edit trying, index, count))
+    in_batches(edit shrinker, (edit trying, count) => delete_iterations(edit trying, index, count))
+
+    // A recursive list is a chain of calls, of which many can go at once.
+    in_batches(edit shrinker, (edit trying, count) => {
+      inner = trying.best.recursive_call(index, index + 1, skipping: count - 1) else return false
+      hoist(edit trying, index, inner)
+    })
+
     if not hoist_later_branch(edit shrinker, index) { index += 1 }
   }
-}
-
-fn delete_from_call(edit shrinker: Shrinker, index: Size) {
-  proved require index < 1 << 56
-  claim never panics
-  claim terminates
-  claim shrinker.may_wait() or cost.wait_time() <= 0s
-  claim shrinker.follows(old shrinker)
-
-  in_batches(edit shrinker, (edit trying, count) => delete_siblings(edit trying, index, count))
-  in_batches(edit shrinker, (edit trying, count) => delete_iterations(edit trying, index, count))
-
-  // A recursive list is a chain of calls, of which many can go at once.
-  in_batches(edit shrinker, (edit trying, count) => {
-    inner = trying.best.recursive_call(index, index + 1, skipping: count - 1) else return false
-    hoist(edit trying, index, inner)
-  })
 }
 
 // Deleting a few choices well inside a run of zeros gives the same tape as it does at the run's
@@ -69,30 +53,28 @@ fn is_amid_zeros(tape: [Choice], start: Size, end: Size) -> Bool {
 
 // Doubles the batch when it works and halves it when it doesn't, so that n things in a row are
 // deleted in about log n tries.
-fn in_batches(edit shrinker: Shrinker, attempt: fn(edit Shrinker, Int) -> Bool fails OutOfEdits) {
-  var count = 1, size = shrinker.tape().size
+fn in_batches<commands>(
+  edit shrinker: Shrinker<commands>,
+  attempt: fn(edit Shrinker<commands>, Int) -> Bool fails OutOfEdits,
+) {
+  var count = 1
   while count > 0 {
-    invariant shrinker.follows(old shrinker) and size == shrinker.tape().size
-    invariant shrinker.may_wait() or cost.wait_time() <= 0s
+    invariant shrinker.follows(old shrinker)
 
     // It's the tape's length that ends this, so it can't creep on until the edits run out.
-    decreases (size, count)
+    decreases (shrinker.tape().size, count)
 
     // An edit can be kept and delete nothing, if the generator fills the gap with zeros.
-    if attempt(edit shrinker, count) and shrinker.tape().size < size {
-      (count, size) = (count * 2, shrinker.tape().size)
-    } else {
-      count /= 2
-    }
+    size = shrinker.tape().size
+    is_shorter = attempt(edit shrinker, count) and shrinker.tape().size < size
+    count = if is_shorter { count * 2 } else { count / 2 }
   }
 }
 
-fn delete_siblings(edit shrinker: Shrinker, index: Size, count: Int) -> Bool {
+fn delete_siblings<commands>(edit shrinker: Shrinker<commands>, index: Size, count: Int) -> Bool {
   proved require count >= 1
   claim if succeeds and result { count <= old shrinker.best.calls.size }
   claim never panics
-  claim terminates
-  claim shrinker.may_wait() or cost.wait_time() <= 0s
   claim shrinker.follows(old shrinker)
   claim if succeeds { result == (shrinker.effort.kept > old shrinker.effort.kept) }
 
@@ -120,12 +102,10 @@ fn delete_siblings(edit shrinker: Shrinker, index: Size, count: Int) -> Bool {
 
 // A loop may make each item by several calls, such as one for whether to go on, and none of them
 // can go without the others.
-fn delete_iterations(edit shrinker: Shrinker, index: Size, count: Int) -> Bool {
+fn delete_iterations<commands>(edit shrinker: Shrinker<commands>, index: Size, count: Int) -> Bool {
   proved require count >= 1
   claim if succeeds and result { count <= old shrinker.best.calls.size }
   claim never panics
-  claim terminates
-  claim shrinker.may_wait() or cost.wait_time() <= 0s
   claim shrinker.follows(old shrinker)
   claim if succeeds { result == (shrinker.effort.kept > old shrinker.effort.kept) }
 
@@ -171,12 +151,18 @@ fn lengths_before_siblings(calls: [Call], is_for_item: fn(Call) -> Bool) -> List
 
 // Deletes the choices `start..end`, which made `count` items of a list. If the list's length was
 // drawn first, that has to go down too, so each of the positions in `lengths` is tried as it.
-fn delete_items(edit shrinker: Shrinker, start: Int, end: Int, count: Int, lengths: [Int]) -> Bool {
-  require 0 <= start <= shrinker.tape().size and 0 <= end <= shrinker.tape().size and count >= 1
-  require every position in lengths { 0 <= position < start }
+fn delete_items<commands>(
+  edit shrinker: Shrinker<commands>,
+  start: Int,
+  end: Int,
+  count: Int,
+  lengths: [Int],
+) -> Bool {
+  proved require 0 <= start <= shrinker.tape().size
+    and 0 <= end <= shrinker.tape().size
+    and count >= 1
+  proved require every position in lengths { 0 <= position < start }
   claim never panics
-  claim terminates
-  claim shrinker.may_wait() or cost.wait_time() <= 0s
   claim shrinker.follows(old shrinker)
   claim if succeeds { result == (shrinker.effort.kept > old shrinker.effort.kept) }
 
@@ -195,20 +181,15 @@ fn delete_items(edit shrinker: Shrinker, start: Int, end: Int, count: Int, lengt
   is_kept
 }
 
-fn hoist_later_branch(edit shrinker: Shrinker, index: Size) -> Bool {
+fn hoist_later_branch<commands>(edit shrinker: Shrinker<commands>, index: Size) -> Bool {
   proved require index < 1 << 56  // So `index + 1` is a Size too.
   claim never panics
-  claim terminates
-  claim shrinker.may_wait() or cost.wait_time() <= 0s
   claim shrinker.follows(old shrinker)
   claim if succeeds { result == (shrinker.effort.kept > old shrinker.effort.kept) }
 
   var inner = shrinker.best.recursive_call(index, index + 1) else return false
   loop {
-    invariant shrinker.follows(old shrinker)
-    invariant shrinker.may_wait() or cost.wait_time() <= 0s
-    invariant shrinker.effort.kept == old shrinker.effort.kept
-    decreases (1 << 56) - inner
+    decreases shrinker.best.calls.size - inner
 
     inner = shrinker.best.recursive_call(index, shrinker.best.after(inner)) else return false
     if hoist(edit shrinker, index, inner) { return true }
@@ -216,11 +197,11 @@ fn hoist_later_branch(edit shrinker: Shrinker, index: Size) -> Bool {
 }
 
 // Replaces a call by one inside it, as a tree is replaced by a subtree.
-fn hoist(edit shrinker: Shrinker, outer_index: Size, inner_index: Size) -> Bool {
-  claim shrinker.may_wait() or cost.wait_time() <= 0s
-  claim shrinker.follows(old shrinker)
-  claim if succeeds { result == (shrinker.effort.kept > old shrinker.effort.kept) }
-
+fn hoist<commands>(
+  edit shrinker: Shrinker<commands>,
+  outer_index: Size,
+  inner_index: Size,
+) -> Bool {
   outer = shrinker.best.calls[outer_index]
   inner = shrinker.best.calls[inner_index]
   tape = shrinker.tape()
@@ -229,23 +210,20 @@ fn hoist(edit shrinker: Shrinker, outer_index: Size, inner_index: Size) -> Bool 
 }
 
 // Replaces a call's choices by a few zeros, which make the simplest thing that it can.
-pub fn empty_calls(edit shrinker: Shrinker) {
+pub fn empty_calls<commands>(edit shrinker: Shrinker<commands>) {
   claim never panics
-  claim terminates
-  claim shrinker.may_wait() or cost.wait_time() <= 0s
   claim shrinker.follows(old shrinker)
 
   zeros = [Choice(0); longest_run]
   var index = 0
   while shrinker.best.calls.get(index) is some(call) {
-    decreases (1 << 56) - index
+    invariant shrinker.follows(old shrinker)
+    decreases (shrinker.edits_left(), max(shrinker.best.calls.size - index, 0))
 
     (start, end) = (call.start, call.end)
     index += 1
     if is_amid_zeros(shrinker.tape(), start, end) { continue }
     for size in 1..=min(end - start, longest_run) {
-      invariant shrinker.may_wait() or cost.wait_time() <= 0s
-
       if shrinker.attempt(spliced(shrinker.tape(), start, end, zeros[..size])) { break }
     }
   }
@@ -253,15 +231,13 @@ pub fn empty_calls(edit shrinker: Shrinker) {
 
 // Deletes short runs of choices wherever they are. That shortens a list whose items aren't made by
 // calls, and joins two lists by deleting the end of one and the start of the next.
-pub fn delete_choices(edit shrinker: Shrinker) {
+pub fn delete_choices<commands>(edit shrinker: Shrinker<commands>) {
   claim never panics
-  claim terminates
-  claim shrinker.may_wait() or cost.wait_time() <= 0s
   claim shrinker.follows(old shrinker)
 
   var start = 0
   while start < shrinker.tape().size {
-    decreases (old shrinker).tape().size - start
+    decreases max(shrinker.tape().size - start, 0)
 
     for size in 1..=longest_run {
       if is_amid_zeros(shrinker.tape(), start, start + size) { continue }
@@ -277,7 +253,7 @@ pub fn delete_choices(edit shrinker: Shrinker) {
 }
 
 // A loop draws each item on the same lines, so its length is the last choice from any other line.
-fn length_before_run(shrinker: Shrinker, start: Int, size: Int) -> List<Int> {
+fn length_before_run<commands>(shrinker: Shrinker<commands>, start: Int, size: Int) -> List<Int> {
   draws = shrinker.best.draws[..]
   item = draws[start..start + size]
   found = draws[..start].find_last_where(earlier => item.all(draw => draw.line != earlier.line))

@@ -14,11 +14,15 @@ const no_sevens = """
   """
 
 // Applies one kind of edit, once, to a tape whose example has a 7.
-fn after(generator: Str, tape: [Choice], pass: fn(edit Shrinker) fails OutOfEdits) -> Shrinker {
+fn after(
+  generator: Str,
+  tape: [Choice],
+  pass: fn(edit Shrinker<0>) fails OutOfEdits,
+) -> Shrinker<0> {
   property = property_of(generator, no_sevens)
   failure = property.replay(tape)
   expect failure.tape == tape and failure.outcome is :failed(_)
-  var shrinker = Shrinker(property, failure, 1000)
+  var shrinker = Shrinker.new<0>(property, failure, 1000)
   pass(edit shrinker)
   shrinker
 }

@@ -2,7 +2,6 @@
 //
 // Lowering a choice can change what the generator does next, so the tape may get shorter, and its
 // choices may move, whenever an edit is kept.
-import cost
 import ./shrinker { OutOfEdits, Shrinker }
 import ./tapes { Choice }
 
@@ -24,17 +23,13 @@ const most_that_matter = 16
 
 // Lowers everything that a line of the generator drew to 0, or else to 1. On a long tape, that does
 // in one try what would take thousands.
-pub fn lower_lines(edit shrinker: Shrinker) {
+pub fn lower_lines<commands>(edit shrinker: Shrinker<commands>) {
   claim never panics
-  claim terminates
-  claim shrinker.may_wait() or cost.wait_time() <= 0s
   claim shrinker.follows(old shrinker)
 
   var done = Set<Int>(), position = 0
   while shrinker.tape().get(position) is some(choice) {
-    invariant shrinker.follows(old shrinker)
-    invariant shrinker.may_wait() or cost.wait_time() <= 0s
-    decreases (old shrinker).tape().size - position
+    decreases max(shrinker.tape().size - position, 0)
 
     // An edit that changes nothing isn't counted, so the limit on edits wouldn't limit its time.
     line = shrinker.best.draws[position].line
@@ -47,10 +42,8 @@ pub fn lower_lines(edit shrinker: Shrinker) {
   }
 }
 
-fn lower_line(edit shrinker: Shrinker, line: Int) {
+fn lower_line<commands>(edit shrinker: Shrinker<commands>, line: Int) {
   claim never panics
-  claim terminates
-  claim shrinker.may_wait() or cost.wait_time() <= 0s
   claim shrinker.follows(old shrinker)
 
   for ceiling in [Choice(0), Choice(1)] {
@@ -64,10 +57,8 @@ fn lower_line(edit shrinker: Shrinker, line: Int) {
 }
 
 // Sets a line's choices to 0 in bulk, around the few that matter, which a binary search finds.
-fn clear_line(edit shrinker: Shrinker, line: Int) {
+fn clear_line<commands>(edit shrinker: Shrinker<commands>, line: Int) {
   claim never panics
-  claim terminates
-  claim shrinker.may_wait() or cost.wait_time() <= 0s
   claim shrinker.follows(old shrinker)
 
   var positions = nonzero_positions(shrinker, line, 0)
@@ -87,7 +78,7 @@ fn clear_line(edit shrinker: Shrinker, line: Int) {
   }
 }
 
-fn nonzero_positions(shrinker: Shrinker, line: Int, from: Size) -> List<Size> {
+fn nonzero_positions<commands>(shrinker: Shrinker<commands>, line: Int, from: Size) -> List<Size> {
   claim never panics
   claim every position in result { position < shrinker.tape().size }
 
@@ -101,15 +92,13 @@ fn nonzero_positions(shrinker: Shrinker, line: Int, from: Size) -> List<Size> {
   found
 }
 
-pub fn lower_choices(edit shrinker: Shrinker) {
+pub fn lower_choices<commands>(edit shrinker: Shrinker<commands>) {
   claim never panics
-  claim terminates
-  claim shrinker.may_wait() or cost.wait_time() <= 0s
   claim shrinker.follows(old shrinker)
 
   var position = 0
   while position < shrinker.tape().size {
-    decreases (old shrinker).tape().size - position
+    decreases max(shrinker.tape().size - position, 0)
 
     lower_together(edit shrinker, [position])
     position += 1
@@ -117,10 +106,8 @@ pub fn lower_choices(edit shrinker: Shrinker) {
 }
 
 // Lowers equal choices together, for a failure that needs them to stay equal.
-pub fn lower_duplicates(edit shrinker: Shrinker) {
+pub fn lower_duplicates<commands>(edit shrinker: Shrinker<commands>) {
   claim never panics
-  claim terminates
-  claim shrinker.may_wait() or cost.wait_time() <= 0s
   claim shrinker.follows(old shrinker)
 
   var groups = Map<(Choice, Choice), List<Int>>()
@@ -143,22 +130,14 @@ pub fn lower_duplicates(edit shrinker: Shrinker) {
 
 // Lowers two choices by the same amount, for a failure that depends on their difference. Then moves
 // an amount from the first to the second, for one that depends on their sum.
-pub fn lower_pairs(edit shrinker: Shrinker) {
+pub fn lower_pairs<commands>(edit shrinker: Shrinker<commands>) {
   claim never panics
-  claim terminates
-  claim shrinker.may_wait() or cost.wait_time() <= 0s
   claim shrinker.follows(old shrinker)
 
   size = shrinker.tape().size
   for first in 0..size {
-    invariant shrinker.follows(old shrinker)
-    invariant shrinker.may_wait() or cost.wait_time() <= 0s
-    invariant shrinker.tape().size == size
-
     if shrinker.tape()[first] == 0 { continue }
     for second in partners(shrinker, first) {
-      invariant shrinker.tape().size == size
-
       lower_together(edit shrinker, [first, second])
       if shrinker.tape().size == size { move_amount(edit shrinker, first, second) }
       if shrinker.tape().size != size { return }
@@ -167,7 +146,7 @@ pub fn lower_pairs(edit shrinker: Shrinker) {
 }
 
 // The next few choices that aren't 0, and the next few that have the same limit.
-fn partners(shrinker: Shrinker, first: Int) -> List<Int> {
+fn partners<commands>(shrinker: Shrinker<commands>, first: Int) -> List<Int> {
   proved require 0 <= first < shrinker.tape().size
   claim never panics
   claim every position in result { first < position < shrinker.tape().size }
@@ -188,15 +167,13 @@ fn partners(shrinker: Shrinker, first: Int) -> List<Int> {
 
 // Tries values that a binary search passes over, for a failure that comes and goes as a number
 // falls, such as one that needs it to be odd.
-pub fn nudge_choices(edit shrinker: Shrinker) {
+pub fn nudge_choices<commands>(edit shrinker: Shrinker<commands>) {
   claim never panics
-  claim terminates
-  claim shrinker.may_wait() or cost.wait_time() <= 0s
   claim shrinker.follows(old shrinker)
 
   var position = 0
   while shrinker.tape().get(position) is some(choice) {
-    decreases (old shrinker).tape().size - position
+    decreases max(shrinker.tape().size - position, 0)
 
     for value in guesses_below(choice) {
       var edited = copy shrinker.tape()
@@ -225,10 +202,8 @@ fn guesses_below(choice: Choice) -> List<Choice> {
 // Repeats the change from an earlier tape to this one, as often as works, and returns whether it
 // did. Numbers that are tied together, or have to stay a multiple of 3, may fall by little in each
 // round.
-pub fn repeat_change(edit shrinker: Shrinker, earlier: [Choice]) -> Bool {
+pub fn repeat_change<commands>(edit shrinker: Shrinker<commands>, earlier: [Choice]) -> Bool {
   claim never panics
-  claim terminates
-  claim shrinker.may_wait() or cost.wait_time() <= 0s
   claim shrinker.follows(old shrinker)
 
   if earlier.size != shrinker.tape().size { return false }
@@ -262,11 +237,9 @@ fn extrapolated(earlier: [Choice], tape: [Choice], times: Int) -> List<Choice>? 
 }
 
 // Subtracts the same amount from the choices at these positions.
-fn lower_together(edit shrinker: Shrinker, positions: [Int]) {
+fn lower_together<commands>(edit shrinker: Shrinker<commands>, positions: [Int]) {
   proved require every position in positions { 0 <= position < shrinker.tape().size }
   claim never panics
-  claim terminates
-  claim shrinker.may_wait() or cost.wait_time() <= 0s
   claim shrinker.follows(old shrinker)
 
   most = positions.map(position => shrinker.tape()[position]).min() else return
@@ -279,11 +252,9 @@ fn lower_together(edit shrinker: Shrinker, positions: [Int]) {
   })
 }
 
-fn move_amount(edit shrinker: Shrinker, first: Int, second: Int) {
+fn move_amount<commands>(edit shrinker: Shrinker<commands>, first: Int, second: Int) {
   proved require 0 <= first < second < shrinker.tape().size
   claim never panics
-  claim terminates
-  claim shrinker.may_wait() or cost.wait_time() <= 0s
   claim shrinker.follows(old shrinker)
 
   (from, to) = (shrinker.tape()[first], shrinker.tape()[second])

@@ -236,6 +236,12 @@ pub fn Property.verdict(
   @judge(generator, generator_ending, edit example)
 }
 
+// Only code that can't wait can be proved to end. So a search and a shrink are each built for 0
+// commands, which leaves out the code that runs one, and for 1.
+pub spec fn Property.needs_at_most(self, commands: Int) -> Bool {
+  commands > 0 or @check is :bytecode(_)
+}
+
 // Runs the command, if the example awaits it. Any other run is left as it is.
 pub fn Property.ask_command(self, take run: Run) -> Run fails NotRun {
   proved require @makes(run)

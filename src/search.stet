@@ -1,5 +1,4 @@
 // Looks for a failure by giving the generator random choices.
-import cost
 import random
 import ./generation { Generation }
 import ./property { Outcome, Property, Run }
@@ -17,8 +16,6 @@ pub data Search {
 pub fn search(property: Property, seed: Int, run_count: Int) -> Search {
   require run_count >= 0
   claim never panics
-  claim terminates
-  claim if property.check is :bytecode(_) { cost.wait_time() <= 0s }
 
   // It only gives up if a command couldn't be run.
   claim if property.check is :bytecode(_) { succeeds }
@@ -53,6 +50,24 @@ pub fn search(property: Property, seed: Int, run_count: Int) -> Search {
     result.passed == commands_that_passed() and CommandLine.run never failed
   }
 
+  match property.check {
+    :bytecode(_) => search_with_bytecode(property, seed, run_count)
+    :command(_) => search_with<1>(property, seed, run_count)
+  }
+}
+
+fn search_with_bytecode(property: Property, seed: Int, run_count: Int) -> Search {
+  require run_count >= 0
+  proved require property.check is :bytecode(_)
+  claim terminates
+
+  search_with<0>(property, seed, run_count)
+}
+
+fn search_with<commands>(property: Property, seed: Int, run_count: Int) -> Search {
+  proved require property.needs_at_most(commands)
+  require run_count >= 0
+
   var tally = Search {}
   for number in 0..run_count {
     invariant tally.found is none and tally.total() == number
@@ -65,7 +80,8 @@ pub fn search(property: Property, seed: Int, run_count: Int) -> Search {
       any run: Run { property.is_pass(run) }
     }
 
-    run = property.ask_command(random_run(property, seed, number))
+    var run = random_run(property, seed, number)
+    if commands > 0 { run = property.ask_command(run) }
     proof tape_replays(property, run)
     match run.outcome {
       :passed => tally.passed += 1

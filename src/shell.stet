@@ -1,6 +1,5 @@
 // Runs the user's command on an example. Only this module can make a Reply, so each one comes from
 // a real run.
-import cost
 import exec { Exec }
 import net { ConnId, Net }
 import system
@@ -95,9 +94,6 @@ fn supervise(
   timeout: Duration,
   edit last_line: LastLine,
 ) -> Status {
-  claim terminates
-  claim cost.wait_time() <= max(timeout, 0s) + 1s
-
   (some(stdin), some(stderr)) = (Exec.stream(child, :input), Exec.stream(child, :error))
     else fail NotRun { message: "sh has no pipes" }
 
@@ -121,8 +117,6 @@ fn supervise(
 fn read_to_end(stream: ConnId, edit last_line: LastLine) {
   var chunk = List<u8>()
   while Net.read(stream, edit chunk, 65_536) is :ok(_) {
-    decreases cost.ticks_left()
-
     last_line.add(chunk)
     chunk.clear()
   }

@@ -1,5 +1,4 @@
 // Simplifies a failure, by trying each kind of edit until none of them helps.
-import cost
 import ./deleting
 import ./lowering
 import ./property { Property, Run }
@@ -17,10 +16,8 @@ pub data Shrunk {
 pub fn shrink(property: Property, failure: Run, edit_limit: Size) -> Shrunk {
   proved require property.makes(failure)
 
-  // No failure crashes it, and it always comes to an end.
+  // No failure crashes it.
   claim never panics
-  claim terminates
-  claim if property.check is :bytecode(_) { cost.wait_time() <= 0s }
 
   claim property.makes(result.run)
   claim result.run.outcome == failure.outcome
@@ -39,38 +36,47 @@ pub fn shrink(property: Property, failure: Run, edit_limit: Size) -> Shrunk {
 
   claim if property.check is :bytecode(_) { not result.is_flaky }
 
-  var shrinker = Shrinker(property, failure, edit_limit), is_complete = true
-  edit_until_stuck(edit shrinker) catch _ { is_complete = false }
-
-  run = shrinker.best.run
-  proof tape_replays(property, run)
-  is_flaky = run.reply is not none and not property.confirms(run)
-  Shrunk { run, effort: shrinker.effort, is_complete, is_flaky }
+  if property.check is :bytecode(_) { return shrink_with_bytecode(property, failure, edit_limit) }
+  shrunk = shrink_with<1>(property, failure, edit_limit)
+  is_flaky = shrunk.run.reply is not none and not property.confirms(shrunk.run)
+  Shrunk { ..shrunk, is_flaky }
 }
 
-fn edit_until_stuck(edit shrinker: Shrinker) {
-  claim shrinker.may_wait() or cost.wait_time() <= 0s
+fn shrink_with_bytecode(property: Property, failure: Run, edit_limit: Size) -> Shrunk {
+  proved require property.check is :bytecode(_) and property.makes(failure)
+  claim terminates
+
+  shrink_with<0>(property, failure, edit_limit)
+}
+
+fn shrink_with<commands>(property: Property, failure: Run, edit_limit: Size) -> Shrunk {
+  proved require property.needs_at_most(commands) and property.makes(failure)
+
+  var shrinker = Shrinker.new<commands>(property, failure, edit_limit), is_complete = true
+  edit_until_stuck(edit shrinker) catch _ { is_complete = false }
+
+  proof tape_replays(property, shrinker.best.run)
+  Shrunk { run: shrinker.best.run, effort: shrinker.effort, is_complete }
+}
+
+fn edit_until_stuck<commands>(edit shrinker: Shrinker<commands>) {
   claim shrinker.follows(old shrinker)
 
   // Small changes may come in a cycle of any number of rounds, so the tape that they're measured
   // from is held for twice as many each time.
-  var earlier = copy shrinker.tape(), round = Size(0), last_repeat = Size(0)
+  var earlier = copy shrinker.tape(), rounds = Size(0)
   while edit_once(edit shrinker) {
-    invariant last_repeat <= round <= shrinker.effort.kept
-    invariant shrinker.may_wait() or cost.wait_time() <= 0s
-    decreases (1 << 56) - round
+    invariant rounds <= shrinker.effort.kept
+    decreases shrinker.edits_left()
 
-    round += 1
-    if lowering.repeat_change(edit shrinker, earlier) { last_repeat = round }
-    if round == last_repeat or (round - last_repeat).is_power_of_two() {
-      earlier = copy shrinker.tape()
-    }
+    rounds += 1
+    if lowering.repeat_change(edit shrinker, earlier) { rounds = 0 }
+    if rounds == 0 or rounds.is_power_of_two() { earlier = copy shrinker.tape() }
   }
 }
 
 // One round of edits. It returns whether any was kept.
-fn edit_once(edit shrinker: Shrinker) -> Bool {
-  claim shrinker.may_wait() or cost.wait_time() <= 0s
+fn edit_once<commands>(edit shrinker: Shrinker<commands>) -> Bool {
   claim shrinker.follows(old shrinker)
   claim if succeeds { result == (shrinker.effort.kept > old shrinker.effort.kept) }
 

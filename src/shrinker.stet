@@ -1,7 +1,6 @@
 // Holds the simplest failure so far, and decides which edits are kept.
 //
 // `attempt` is the only way to change it, so the code that proposes edits can't break its rules.
-import cost
 import ./property { Property, Run }
 import ./recording { Recording }
 import ./shell { NotRun }
@@ -16,19 +15,24 @@ pub data Effort {
 
 pub data OutOfEdits {}
 
-pub type Shrinker {
+pub type Shrinker<commands> {
   edit_limit: Size,
   pub readonly original: Run,
   pub readonly best: Recording,
   pub readonly effort: Effort = Effort {},
 }
+  claim @best.property.needs_at_most(commands)
   claim @best.draws.size == @best.run.tape.size
   claim @best.run.outcome == @original.outcome
   claim @best.run.tape == @original.tape or precedes(@best.run.tape, @original.tape)
   claim @effort.kept <= @effort.tried <= @edit_limit and @effort.resumed <= @effort.tried
 
-pub fn Shrinker.new(property: Property, failure: Run, edit_limit: Size) -> Shrinker {
-  proved require property.makes(failure)
+pub fn Shrinker.new<commands>(
+  property: Property,
+  failure: Run,
+  edit_limit: Size,
+) -> Shrinker<commands> {
+  proved require property.needs_at_most(commands) and property.makes(failure)
 
   Shrinker { edit_limit, original: failure, best: Recording(property, failure) }
 }
@@ -39,7 +43,7 @@ pub fn Shrinker.tape(self) -> [Choice] { @best.run.tape }
 pub spec fn Shrinker.edits_left(self) -> Int { @edit_limit - @effort.kept }
 
 // It's a later state of the same shrinker. Its tape is no longer, and only a kept edit changes it.
-pub spec fn Shrinker.follows(self, earlier: Shrinker) -> Bool {
+pub spec fn Shrinker.follows(self, earlier: Shrinker<commands>) -> Bool {
   identical(@best.property, earlier.best.property)
     and identical(@original, earlier.original)
     and @edit_limit == earlier.edit_limit
@@ -47,10 +51,6 @@ pub spec fn Shrinker.follows(self, earlier: Shrinker) -> Bool {
     and @best.run.tape.size <= earlier.best.run.tape.size
     and (@effort.kept > earlier.effort.kept or identical(@best, earlier.best))
 }
-
-// Only a command is ever waited for. A function that leads to a wait can only claim that it ends if
-// it also limits its waiting, so those that propose edits say that they don't wait for bytecode.
-pub spec fn Shrinker.may_wait(self) -> Bool { @best.property.check is :command(_) }
 
 // Runs an edited tape, and returns whether it was kept. What's compared and kept is the choices
 // that the generator really made, which differ from the edit's if that doesn't quite fit.
@@ -70,21 +70,17 @@ pub fn Shrinker.attempt(edit self, edited: [Choice]) -> Bool fails OutOfEdits {
   }
 
   // It's the full replay's example that a command is asked about, and its answer decides.
-  claim before Property.ask_command(_, generated) {
-    generated == (old @best.property).replay(edited)
-  }
-
-  claim if succeeds and is_better { Property.ask_command called }
-  claim if succeeds {
-    result
-      == (is_better and any Property.ask_command returned run { run.outcome == @original.outcome })
+  claim if succeeds and @best.property.check is :command(_) {
+    (not is_better or Property.ask_command called)
+      and (every Property.ask_command(_, generated) returned _ { generated == full })
+      and result
+        == (is_better
+          and any Property.ask_command returned run { run.outcome == @original.outcome })
   }
 
   claim if succeeds and result {
     @best.run.tape == full.tape and @best.run.example == full.example
   }
-
-  claim @may_wait() or cost.wait_time() <= 0s
 
   // It only gives up at the limit on edits.
   claim if fails { @effort.tried == @edit_limit }
@@ -99,8 +95,11 @@ pub fn Shrinker.attempt(edit self, edited: [Choice]) -> Bool fails OutOfEdits {
   @effort.resumed += Int(resumed.steps_skipped > 0)
   @effort.steps_skipped = @effort.steps_skipped.saturating_add(resumed.steps_skipped)
 
-  generated = take resumed.run else return false
-  run = @best.property.ask_command(generated) catch NotRun(_) { return false }
+  var run = take resumed.run else return false
+  if commands > 0 {
+    run = @best.property.ask_command(run) catch NotRun(_) { return false }
+  }
+
   if run.outcome != @best.run.outcome or not is_simpler(run.tape, @tape()) { return false }
   @effort.kept += 1
   @best.switch_to(run)

@@ -3,9 +3,9 @@ import ./helpers { property_of, sample }
 // Fails one check if the first item is over 9, and another if it's 5.
 const two_checks = "fn main\nx = item 0\nassert x <= 9\nassert x != 5"
 
-fn shrinker_of(generator: Str, tape: [Choice], edit_limit: Size = 100) -> Shrinker {
+fn shrinker_of(generator: Str, tape: [Choice], edit_limit: Size = 100) -> Shrinker<0> {
   property = property_of(generator, two_checks)
-  Shrinker(property, property.replay(tape), edit_limit)
+  Shrinker.new<0>(property, property.replay(tape), edit_limit)
 }
 
 test "an edit is kept only if it's simpler and fails the same check" {
