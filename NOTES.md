@@ -1,10 +1,8 @@
 # Notes
 
 ## Open questions about the spec
-- With `--exec`, an edit that makes the command hang costs a whole `--timeout`, and so does each edit
-  that's kept when a timeout is the failure. Only `--edits` limits the total. Is that enough?
-- If the command stops being runnable partway through `run`'s search, whittle exits with 2 and prints
-  no seed, as it does when that happens at the first example. Should it print the seed's line there?
+- The ticket says that a remembered example is never run again, but rule 8 needs a second run of the
+  shrunk one. Rule 8 wins: that last run is always real, and its message isn't shown. Is that right?
 
 ## Rules that must always hold
 1. The example that I'm shown is one that my generator really makes, and the printed tape replays it,
@@ -23,6 +21,9 @@
 10. No command, whatever it reads, writes or starts, crashes whittle or keeps it waiting much past the
     timeout.
 11. Without `--exec`, nothing is started.
+12. A remembered answer is only ever used for the very example that it was given for.
+13. A command that always answers the same way for an example gets exactly the report that it would get
+    if nothing were remembered.
 
 ## Other rules that a user would notice
 - Bytecode is text, one instruction to a line. There's no binary file format.
@@ -66,3 +67,10 @@
   128 plus the signal, which is an exit code like any other.
 - The command runs in the background, so one that reads the terminal is stopped, and times out.
 - An item that isn't a byte is only a bug with `--exec`, and in an example that the generator finished.
+- With `--exec`, only `--edits` limits a shrink's total time. Each new example that hangs costs a whole
+  `--timeout`.
+- If the command can't be run at any point of `run`'s search, no seed is printed.
+- From the first failure on, each pass, discard and failure is remembered by its example's items, and is
+  used in place of a run. That edit still counts as tried. A command that couldn't be run gave no answer.
+- The search runs the command on each of its examples, and only its failure is remembered. Nothing is
+  written to disk.
