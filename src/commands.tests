@@ -11,6 +11,8 @@ with scenarios
 
 const pair_gen = "fn main\na = draw 1000\nemit a\nb = draw 1000\nemit b"
 const text_gen = "show text\nfn main\nemit 'h'\nc = draw 300\nc = c - 1\nemit c"
+const tenth_gen = "fn main\na = draw 1000\na = a / 100\nemit a"
+const coin_gen = "fn main\na = draw 1\nemit a"
 
 // Stands in for `sh -c NAME`, and judges its input by the sample check of that name. Each fault has
 // a label of its own, in which digits are written as letters.
@@ -40,7 +42,12 @@ fn judge_by_sample() -> u8 {
 }
 
 fn with_tool(scene: fn()) {
-  var files: List<(Str, [u8])> = [("pair.gen", pair_gen), ("text.gen", text_gen)]
+  var files: List<(Str, [u8])> = [
+    ("pair.gen", pair_gen),
+    ("text.gen", text_gen),
+    ("tenth.gen", tenth_gen),
+    ("coin.gen", coin_gen),
+  ]
   for (name, bytes) in embedded { files.push((name, bytes)) }
   scenarios.run(
     whittle.main,
@@ -187,5 +194,50 @@ test "nothing is started for a wrong option or tape, or an example that isn't fi
   )
   with_tool(() => {
     expect run_command(command).exit_code == exit_code and Exec.calls.is_empty()
+  })
+}
+
+// What each run of the command was given, in order.
+fn inputs() -> List<Text> {
+  List.filled_by(Exec.calls.size, number => Exec.stdin_of(number))
+}
+
+test "whatever the answer, a shrink asks about an example once, and then runs the result again" {
+  hangs = Script { steps: [:read_to_end, :sleep(1h)] }
+  other = each(exits(0), exits(77), exits(1, "small"), exits(2, "big"), hangs)
+  with_tool(() => {
+    answer([exits(1, "big"), other])
+    result = run_command("shrink tenth.gen check 987 --exec --timeout 100")
+    expect result.stdout.contains("\nflaky: ")
+    expect result.stdout.ends_with("with 1\n  big\nexample: [9]\ntape: 900\n")
+    expect inputs() == ["9\n", "0\n", "4\n", "7\n", "8\n", "3\n", "6\n", "9\n"]
+  })
+}
+
+test "an example is asked about again for as long as the command can't be run" {
+  with_tool(() => {
+    answer([exits(1), exits(each(126, 127)), exits(126), exits(0)])
+    expect run_command("shrink tenth.gen check 100 --exec").exit_code == 1
+    expect inputs() == ["1\n", "0\n", "0\n", "0\n", "1\n"]
+  })
+}
+
+test "the search runs its repeats, and a shrink doesn't know its passes or discards" {
+  with_tool(() => {
+    answer([exits(each(0, 77)), exits(each(0, 77)), exits(1)])
+    result = run_command("run coin.gen check --exec --seed 4")
+    expect result.stdout.ends_with("example: [0]\ntape: 0\n")
+
+    // The search makes the first three runs.
+    expect inputs() == ["0\n", "0\n", "1\n", "0\n", "0\n"]
+  })
+}
+
+test "an edit that's answered from memory counts toward --edits" {
+  with_tool(() => {
+    answer([exits(1), exits(0)])
+    result = run_command("shrink tenth.gen check 987 --exec --edits 5")
+    expect result.stdout.contains(" of 5 edits\n") and result.stdout.contains("\nstopped early")
+    expect inputs() == ["9\n", "0\n", "9\n"]
   })
 }

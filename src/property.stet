@@ -270,10 +270,18 @@ pub fn Property.ask_command(self, take run: Run) -> Run fails NotRun {
   if run.outcome is not :awaits_command { return run }
   :command(command) = @check else panic("only a command is awaited")
   reply = command.run(run.example, @generator.shows_text)
-  Run { ..run, outcome: outcome_of(reply), reply }
+  run.with_reply(reply)
 }
 
-// Runs the command once more, and returns whether it gives this example the same outcome.
+pub fn Run.with_reply(take self, take reply: Reply) -> Run {
+  // An answer is only ever used for the very example that it was given for.
+  proved require reply.example == @example
+
+  Run { ..self, outcome: outcome_of(reply), reply }
+}
+
+// Runs the command once more, and returns whether it gives this example the same outcome. A
+// remembered answer won't do here, since it would always agree.
 pub fn Property.confirms(self, run: Run) -> Bool {
   proved require @makes(run) and run.reply is not none
   claim @check is :command(_) and CommandLine.run.calls.size == 1

@@ -1,6 +1,7 @@
 // Holds the simplest failure so far, and decides which edits are kept.
 //
 // `attempt` is the only way to change it, so the code that proposes edits can't break its rules.
+import ./answers { Answers }
 import ./property { Property, Run }
 import ./recording { Recording }
 import ./shell { NotRun }
@@ -17,6 +18,7 @@ pub data OutOfEdits {}
 
 pub type Shrinker<commands> {
   edit_limit: Size,
+  answers: Answers,
   pub readonly original: Run,
   pub readonly best: Recording,
   pub readonly effort: Effort = Effort {},
@@ -34,7 +36,12 @@ pub fn Shrinker.new<commands>(
 ) -> Shrinker<commands> {
   proved require property.needs_at_most(commands) and property.makes(failure)
 
-  Shrinker { edit_limit, original: failure, best: Recording(property, failure) }
+  Shrinker {
+    edit_limit,
+    answers: Answers(failure),
+    original: failure,
+    best: Recording(property, failure),
+  }
 }
 
 pub fn Shrinker.tape(self) -> [Choice] { @best.run.tape }
@@ -71,11 +78,10 @@ pub fn Shrinker.attempt(edit self, edited: [Choice]) -> Bool fails OutOfEdits {
 
   // It's the full replay's example that a command is asked about, and its answer decides.
   claim if succeeds and @best.property.check is :command(_) {
-    (not is_better or Property.ask_command called)
-      and (every Property.ask_command(_, generated) returned _ { generated == full })
+    (not is_better or Answers.ask called)
+      and (every Answers.ask(_, _, generated) returned _ { generated == full })
       and result
-        == (is_better
-          and any Property.ask_command returned run { run.outcome == @original.outcome })
+        == (is_better and any Answers.ask returned run { run.outcome == @original.outcome })
   }
 
   claim if succeeds and result {
@@ -97,7 +103,7 @@ pub fn Shrinker.attempt(edit self, edited: [Choice]) -> Bool fails OutOfEdits {
 
   var run = take resumed.run else return false
   if commands > 0 {
-    run = @best.property.ask_command(run) catch NotRun(_) { return false }
+    run = @answers.ask(@best.property, run) catch NotRun(_) { return false }
   }
 
   if run.outcome != @best.run.outcome or not is_simpler(run.tape, @tape()) { return false }

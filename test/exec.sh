@@ -107,7 +107,7 @@ example: [5, 0]
 tape: 5,0
 END
 
-expect 1 run list.gen 'sh sort.sh' --exec --seed 1 <<'END'
+expect 1 run list.gen 'echo >> sorts; sh sort.sh' --exec --seed 1 <<'END'
 seed 1: 1 example passed
 shrunk from 41 choices to 5, keeping 8 of 81 edits
 resumed 4 of them from saved states, skipping 600 steps
@@ -116,6 +116,9 @@ failed: the command exited with 1
 example: [0, 0]
 tape: 1,0,1,0,0
 END
+
+# That has 12 different examples, and the result is run once more.
+[ "$(wc -l < sorts)" = 13 ] || { echo "expected 13 runs, but got $(wc -l < sorts)"; exit 1; }
 
 # It has the user's variables, and its message may be any bytes.
 export WHITTLE_ONE=a STET_WHITTLE_TWO=b
@@ -128,3 +131,109 @@ END
 
 # No run leaves a file open.
 (ulimit -n 64; echo 'seed 1: 200 examples passed' | expect 0 run pair.gen true --exec --seed 1 --runs 200)
+
+# A pass is remembered.
+cat > once.sh <<'END'
+# Fails a large sum, and also any example that it has passed before.
+read a
+read b
+if [ $((a + b)) -ge 1500 ] || [ -e "passed-$a-$b" ]; then echo "sum is $((a + b))" >&2; exit 1; fi
+: > "passed-$a-$b"
+END
+expect 1 shrink pair.gen 'sh once.sh' 800,900 --exec <<'END'
+shrunk from 2 choices to 2, keeping 3 of 90 edits
+resumed 0 of them from saved states, skipping 0 steps
+failed: the command exited with 1
+  sum is 1500
+example: [500, 1000]
+tape: 500,1000
+END
+
+# So is a failure, with its message.
+printf 'fn main\na = draw 1000\na = a / 100\nemit a\n' > tenth.gen
+cat > count.sh <<'END'
+# Its message says how often it has been given this example.
+read a
+echo >> "runs-$a"
+if [ "$a" -ge 5 ]; then echo "too large: $a, in run $(($(wc -l < "runs-$a")))" >&2; exit 1; fi
+END
+expect 1 shrink tenth.gen 'sh count.sh' 987 --exec <<'END'
+shrunk from 1 choice to 1, keeping 8 of 46 edits
+resumed 0 of them from saved states, skipping 0 steps
+failed: the command exited with 1
+  too large: 5, in run 1
+example: [5]
+tape: 500
+END
+
+# The search runs its repeats, and its failure is remembered.
+printf 'fn main\nunused = draw 1000\nemit 7\n' > seven.gen
+cat > fourth.sh <<'END'
+# Passes three times, and fails from then on.
+echo >> runs
+n=$(($(wc -l < runs)))
+if [ "$n" -ge 4 ]; then echo "worn out: run $n" >&2; exit 1; fi
+END
+expect 1 run seven.gen 'sh fourth.sh' --exec --seed 1 <<'END'
+seed 1: 3 examples passed
+shrunk from 1 choice to 1, keeping 1 of 5 edits
+resumed 0 of them from saved states, skipping 0 steps
+failed: the command exited with 1
+  worn out: run 4
+example: [7]
+tape: 0
+END
+
+# Timeouts and discards are remembered.
+cat > slow.sh <<'END'
+# Hangs on 0 and discards 1 to 4, but fails any of those that it has seen before.
+read a
+if [ "$a" -ge 5 ] || [ -e "seen-$a" ]; then echo "bad: $a" >&2; exit 1; fi
+: > "seen-$a"
+if [ "$a" -eq 0 ]; then sleep 20; fi
+exit 77
+END
+expect 1 shrink tenth.gen 'sh slow.sh' 987 --exec --timeout 1000 <<'END'
+shrunk from 1 choice to 1, keeping 8 of 46 edits
+resumed 0 of them from saved states, skipping 0 steps
+failed: the command exited with 1
+  bad: 5
+example: [5]
+tape: 500
+END
+
+# A command that couldn't be run is tried afresh.
+cat > busy.sh <<'END'
+# It can't be run the first time that it's given 0. Otherwise it fails.
+read a
+if [ "$a" -eq 0 ] && [ ! -e tried ]; then : > tried; exit 126; fi
+echo "bad: $a" >&2
+exit 1
+END
+expect 1 shrink tenth.gen 'sh busy.sh' 987 --exec <<'END'
+shrunk from 1 choice to 1, keeping 2 of 6 edits
+resumed 0 of them from saved states, skipping 0 steps
+failed: the command exited with 1
+  bad: 0
+example: [0]
+tape: 0
+END
+
+# The same items in another order, or the same digits, are another example.
+printf 'fn main\nagain:\nmore = draw 1\nif more == 0 goto done\na = draw 30\nemit a\ngoto again\ndone:\n' > short.gen
+cat > order.sh <<'END'
+# Fails if a number is followed by a smaller one.
+last=0
+while read a; do
+  if [ "$a" -lt "$last" ]; then echo "out of order: $last, $a" >&2; exit 1; fi
+  last=$a
+done
+END
+expect 1 shrink short.gen 'sh order.sh' 1,2,1,1,1,21,1,0,1,12,0 --exec <<'END'
+shrunk from 11 choices to 5, keeping 4 of 79 edits
+resumed 0 of them from saved states, skipping 0 steps
+failed: the command exited with 1
+  out of order: 1, 0
+example: [1, 0]
+tape: 1,1,1,0,0
+END
