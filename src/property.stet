@@ -274,7 +274,6 @@ pub fn Property.ask_command(self, take run: Run) -> Run fails NotRun {
 }
 
 pub fn Run.with_reply(take self, take reply: Reply) -> Run {
-  // An answer is only ever used for the very example that it was given for.
   proved require reply.example == @example
 
   Run { ..self, outcome: outcome_of(reply), reply }

@@ -17,6 +17,25 @@ pub type Reply {
 }
   claim @status is not :exited(126 | 127)
 
+// A Reply that takes no memory for its example.
+pub type StoredReply {
+  pub readonly example: ProofOnly<List<Int>>,
+  pub readonly status: Status,
+  pub readonly message: List<u8>,
+}
+  claim @status is not :exited(126 | 127)
+
+pub fn StoredReply.new(reply: Reply) -> StoredReply {
+  StoredReply { example: proof_only(reply.example), status: reply.status, message: reply.message }
+}
+
+pub fn StoredReply.restore(self, example: [Int]) -> Reply {
+  // An answer is only ever used for the very example that it was given for.
+  proved require example == @example
+
+  Reply { example, status: @status, message: @message }
+}
+
 // The command couldn't be run, so it has said nothing about the example.
 pub data NotRun { message: Text }
 

@@ -79,7 +79,7 @@ pub fn Shrinker.attempt(edit self, edited: [Choice]) -> Bool fails OutOfEdits {
   // It's the full replay's example that a command is asked about, and its answer decides.
   claim if succeeds and @best.property.check is :command(_) {
     (not is_better or Answers.ask called)
-      and (every Answers.ask(_, _, generated) returned _ { generated == full })
+      and (every Answers.ask(_, _, _, generated) returned _ { generated == full })
       and result
         == (is_better and any Answers.ask returned run { run.outcome == @original.outcome })
   }
@@ -103,11 +103,12 @@ pub fn Shrinker.attempt(edit self, edited: [Choice]) -> Bool fails OutOfEdits {
 
   var run = take resumed.run else return false
   if commands > 0 {
-    run = @answers.ask(@best.property, run) catch NotRun(_) { return false }
+    run = @answers.ask(@best.property, edited, run) catch NotRun(_) { return false }
   }
 
   if run.outcome != @best.run.outcome or not is_simpler(run.tape, @tape()) { return false }
   @effort.kept += 1
+  if commands > 0 { @answers.follow_edit(edited, run.tape) }
   @best.switch_to(run)
   true
 }

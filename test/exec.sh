@@ -237,3 +237,11 @@ failed: the command exited with 1
 example: [1, 0]
 tape: 1,1,1,0,0
 END
+
+# However long the examples are, only the result is run twice. These add up to 27,000,000 items.
+printf 'fn main\nx = draw 1000000\nx = x / 1000\nemit x\n' > long.gen
+printf 'again:\nx = x + 1\nemit x\ni = i + 1\nif i < 1500000 goto again\n' >> long.gen
+long_check='read x; cksum >> sums; [ $x -lt 500 ]'
+timeout 120 "$PROGRAM" shrink long.gen "$long_check" 987654 --exec --timeout 60000 > out || true
+[ "$(tail -n 1 out)" = 'tape: 500000' ] || { echo "long examples: the wrong result"; exit 1; }
+[ "$(wc -l < sums)" = $(($(sort -u sums | wc -l) + 1)) ] || { echo "long examples were run again"; exit 1; }
