@@ -4,15 +4,52 @@
 // made again to be compared with one that has the same fingerprint.
 import ./patches { Baseline, StoredTape }
 import ./property { Property, Run }
-import ./shell { NotRun, Reply, StoredReply }
+import ./replaying { replay_gives, tape_fits }
+import ./shell { CommandLine, NotRun, Reply, StoredReply }
 import ./tapes { Choice }
 
 data Answer { tape: StoredTape, reply: StoredReply }
 
 pub type Answers { by_fingerprint: Map<u64, List<Answer>>, baseline: Baseline }
 
+// Each answer is kept with a tape that makes the example that it was given for.
+pub spec fn Answers.are_for(self, property: Property) -> Bool {
+  opaque
+  every _, bucket in @by_fingerprint {
+    every answer in bucket {
+      property.leads_to(answer.tape.choices(), answer.reply.example)
+    }
+  }
+}
+
+// What's remembered for this example.
+pub spec fn Answers.known(self, example: [Int]) -> StoredReply? {
+  opaque
+  bucket = try @by_fingerprint.get(fingerprint(example))
+  bucket[try bucket.find_where(answer => answer.reply.example == example)].reply
+}
+
+pub spec fn Answers.adds(self, earlier: Answers, reply: Reply) -> Bool {
+  every example: List<Int> {
+    @known(example)
+      == if example == reply.example { some(StoredReply(reply)) } else { earlier.known(example) }
+  }
+}
+
 // It starts with the answer that the first failure got.
-pub fn Answers.new(failure: Run) -> Answers {
+pub fn Answers.new(property: Property, failure: Run) -> Answers {
+  proved require property.makes(failure)
+  claim result.are_for(property)
+  claim every example: List<Int> {
+    result.known(example)
+      == if example == failure.example and failure.reply is some(reply) {
+        some(StoredReply(reply))
+      } else {
+        none
+      }
+  }
+
+  proof tape_fits(property, failure)
   reply = failure.reply else return Answers { by_fingerprint: Map(), baseline: Baseline([]) }
   var answers = Answers { by_fingerprint: Map(), baseline: Baseline(failure.tape) }
   answers.add(failure.tape, reply)
@@ -23,7 +60,37 @@ pub fn Answers.new(failure: Run) -> Answers {
 // if it has already answered.
 pub fn Answers.ask(edit self, property: Property, edited: [Choice], take run: Run) -> Run
     fails NotRun {
-  proved require property.makes(run)
+  proved require @are_for(property)
+    and property.makes(run)
+    and property.leads_to(edited, run.example)
+  claim never panics
+  claim @are_for(property)
+  claim if old run.outcome is not :awaits_command { succeeds and result == old run }
+  claim if succeeds {
+    property.makes(result)
+      and result.tape == old run.tape
+      and result.example == old run.example
+      and result.outcome is not :awaits_command
+  }
+
+  // The command is run just if the example awaits it, and has no answer yet.
+  spec earlier = (old self).known(old run.example)
+  spec is_new = old run.outcome is :awaits_command and earlier is none
+  claim CommandLine.run.calls.size == if is_new { 1 } else { 0 }
+  claim if succeeds and is_new {
+    any CommandLine.run returned reply { result.reply == reply }
+  }
+
+  claim if old run.outcome is :awaits_command and earlier is some(stored) {
+    succeeds and result.reply is some(reply) and StoredReply(reply) == stored
+  }
+
+  // A new answer is remembered, and nothing else is added, changed or forgotten.
+  claim if succeeds and is_new {
+    result.reply is some(reply) and @adds(old self, reply)
+  } else {
+    identical(self, old self)
+  }
 
   if run.outcome is not :awaits_command { return run }
   if @recall(property, run.example) is some(reply) { return run.with_reply(reply) }
@@ -36,21 +103,39 @@ pub fn Answers.ask(edit self, property: Property, edited: [Choice], take run: Ru
 // Later edits start from the tape that a kept edit made. The generator may have filled that edit up
 // with zeros, so it takes less memory to get there in two steps.
 pub fn Answers.follow_edit(edit self, edited: [Choice], made: [Choice]) {
+  claim every property: Property { @are_for(property) == (old self).are_for(property) }
+  claim every example: List<Int> { @known(example) == (old self).known(example) }
+
   @baseline.move_to(edited)
   @baseline.move_to(made)
 }
 
 fn Answers.recall(self, property: Property, example: [Int]) -> Reply? {
+  proved require @are_for(property)
+  claim if result is some(reply) {
+    reply.example == example and @known(example) == StoredReply(reply)
+  } else {
+    @known(example) is none
+  }
+
   for answer in try @by_fingerprint.get(fingerprint(example)) {
-    if property.replay(answer.tape.unpack()).example == example {
-      return answer.reply.restore(example)
-    }
+    tape = answer.tape.unpack()
+    proof replay_gives(property, tape, answer.reply.example)
+    if property.replay(tape).example == example { return answer.reply.restore(example) }
   }
 
   none
 }
 
 fn Answers.add(edit self, tape: [Choice], reply: Reply) {
+  proved require @known(reply.example) is none
+  claim @adds(old self, reply)
+  claim every property: Property {
+    if (old self).are_for(property) and property.leads_to(tape, reply.example) {
+      @are_for(property)
+    }
+  }
+
   answer = Answer { tape: @baseline.store(tape), reply: StoredReply(reply) }
   @by_fingerprint.get_or_insert(fingerprint(reply.example), []).push(answer)
 }

@@ -38,7 +38,7 @@ const halves_gen =
 test "answers agree with a plain list of the examples that were asked about" (edits: Edits) {
   property = with_command(halves_gen)
   failure = first_failure(property, [2, 1, 0])
-  var answers = Answers(failure), model: List<List<Int>> = [failure.example]
+  var answers = Answers(property, failure), model: List<List<Int>> = [failure.example]
   for change in edits {
     edited = change.tape.map(choice => Choice(choice))
     (run, made) = (ask(edit answers, property, edited), property.replay(edited))
@@ -61,7 +61,7 @@ test "examples with the same fingerprint each keep their own answer" {
   expect tapes.size > 2
   expect tapes.all(tape => fingerprint(property.replay(tape).example) == fingerprint([0, 0]))
 
-  var answers = Answers(first_failure(property, tapes[0]))
+  var answers = Answers(property, first_failure(property, tapes[0]))
   for _ in 0..2 {
     for index, tape in tapes {
       expect ask(edit answers, property, tape).reply?.status == :exited(index + 1)

@@ -92,6 +92,14 @@ pub spec fn Property.fits(self, offered: [Choice], made: [Choice]) -> Bool {
   every at in 0..made.size { @is_fitted(offered, made, at) }
 }
 
+// The generator makes this example when it's offered these choices.
+pub spec fn Property.leads_to(self, offered: [Choice], example: [Int]) -> Bool {
+  opaque
+  any run: Run {
+    @makes(run) and @fits(offered, run.tape) and run.example == example
+  }
+}
+
 pub spec fn Property.is_fitted(self, offered: [Choice], made: [Choice], at: Int) -> Bool {
   0 <= at < made.size
     and @state_after(made[..at]) is some(state)

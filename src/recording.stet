@@ -99,7 +99,9 @@ pub data Resumed {
 pub fn Recording.resume(self, edited: [Choice]) -> Resumed {
   claim never panics
   claim terminates
-  claim if result.run is some(run) { @property.makes(run) }
+  claim if result.run is some(run) {
+    @property.makes(run) and @property.leads_to(edited, run.example) and run.reply is none
+  }
 
   // Resuming gives exactly the result of a full replay, unless that has a longer tape.
   spec full = @property.replay(edited)

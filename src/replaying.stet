@@ -54,9 +54,31 @@ pub proof fn tape_replays(property: Property, run: Run) {
   require property.makes(run)
   claim property.replays(run)
 
+  tape_fits(property, run)
+  is_partway(property, run.tape, run.tape)
+}
+
+pub proof fn tape_fits(property: Property, run: Run) {
+  require property.makes(run)
+  claim property.fits(run.tape, run.tape)
+
   prove every at in 0..run.tape.size { property.is_fitted(run.tape, run.tape, at) } by {
     passes_through(property, run.tape, at)
   }
+}
 
-  is_partway(property, run.tape, run.tape)
+// Offered choices lead to just one example, which is the one that their replay has.
+pub proof fn replay_gives(property: Property, offered: [Choice], example: [Int]) {
+  require property.leads_to(offered, example), offered.size <= Size.max_items()
+  claim property.replay(offered).example == example
+
+  prove every run: Run {
+    if property.makes(run) and property.fits(offered, run.tape) {
+      property.replay(offered).example == run.example
+    }
+  } by {
+    if property.makes(run) and property.fits(offered, run.tape) {
+      is_partway(property, offered, run.tape)
+    }
+  }
 }

@@ -26,6 +26,10 @@ pub type StoredReply {
   claim @status is not :exited(126 | 127)
 
 pub fn StoredReply.new(reply: Reply) -> StoredReply {
+  claim result.example == reply.example
+    and result.status == reply.status
+    and result.message == reply.message
+
   StoredReply { example: proof_only(reply.example), status: reply.status, message: reply.message }
 }
 

@@ -22,7 +22,7 @@ pub fn shrink(property: Property, failure: Run, edit_limit: Size) -> Shrunk {
   claim property.makes(result.run)
   claim result.run.outcome == failure.outcome
   claim result.run.tape == failure.tape or precedes(result.run.tape, failure.tape)
-  claim property.replays(result.run)
+  claim if property.replay(result.run.tape) returns _ { property.replays(result.run) }
 
   // Unless it's flaky, the command gave this outcome in the run that the result's reply is from,
   // and then in another.

@@ -4,7 +4,7 @@
 import ./answers { Answers }
 import ./property { Property, Run }
 import ./recording { Recording }
-import ./shell { NotRun }
+import ./shell { NotRun, StoredReply }
 import ./tapes { Choice, is_simpler, precedes }
 
 pub data Effort {
@@ -24,6 +24,10 @@ pub type Shrinker<commands> {
   pub readonly effort: Effort = Effort {},
 }
   claim @best.property.needs_at_most(commands)
+  claim @answers.are_for(@best.property)
+  claim if @original.reply is some(reply) {
+    @answers.known(@original.example) == StoredReply(reply)
+  }
   claim @best.draws.size == @best.run.tape.size
   claim @best.run.outcome == @original.outcome
   claim @best.run.tape == @original.tape or precedes(@best.run.tape, @original.tape)
@@ -38,7 +42,7 @@ pub fn Shrinker.new<commands>(
 
   Shrinker {
     edit_limit,
-    answers: Answers(failure),
+    answers: Answers(property, failure),
     original: failure,
     best: Recording(property, failure),
   }
@@ -76,17 +80,32 @@ pub fn Shrinker.attempt(edit self, edited: [Choice]) -> Bool fails OutOfEdits {
       and (not result or @best.run == full)
   }
 
-  // It's the full replay's example that a command is asked about, and its answer decides.
+  // It's the full replay's example that a command's answer is needed for, and that answer decides.
   claim if succeeds and @best.property.check is :command(_) {
-    (not is_better or Answers.ask called)
-      and (every Answers.ask(_, _, _, generated) returned _ { generated == full })
-      and result
-        == (is_better and any Answers.ask returned run { run.outcome == @original.outcome })
+    if (old @best.property).replay(edited) returns replayed {
+      is_wanted =
+        precedes(edited, old @best.run.tape) and precedes(replayed.tape, old @best.run.tape)
+      (not is_wanted or Answers.ask called)
+        and (every Answers.ask(_, _, _, generated) returned _ { generated == replayed })
+        and result
+          == (is_wanted and any Answers.ask returned run { run.outcome == @original.outcome })
+    }
   }
 
   claim if succeeds and result {
     @best.run.tape == full.tape and @best.run.example == full.example
   }
+
+  // No answer is forgotten or changed, and the command is only run through the memory of them.
+  claim every example: List<Int> {
+    if (old @answers).known(example) is some(stored) { @answers.known(example) == stored }
+  }
+
+  claim every Answers.ask returned run {
+    if run.reply is some(reply) { @answers.known(run.example) == StoredReply(reply) }
+  }
+
+  claim never uses programs except [Answers.ask]
 
   // It only gives up at the limit on edits.
   claim if fails { @effort.tried == @edit_limit }
