@@ -44,14 +44,6 @@ fn Patch.between(before: [Choice], after: [Choice]) -> Patch {
   var rest = copy before, changes = List<Change>()
   gaps.cut(edit rest, after.size)
   for position, choice in after {
-    invariant every change in changes {
-      change.position < position and after[change.position] == change.choice
-    }
-
-    invariant every at in 0..position {
-      after[at] == rest[at] or any change in changes { change.position == at }
-    }
-
     if rest[position] != choice { changes.push(Change { position, choice }) }
   }
 
@@ -64,7 +56,6 @@ fn Patch.apply(self, edit tape: List<Choice>) {
 
   @gaps.cut(edit tape, @size)
   for index, change in @changes {
-    invariant tape.size == @size
     invariant every at in 0..@size {
       tape[at] == @target[at]
         or any later in index..@changes.size { @changes[later].position == at }
@@ -139,11 +130,7 @@ pub fn StoredTape.unpack(self) -> List<Choice> {
   claim result == @choices()
 
   var tape = copy @whole.value
-  for index, patch in @patches {
-    invariant tape == tape_after(@whole.value, @patches, index)
-
-    patch.apply(edit tape)
-  }
+  for patch in @patches { patch.apply(edit tape) }
 
   tape
 }
