@@ -44,7 +44,7 @@ and 3 if the generator has a bug or nothing was tested.
 
 ## Checking a real program
 With `--exec`, CHECK is a command line. `sh -c` runs it afresh, in your folder and with your
-environment, for each example that the generator finishes. This one's sort drops duplicates:
+environment, to judge an example that the generator finishes. This one's sort drops duplicates:
 
     $ out/whittle run samples/list.gen 'sh samples/sort.sh' --exec --seed 1
     seed 1: 1 example passed
@@ -69,11 +69,17 @@ then cut to 200 bytes.
 | takes over `--timeout` milliseconds (5,000) | It's killed, and fails with no message. |
 
 Once it ends or is killed, so is whatever it started. The exceptions are a process that whittle may not
-signal, as under `sudo`, and what's left by a command that sends SIGKILL to its own parent. Each edit
-that hangs takes the whole timeout, so keep that low if some do.
+signal, as under `sudo`, and what's left by a command that sends SIGKILL to its own parent. Each new
+example that hangs takes the whole timeout, so keep that low if some do.
 
-After shrinking, the command is run once more on the result. Unless it fails the same check, the report
-says `flaky: it didn't fail this way when it was run again`. Two runs can't rule out a flaky command.
+From the first failure on, whittle remembers each pass, discard and failure, with its message. An edit
+that makes the same items in the same order gets that answer without a run, and still counts as tried.
+So the sample above runs its command 13 times for its 81 edits. An example is tried afresh if the command
+couldn't be run on it. The search runs every example, repeats included, and nothing is kept on disk.
+
+After shrinking, the command is really run once more on the result. Unless it fails the same check, the
+report says `flaky: it didn't fail this way when it was run again`. Two runs can't rule out a flaky
+command.
 
 ### Wording a message
 Two failures are the same check if both timed out, or if they have the same code or signal and the same
@@ -185,13 +191,19 @@ For example, a large number that only fails as a multiple of 10 may stay large.
 tape is only proved to replay the example, and not the outcome.
 - **The example is real,** and a pass or a failure that's shown is from a run of the command on that
   very example. How an example is written to the command's input is only tested.
+- **A remembered answer is only used for the very example that it was given for,** with the code or
+  signal and the message that it had.
+- **An edit runs the command just when its example has no answer yet.** The first failure's answer is
+  remembered, and so is each later one. None is changed or forgotten, and nothing is remembered of a
+  command that couldn't be run.
 - **It's the same failure,** with the same code or signal and the same label, or a timeout again.
 - **Unless it's flaky, it has failed twice:** in the run that's shown, and in a separate one after
   shrinking. Printing the `flaky:` line is only tested.
 - **Only an exit with 0 is a pass,** of a shell that was seen to exit and wasn't killed by whittle. A
   search's count of passes is the number of such runs, and there's no count if one couldn't be run.
-- **Edits are judged fairly.** The command is asked about the example that a full replay makes, and until
-  `--edits` runs out, a simpler edit is kept just when that's simpler too and fails the same check.
+- **Edits are judged fairly.** The command's answer, new or remembered, is for the example that a full
+  replay makes. Until `--edits` runs out, a simpler edit is kept just when that's simpler too and fails
+  the same check.
 - The seed comes first, shrinking never makes things worse and nothing crashes whittle, all as above.
 - Without `--exec`, no program is started.
 
@@ -213,9 +225,14 @@ registers and arguments. It's the one exception to "nothing crashes it".
 - With `--exec`: that whittle stops waiting at the timeout, and so that a search or a shrink ends; that
   the command and all that it started are killed; its environment; finding its message, in any amount
   of output; and that one which judges as a sample check does gets the same search, edits and result.
+  Also that a remembered edit counts as tried, and that few changes are stored for each kind of edit.
 - What's printed, and the exit codes other than 0.
 - A tape that fits is accepted, and a file or a tape that's too large is refused.
 
 On one core, a tape of 1.4 million choices, about the most that the default steps allow for
 samples/list.gen, shrinks to five choices in about 10 seconds and 250 MB. The largest runs and inputs
 that were tried at the limits took up to 2.6 GB.
+
+With `--exec`, an example is remembered as the changes to the tape that made it, and is generated again
+when it may have come up. So the memory grows with the edits, but slowly: 100,000 edits of a block of
+65,536 bytes took 76 MB in all, and 500 edits of 1.4 million choices took 590 MB.
