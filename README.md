@@ -193,7 +193,7 @@ tape is only proved to replay the example, and not the outcome.
   very example. How an example is written to the command's input is only tested.
 - **A remembered answer is only used for the very example that it was given for,** with the code or
   signal and the message that it had.
-- **An edit runs the command just when its example has no answer yet.** The first failure's answer is
+- **An edit only runs the command if its example has no answer yet.** The first failure's answer is
   remembered, and so is each later one. None is changed or forgotten, and nothing is remembered of a
   command that couldn't be run.
 - **It's the same failure,** with the same code or signal and the same label, or a timeout again.
