@@ -162,30 +162,31 @@ For example, a large number that only fails as a multiple of 10 may stay large.
 **Proved,** for every generator, bytecode check, tape and option, as long as the computer's memory lasts:
 - **The example is real.** Any example that's shown is the one that the generator makes from the tape
   beside it, with no choice over its draw's limit, and the outcome is the one that the check gives it.
-  With the same `--steps`, replaying the tape of a search's or a shrink's result gives that very result.
-  A tape's text reads back as that tape, and a tape that you give is run exactly as it is or refused.
-- **It's the same failure.** What's shown after shrinking has the outcome that it began with: the same
-  line of the check, going wrong in the same way, with the same callers. They're the ones that the rule
-  above finds among the machine's running calls, and the ones that a replay of the tape gives.
-- **The seed comes first.** `run` only begins to shrink once its summary of that search and seed has
-  been written and flushed. The summary's wording, and that it outlasts a kill, are only tested.
+- **The tape replays it.** With the same `--steps`, the tape that a search or a shrink prints gives that
+  very result again. A list of choices that you give is run exactly as it is, or refused.
+- **It's the same failure.** The shrunk example fails as the first one did: at the same line of the
+  check, in the same way, and with the same callers, as "Which failure you're shown" defines them.
+- **The seed comes first.** `run` writes and flushes its first line before it begins to shrink. That
+  the line has the seed, and outlasts a kill, is only tested.
 - **Shrinking never makes things worse.** An edit is kept only if its tape is shorter, or equally long
   and smaller at the first difference. One that isn't kept leaves the best failure as it was.
-- **Resuming from a saved state gives exactly the result of a full replay.** It stops early just when
-  that replay would need more choices than the best tape has. So until `--edits` runs out, a simpler
-  edit is kept just when its full replay is simpler too, and fails the same check.
+- **Resuming from a saved state gives exactly the result of a full replay.** It's only cut short if it
+  needs more choices than the best tape has, and so couldn't be kept.
+- **No good edit is dropped.** An edit that's tried is kept if its full replay makes a simpler tape and
+  fails the same check.
 - **A pass means that something was tested.** An example passes only if the generator finished it and
-  the check ran to its end. Each of a search's counts is of the runs that had that outcome, and it
-  stops early only at a failure or a generator's bug, which is never counted as a discard. `run` exits
-  with 0 just when an example passed and it found neither. Apart from help, no command exits with 0
-  unless the check passes on some real example.
+  the check ran to its end. Apart from help, whittle never exits with 0 unless the check passes on some
+  real example.
+- **A search's counts are right.** It stops early only at a failure or a generator's bug, and never counts
+  that bug as a discard. `run` succeeds just when an example passed and it found neither.
 - **Nothing crashes it,** from reading the files to wording the report. That rests on what's proved of
   the assembler: every register is in its frame, every jump stays in its function, every call has its
   arguments, and every function ends with a return.
 - **It ends.** Assembling, each run, a search and a shrink all come to an end. That isn't a limit on
   time: each of `--runs` and `--edits` may take `--steps` steps of the generator and of the check.
-- **A run's memory is bounded.** Its cells, items, choices and the variables of the calls that `main`
-  is waiting for never add up to over 20,000,000 values, however high `--steps` is.
+- **A generator and a check each hold at most 20,000,000 values,** however high `--steps` is. That counts
+  cells, variables outside `main`, and the generator's items and choices. It doesn't limit whittle's own
+  memory, such as its saved states or a command's remembered answers.
 
 **Proved with `--exec`,** whatever the command answers. Its answers may differ from run to run, so a
 tape is only proved to replay the example, and not the outcome.
@@ -199,16 +200,16 @@ tape is only proved to replay the example, and not the outcome.
 - **It's the same failure,** with the same code or signal and the same label, or a timeout again.
 - **Unless it's flaky, it has failed twice:** in the run that's shown, and in a separate one after
   shrinking. Printing the `flaky:` line is only tested.
-- **Only an exit with 0 is a pass,** of a shell that was seen to exit and wasn't killed by whittle. A
-  search's count of passes is the number of such runs, and there's no count if one couldn't be run.
-- **Edits are judged fairly.** The command's answer, new or remembered, is for the example that a full
-  replay makes. Until `--edits` runs out, a simpler edit is kept just when that's simpler too and fails
-  the same check.
+- **An example only passes if the command exited with 0,** without being killed by whittle. A search
+  counts just those runs as passes, and gives no count at all if the command couldn't be run.
+- **No good edit is dropped.** An edit that's tried is kept if its full replay makes a simpler tape, and
+  the command's answer for that example, new or remembered, is the same failure.
 - The seed comes first, shrinking never makes things worse and nothing crashes whittle, all as above.
 - Without `--exec`, no program is started.
 
 These proofs take the machine as the meaning of a program. They don't say that an instruction does
-what the table above says, or that a fault or a caller names the right line.
+what the table above says, or that a fault or a caller names the right line. Nor do they say how long
+anything takes.
 
 **Checked as it runs:** that a file within the limit on size has fewer than 2^32 instructions,
 registers and arguments. It's the one exception to "nothing crashes it".
@@ -222,12 +223,15 @@ registers and arguments. It's the one exception to "nothing crashes it".
 - How far the edits get, and how soon. The proofs would allow a shrink that changed nothing. The tests
   have the samples above, large numbers that are tied together, lists in several styles, and long
   examples of a fixed size.
-- With `--exec`: that whittle stops waiting at the timeout, and so that a search or a shrink ends; that
-  the command and all that it started are killed; its environment; finding its message, in any amount
-  of output; and that one which judges as a sample check does gets the same search, edits and result.
-  Also that a remembered edit counts as tried, and that few changes are stored for each kind of edit.
+- With `--exec`, whittle stops waiting at the timeout, so a search or a shrink ends. The command and all
+  that it started are killed. A timeout or a signal that's reported is one that really happened.
+- The command gets your environment, and its message is found in any amount of output.
+- Remembering answers doesn't change the report of a command that always answers the same way: it gets
+  the same search, edits and result as a sample check that judges alike. An edit that's answered from
+  memory counts as tried, and a remembered example takes little memory.
 - What's printed, and the exit codes other than 0.
-- A tape that fits is accepted, and a file or a tape that's too large is refused.
+- A tape that fits is accepted. Text that isn't a tape is refused, and so is a file or a tape that's too
+  large.
 
 On one core, a tape of 1.4 million choices, about the most that the default steps allow for
 samples/list.gen, shrinks to five choices in about 10 seconds and 250 MB. The largest runs and inputs
