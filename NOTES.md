@@ -1,8 +1,7 @@
 # Notes
 
 ## Open questions about the spec
-- The ticket says that a remembered example is never run again, but rule 8 needs a second run of the
-  shrunk one. Rule 8 wins: that last run is always real, and its message isn't shown. Is that right?
+None.
 
 ## Rules that must always hold
 1. The example that I'm shown is one that my generator really makes, and the printed tape replays it,
@@ -72,5 +71,6 @@
 - If the command can't be run at any point of `run`'s search, no seed is printed.
 - From the first failure on, each pass, discard and failure is remembered by its example's items, and is
   used in place of a run. That edit still counts as tried. A command that couldn't be run gave no answer.
+- The last run after shrinking is always real, and its message isn't shown.
 - The search runs the command on each of its examples, and only its failure is remembered. Nothing is
   written to disk.
