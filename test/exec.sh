@@ -29,6 +29,7 @@ END
 expect 1 shrink pair.gen 'sh two.sh' 800,900 --exec <<'END'
 shrunk from 2 choices to 2, keeping 6 of 62 edits
 resumed 0 of them from saved states, skipping 0 steps
+first message: too large: 900
 failed: the command exited with 1
   too large: 500
 example: [1, 500]
@@ -47,6 +48,7 @@ expect 1 run pair.gen 'sh sum.sh' --exec --seed 3 <<'END'
 seed 3: 9 examples passed, 5 broke an assumption
 shrunk from 2 choices to 2, keeping 6 of 90 edits
 resumed 0 of them from saved states, skipping 0 steps
+first message: sum is 1627
 failed: the command exited with 3
   sum is 1500
 example: [500, 1000]
@@ -143,6 +145,7 @@ END
 expect 1 shrink pair.gen 'sh once.sh' 800,900 --exec <<'END'
 shrunk from 2 choices to 2, keeping 3 of 90 edits
 resumed 0 of them from saved states, skipping 0 steps
+first message: sum is 1700
 failed: the command exited with 1
   sum is 1500
 example: [500, 1000]
@@ -160,6 +163,7 @@ END
 expect 1 shrink tenth.gen 'sh count.sh' 987 --exec <<'END'
 shrunk from 1 choice to 1, keeping 8 of 46 edits
 resumed 0 of them from saved states, skipping 0 steps
+first message: too large: 9, in run 1
 failed: the command exited with 1
   too large: 5, in run 1
 example: [5]
@@ -196,6 +200,7 @@ END
 expect 1 shrink tenth.gen 'sh slow.sh' 987 --exec --timeout 1000 <<'END'
 shrunk from 1 choice to 1, keeping 8 of 46 edits
 resumed 0 of them from saved states, skipping 0 steps
+first message: bad: 9
 failed: the command exited with 1
   bad: 5
 example: [5]
@@ -213,6 +218,7 @@ END
 expect 1 shrink tenth.gen 'sh busy.sh' 987 --exec <<'END'
 shrunk from 1 choice to 1, keeping 2 of 6 edits
 resumed 0 of them from saved states, skipping 0 steps
+first message: bad: 9
 failed: the command exited with 1
   bad: 0
 example: [0]
@@ -232,10 +238,79 @@ END
 expect 1 shrink short.gen 'sh order.sh' 1,2,1,1,1,21,1,0,1,12,0 --exec <<'END'
 shrunk from 11 choices to 5, keeping 4 of 79 edits
 resumed 0 of them from saved states, skipping 0 steps
+first message: out of order: 2, 1
 failed: the command exited with 1
   out of order: 1, 0
 example: [1, 0]
 tape: 1,1,1,0,0
+END
+
+# The first failure's message is shown too, unless it's the very same.
+printf 'fn main\na = draw 1\nemit a\n' > flag.gen
+cat > asserts.sh <<'END'
+read a
+read b
+if [ "$a" -eq 0 ]; then echo "AssertionError: a is zero" >&2; exit 1; fi
+if [ "$b" -ge 500 ]; then echo "AssertionError: b is too large" >&2; exit 1; fi
+END
+expect 1 shrink pair.gen 'sh asserts.sh' 800,900 --exec <<'END'
+shrunk from 2 choices to 2, keeping 2 of 11 edits
+resumed 0 of them from saved states, skipping 0 steps
+first message: AssertionError: b is too large
+failed: the command exited with 1
+  AssertionError: a is zero
+example: [0, 0]
+tape: 0,0
+END
+
+cat > quiet.sh <<'END'
+read a
+if [ "$a" -eq 0 ]; then echo "0 is not allowed" >&2; fi
+exit 1
+END
+expect 1 shrink flag.gen 'sh quiet.sh' 1 --exec --edits 1 <<'END'
+shrunk from 1 choice to 1, keeping 1 of 1 edit
+resumed 0 of them from saved states, skipping 0 steps
+stopped early: a higher --edits may shrink it further
+first message: (none)
+failed: the command exited with 1
+  0 is not allowed
+example: [0]
+tape: 0
+END
+
+cat > fluke.sh <<'END'
+# Fails on 0 just once, with no message.
+read a
+if [ "$a" -eq 1 ]; then echo "1 is not allowed" >&2; exit 1; fi
+if [ ! -e seen ]; then : > seen; exit 1; fi
+END
+expect 1 shrink flag.gen 'sh fluke.sh' 1 --exec --edits 1 <<'END'
+shrunk from 1 choice to 1, keeping 1 of 1 edit
+resumed 0 of them from saved states, skipping 0 steps
+stopped early: a higher --edits may shrink it further
+flaky: it didn't fail this way when it was run again
+first message: 1 is not allowed
+failed: the command exited with 1
+example: [0]
+tape: 0
+END
+
+cat > same.sh <<'END'
+# The two messages are the same once they are trimmed.
+read a
+echo "trying $a" >&2
+if [ "$a" -eq 1 ]; then echo "  broken " >&2; else echo "broken" >&2; fi
+exit 1
+END
+expect 1 shrink flag.gen 'sh same.sh' 1 --exec --edits 1 <<'END'
+shrunk from 1 choice to 1, keeping 1 of 1 edit
+resumed 0 of them from saved states, skipping 0 steps
+stopped early: a higher --edits may shrink it further
+failed: the command exited with 1
+  broken
+example: [0]
+tape: 0
 END
 
 # However long the examples are, only the result is run twice. These add up to 27,000,000 items.
