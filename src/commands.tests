@@ -157,6 +157,34 @@ test "the result is run once more, and is flaky unless it fails the same check" 
   })
 }
 
+// These all have the same label. The last two differ, but are shown alike.
+table Message | written: Str   | shown: Str {
+  empty       | ""             | ""
+  short       | "1 lost"       | "1 lost"
+  longer      | "1 lost: more" | "1 lost: more"
+  escape      | "1\ta\u{1b}"   | "1 a\u{fffd}"
+  bell        | "1\ta\u{7}"    | "1 a\u{fffd}"
+}
+
+test "the first failure's message is shown, whatever the later runs say" {
+  (first, later, last) = (each(Message.all), each(Message.all), each(exits(0), exits(1, "2 lost")))
+  with_tool(() => {
+    answer([exits(1, first.written), exits(1, later.written), last])
+    var expected: List<Text> = ["failed: the command exited with 1"]
+    if later != :empty { expected.push("  {later.shown}") }
+    if first != later {
+      expected.insert(0, "first message: {if first == :empty { "(none)" } else { first.shown }}")
+    }
+
+    if last.code == 0 {
+      expected.insert(0, "flaky: it didn't fail this way when it was run again")
+    }
+
+    expect run_command("shrink coin.gen check 1 --exec").stdout
+      .ends_with(" steps\n{expected.join("\n")}\nexample: [0]\ntape: 0\n")
+  })
+}
+
 test "it's the shrunk example that's run again, and timeouts are all one failure" {
   with_tool(() => {
     answer(["a", "b", "c"].map(text => Script { steps: [:read_to_end, :stderr(text), :sleep(1h)] }))

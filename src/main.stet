@@ -148,6 +148,11 @@ fn report_simplest(subject: Subject, run: Run, heading: Str, options: Options) -
 
   claim if succeeds { (result.exit_code == 1) == (run.outcome is :failed(_)) }
 
+  // Whatever it shrinks to, the report has the first failure's message.
+  claim if succeeds and run.failure_message() is some(message) {
+    result.text.contains(report.show_message(message))
+  }
+
   if run.outcome is not :failed(_) { return report_run(subject, run, heading, options.calls) }
   print(heading)
   shrunk = shrink.shrink(subject.property, run, options.edits)

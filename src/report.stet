@@ -153,8 +153,10 @@ fn quote_line(file_name: Str, lines: [Str], line: Int) -> Text {
 
 fn message_line(run: Run) -> Text {
   reply = run.reply else panic("a command's failure comes from its reply")
-  if reply.message.is_empty() { "" } else { "\n  {printable(reply.message.utf8_lossy())}" }
+  if reply.message.is_empty() { "" } else { "\n  {show_message(reply.message)}" }
 }
+
+pub fn show_message(message: [u8]) -> Text { printable(message.utf8_lossy()) }
 
 fn printable(line: Str) -> Text { printf.replace_control_chars(line.replace("\t", " ")) }
 

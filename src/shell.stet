@@ -16,6 +16,7 @@ pub type Reply {
   pub readonly message: List<u8>,
 }
   claim @status is not :exited(126 | 127)
+  claim if @status is :timed_out { @message.is_empty() }
 
 // A Reply that takes no memory for its example.
 pub type StoredReply {
@@ -24,6 +25,7 @@ pub type StoredReply {
   pub readonly message: List<u8>,
 }
   claim @status is not :exited(126 | 127)
+  claim if @status is :timed_out { @message.is_empty() }
 
 pub fn StoredReply.new(reply: Reply) -> StoredReply {
   claim result.example == reply.example
