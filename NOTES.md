@@ -23,6 +23,7 @@ None.
 12. A remembered answer is only ever used for the very example that it was given for.
 13. A command that always answers the same way for an example gets exactly the report that it would get
     if nothing were remembered.
+14. After a shrink with `--exec`, I always see the first failure's message.
 
 ## Other rules that a user would notice
 - Bytecode is text, one instruction to a line. There's no binary file format.
@@ -60,6 +61,8 @@ None.
 - A label is compared byte for byte, with any space at its end. Only 0 to 9 are digits.
 - A message is only shown for a failure, or a command that couldn't be run. Bytes that aren't UTF-8 are
   shown as U+FFFD.
+- For `first message:`, messages are compared once they're trimmed and cut, but before any bytes are
+  replaced for showing. So the two may look the same.
 - If `sh` itself can't be started, that's a command that couldn't be run. If the last run after
   shrinking can't be run, the example is marked flaky.
 - A signal is one that killed the shell. If the shell outlives a program that's killed, it exits with

@@ -50,6 +50,7 @@ environment, to judge an example that the generator finishes. This one's sort dr
     seed 1: 1 example passed
     shrunk from 41 choices to 5, keeping 8 of 81 edits
     resumed 4 of them from saved states, skipping 600 steps
+    first message: numbers were lost: 20 went in, and 18 came out
     failed: the command exited with 1
       numbers were lost: 2 went in, and 1 came out
     example: [0, 0]
@@ -94,6 +95,13 @@ line. The rule can go wrong both ways:
   such as a runtime's hint about backtraces. Give those their own words or exit codes.
 - **One bug can have several labels,** and then it shrinks less. "can't parse abc" differs from "can't
   parse a", and "sum is -5" from "sum is 5". Write "can't parse: abc" and "wrong sum: -5".
+
+So that you always hear of the bug that was found, a shrink's report has a `first message:` line if the
+first failure's message differs by any byte from the one that's shown. An empty one is shown as `(none)`.
+Two bugs with the very same message still look alike.
+
+**A shell may replace a crashed program's message with its own,** such as "Aborted", and then all such
+crashes look alike. To avoid that, write the command as `exec ./program`.
 
 ## Which failure you're shown
 Shrinking keeps to the failure that was first found: the same line, going wrong in the same way, with
@@ -198,6 +206,8 @@ tape is only proved to replay the example, and not the outcome.
   remembered, and so is each later one. None is changed or forgotten, and nothing is remembered of a
   command that couldn't be run.
 - **It's the same failure,** with the same code or signal and the same label, or a timeout again.
+- **A shrink's report has the first failure's message** somewhere in its text. Where the `first message:`
+  line goes, when it's left out, its `(none)`, and how a message's bytes are shown are only tested.
 - **Unless it's flaky, it has failed twice:** in the run that's shown, and in a separate one after
   shrinking. Printing the `flaky:` line is only tested.
 - **An example only passes if the command exited with 0,** without being killed by whittle. A search

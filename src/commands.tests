@@ -75,7 +75,8 @@ fn printed(exit_code: u8, lines: [Str]) -> CommandResult {
 }
 
 fn without_failure(report: Str) -> List<Str> {
-  report.lines().filter(line => not line.starts_with("failed: ") and not line.starts_with("  "))
+  report.lines()
+    .filter(line => not ["first message: ", "failed: ", "  "].any(start => line.starts_with(start)))
 }
 
 test "a command that judges as a check does gets the same search and result" {

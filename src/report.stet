@@ -35,6 +35,7 @@ pub fn Subject.new(
 pub fn Subject.describe(self, run: Run) -> Text {
   // No example is shown unless the generator makes it from this tape, with this outcome.
   proved require @property.makes(run) and run.outcome is not :awaits_command
+  claim if run.failure_message() is some(message) { result.contains(show_message(message)) }
 
   proof faults_have_lines(@property, run)
   steps = @property.step_limit.with_noun("step")
@@ -116,6 +117,10 @@ pub fn Subject.describe_search(self, search: Search, seed: Int) -> Text {
 }
 
 pub fn describe_shrinking(original: Run, shrunk: Shrunk) -> Text {
+  claim if original.failure_message() is some(first) and shrunk.run.reply is some(shown) {
+    shown.message == first or result.contains(show_message(first))
+  }
+
   effort = shrunk.effort
   var text = "shrunk from {original.tape.size.with_noun("choice")}"
   text.add(" to {shrunk.run.tape.size.with_commas()}, keeping {effort.kept.with_commas()}")
@@ -128,6 +133,15 @@ pub fn describe_shrinking(original: Run, shrunk: Shrunk) -> Text {
 
   if shrunk.is_flaky {
     text.add("flaky: it didn't fail this way when it was run again\n")
+  }
+
+  // Two bugs may share a label, so the one that was found may not be the one that's shown.
+  if original.reply is some(first)
+      and shrunk.run.reply is some(shown)
+      and first.message != shown.message {
+    message: Text = if first.message.is_empty() { "(none)" } else { show_message(first.message) }
+    text.add("first message: {message}\n")
+    prove appears_at(text, message, text.size - 1 - message.size)
   }
 
   text

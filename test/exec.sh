@@ -113,6 +113,7 @@ expect 1 run list.gen 'echo >> sorts; sh sort.sh' --exec --seed 1 <<'END'
 seed 1: 1 example passed
 shrunk from 41 choices to 5, keeping 8 of 81 edits
 resumed 4 of them from saved states, skipping 600 steps
+first message: numbers were lost: 20 went in, and 18 came out
 failed: the command exited with 1
   numbers were lost: 2 went in, and 1 came out
 example: [0, 0]
@@ -285,6 +286,7 @@ read a
 if [ "$a" -eq 1 ]; then echo "1 is not allowed" >&2; exit 1; fi
 if [ ! -e seen ]; then : > seen; exit 1; fi
 END
+rm seen
 expect 1 shrink flag.gen 'sh fluke.sh' 1 --exec --edits 1 <<'END'
 shrunk from 1 choice to 1, keeping 1 of 1 edit
 resumed 0 of them from saved states, skipping 0 steps
