@@ -170,6 +170,40 @@ test "however a list is written, the items that don't matter are deleted" (seed:
   expect simplest(generator, check, seed) == [9, 9]
 }
 
+// A loop that runs its body `count` times. Its labels are named after its counter.
+fn repeated(counter: Str, count: Str, body: Str) -> Text {
+  "{counter} = 0\n{counter}_again:\nif {counter} == {count} goto {counter}_done\n{body}\n"
+    + "{counter} = {counter} + 1\ngoto {counter}_again\n{counter}_done:\n"
+}
+
+const cell = "x = draw 1000\nemit x\n"
+const row_and_cell: Text = "fn row n\n{repeated("i", "n", "call cell")}fn cell\n{cell}"
+
+// Fails if this many items are 900 or more.
+fn large_items_check(count: Int) -> Text {
+  "fn main\nn = size\n{repeated("i", "n", "x = item i\nx = x / 900\ns = s + x")}assert s < {count}"
+}
+
+// Shapes that are made from one size n. Each can have one cell, and next `next_size` of them.
+table Shape | lines: Text                                  | next_size: Int {
+  square    | repeated("i", "n", "call row n")             | 4
+  no_calls  | repeated("i", "n", repeated("j", "n", cell)) | 4
+  one_loop  | "n = n * n\ncall row n\n"                    | 4
+  cube      | repeated("i", "n", repeated("j", "n", "call row n")) | 8
+  triangle  | repeated("i", "n", "call row i")             | 3
+}
+
+test "however a size is used, it goes down to just what the failure needs" (seed: Int) {
+  var rng = random.new(seed)
+  shape = Shape.all[rng.below(Shape.all.size)]
+  others = ["", "y = draw 9\n", "y = draw 9\nassume y > 3\n"]
+  (before, after) = (others[rng.below(3)], others[rng.below(3)])
+  generator = "fn main\nn = draw 12\n{before}{shape.lines}{after}{row_and_cell}"
+  expect simplest(generator, large_items_check(1), seed) == [900]
+  expect simplest(generator, large_items_check(2), seed)
+    == List.filled(shape.next_size - 2, 0) + [900, 900]
+}
+
 // Generators of 1,200 bytes, by a loop, by a call for each, and by a call for each three.
 const blocks: List<Text> = [
   "fn main\nagain:\nx = draw 255\nemit x\ni = i + 1\nif i < 1200 goto again",
