@@ -178,12 +178,48 @@ pub fn nudge_choices<commands>(edit shrinker: Shrinker<commands>) {
     for value in guesses_below(choice) {
       var edited = copy shrinker.tape()
       edited[position] = value
-      if shrinker.attempt(edited) { break }
+      if shrinker.attempt(edited) or keep_the_end(edit shrinker, edited, position) { break }
     }
 
     position += 1
   }
 }
+
+// If the choice that was just lowered is a size, such as a square's side, the generator stopped
+// short of the tape's end, where the other edits leave what matters. So this tries again, with as
+// many choices deleted further up as were left over.
+fn keep_the_end<commands>(
+  edit shrinker: Shrinker<commands>,
+  take edited: List<Choice>,
+  lowered: Size,
+) -> Bool {
+  claim never panics
+  claim shrinker.follows(old shrinker)
+  claim if succeeds { result == (shrinker.effort.kept > old shrinker.effort.kept) }
+
+  (next, count) = (lowered + 1, shrinker.left_over)
+  if count == 0 or next + count >= edited.size { return false }
+
+  // Choices that are all alike are the least likely to matter.
+  start = next + (first_equal_run(edited[next..], count) else 0)
+  edited.remove_range(start, start + count)
+  shrinker.attempt(edited)
+}
+
+// Where there are first this many equal choices in a row.
+fn first_equal_run(choices: [Choice], count: Size) -> Size? {
+  claim if result is some(start) { start + count <= choices.size }
+
+  var start = 0
+  for position, choice in choices {
+    if choice != choices[start] { start = position }
+    if position + 1 - start == count { return start }
+  }
+
+  none
+}
+
+expect first_equal_run([0, 0, 5, 1, 1, 1], 3) == 3 and first_equal_run([0, 0, 5, 0], 3) is none
 
 // The smallest values, the choice with each of its bits cleared, and the values just under it. They
 // come lowest first.

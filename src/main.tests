@@ -271,7 +271,7 @@ test "a run that finishes prints its first line once, and then the rest" with sc
   with_tool(() => {
     expect run_command("run counted.gen total.check --seed 1") == printed(1, [
       "seed 1: 2 examples passed",
-      "shrunk from 85 choices to 7, keeping 25 of 440 edits",
+      "shrunk from 85 choices to 7, keeping 25 of 442 edits",
       "resumed 1 of them from saved states, skipping 51 steps",
       "failed: an assertion failed",
       "  total.check:12: assert total == exact  # the total is right",

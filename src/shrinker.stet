@@ -22,6 +22,7 @@ pub type Shrinker<commands> {
   pub readonly original: Run,
   pub readonly best: Recording,
   pub readonly effort: Effort = Effort {},
+  pub readonly left_over: Size = 0,  // How many choices of the last edit the generator didn't take.
 }
   claim @best.property.needs_at_most(commands)
   claim @answers.are_for(@best.property)
@@ -112,6 +113,7 @@ pub fn Shrinker.attempt(edit self, edited: [Choice]) -> Bool fails OutOfEdits {
 
   claim @follows(old self) and if succeeds { result == (@effort.kept > old @effort.kept) }
 
+  @left_over = 0
   if not is_simpler(edited, @tape()) { return false }
   if @effort.tried >= @edit_limit { fail OutOfEdits {} }
 
@@ -121,6 +123,7 @@ pub fn Shrinker.attempt(edit self, edited: [Choice]) -> Bool fails OutOfEdits {
   @effort.steps_skipped = @effort.steps_skipped.saturating_add(resumed.steps_skipped)
 
   var run = take resumed.run else return false
+  @left_over = max(edited.size - run.tape.size, 0)
   if commands > 0 {
     run = @answers.ask(@best.property, edited, run) catch NotRun(_) { return false }
   }
