@@ -61,3 +61,45 @@ example: [900]
 tape: 1,900
 END
 for seed in $(seq 100); do expect_tape 1,900 run square.gen small.check --seed $seed; done
+
+# Takes a count and a choice, and prints that many of it as a tape.
+copies() { yes "$2" | head -n "$1" | paste -sd , -; }
+
+cat > numbers.gen <<'END'
+fn main
+  n = draw 100000
+again:
+  if n == 0 goto done
+  call number
+  n = n - 1
+  goto again
+done:
+fn number
+  x = draw 1000
+  emit x
+END
+cat > sum.check <<'END'
+fn main
+  n = size
+again:
+  if i == n goto done
+  x = item i
+  s = s + x
+  i = i + 1
+  goto again
+done:
+  assert s < 65536
+END
+simplest=66,536,$(copies 65 1000)
+expect_replay numbers.gen sum.check $simplest <<END
+failed: an assertion failed
+  sum.check:10: assert s < 65536
+example: [536, $(copies 65 1000 | sed 's/,/, /g')]
+tape: $simplest
+END
+for seed in $(seq 10); do expect_tape $simplest run numbers.gen sum.check --seed $seed; done
+echo 70000,$(copies 70000 1) | expect_tape $simplest shrink numbers.gen sum.check -
+
+sed s/100000/10000/ numbers.gen > fewer.gen
+sed s/65536/5000/ sum.check > lower.check
+expect_tape 5,$(copies 5 1000) run fewer.gen lower.check --seed 1
