@@ -204,6 +204,41 @@ test "however a size is used, it goes down to just what the failure needs" (seed
     == List.filled(shape.next_size - 2, 0) + [900, 900]
 }
 
+// A list of about 600 numbers, each from `lowest` to 100.
+fn long_list(edit rng: random.Rng, lowest: Int) -> Text {
+  style = ListStyle.all[rng.below(ListStyle.all.size)]
+  before = style.before.replace("19", "600").replace("40", "1200")
+  item = "x = draw {100 - lowest}\nx = x + {lowest}\nemit x"
+  "fn main\n{before}\n{if rng.below(2) == 0 { item } else { "call entry" }}\n{style.after}\ndone:\n"
+    + "fn number limit\nx = draw limit\nreturn x\nfn entry\n{item}"
+}
+
+fn sum_check(total: Int) -> Text {
+  "fn main\nn = size\n{repeated("i", "n", "x = item i\ns = s + x")}assert s < {total}"
+}
+
+test "however a long list is written, too large a sum ends with the fewest items" (seed: Int) {
+  var rng = random.new(seed)
+  (first, hundreds) = (1 + rng.below(100), rng.below(6))
+  expect simplest(long_list(edit rng, 0), sum_check(first + 100 * hundreds), seed)
+    == [first] + List.filled(hundreds, 100)
+}
+
+// About six random items make this sum. It takes 300 once they've been lowered.
+test "a long list is shortened even if its lowest items add up to too large a sum" (seed: Int) {
+  var rng = random.new(seed)
+  expect simplest(long_list(edit rng, 1), sum_check(300), seed).size < 30
+}
+
+test "a sum that's spread thinly over any shape is gathered into a few items" {
+  shape = each(Shape.all)
+  property = property_of("fn main\nn = draw 99\n{shape.lines}{row_and_cell}", sum_check(1200))
+  side = Choice(if shape == :cube { 11 } else { 50 })
+  failure = property.replay([side] + List.filled(2500, Choice(1)))
+  expect shrink(property, failure, 1000).run.example
+    == List.filled(shape.next_size - 2, 0) + [200, 1000]
+}
+
 // Generators of 1,200 bytes, by a loop, by a call for each, and by a call for each three.
 const blocks: List<Text> = [
   "fn main\nagain:\nx = draw 255\nemit x\ni = i + 1\nif i < 1200 goto again",
