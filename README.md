@@ -8,8 +8,8 @@ code of its own.
     $ stet build -o out/whittle
     $ out/whittle run samples/counted.gen samples/total.check --seed 1
     seed 1: 2 examples passed
-    shrunk from 85 choices to 7, keeping 25 of 442 edits
-    resumed 1 of them from saved states, skipping 51 steps
+    shrunk from 85 choices to 7, keeping 21 of 303 edits
+    resumed 4 of them from saved states, skipping 705 steps
     failed: an assertion failed
       samples/total.check:12: assert total == exact  # the total is right
     example: [48, 1000, 1000]

@@ -2,6 +2,7 @@
 //
 // A kept edit replaces the shrinker's tape and recording, so these hold on to indexes and look them
 // up again after each attempt.
+import ./lowering { many_choices }
 import ./recording { Call }
 import ./shrinker { OutOfEdits, Shrinker }
 import ./tapes { Choice }
@@ -11,6 +12,47 @@ const length_guesses = 2
 
 // The longest run of choices that's deleted without regard to calls, or put in place of a call.
 const longest_run = 6
+
+// Deletes as many iterations as can go from the start of each long loop or recursion.
+pub fn shorten_loops<commands>(edit shrinker: Shrinker<commands>) {
+  claim never panics
+  claim shrinker.follows(old shrinker)
+
+  for line in shrinker.best.lines_that_drew(many_choices) {
+    // These don't take turns, as in `delete_items`. If a list's length stays, the generator makes
+    // up for a batch with zeros, and a large batch would flatten the list.
+    for has_length in [true, false] {
+      in_batches(
+        edit shrinker,
+        (edit trying, count) => delete_first_iterations(edit trying, line, count, has_length),
+      )
+    }
+  }
+}
+
+// An iteration goes from one of the line's draws to the next. A length is just before the first.
+fn delete_first_iterations<commands>(
+  edit shrinker: Shrinker<commands>,
+  line: Int,
+  count: Int,
+  has_length: Bool,
+) -> Bool {
+  proved require count >= 1
+  claim if succeeds and result { count <= old shrinker.tape().size }
+  claim never panics
+  claim shrinker.follows(old shrinker)
+
+  positions = shrinker.best.positions_of(line)
+  end = positions.get(count) else return false
+  start = positions[0]
+  var edited = spliced(shrinker.tape(), start, end)
+  if has_length {
+    length = edited.get(start - 1) else return false
+    edited[start - 1] = Choice.of(length - count) else return false
+  }
+
+  shrinker.attempt(edited)
+}
 
 // Deletes each call along with as many of its later siblings as can go, then whole iterations of
 // the loop that made it, and then the calls between it and a recursive call inside it. All are

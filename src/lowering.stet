@@ -16,10 +16,13 @@ const nudge_reach = 8
 const fewest_repeats = 16
 
 // A line that drew fewer choices than this can afford a try for each of them.
-const many_choices = 128
+pub const many_choices = 128
 
 // How many of a line's choices may turn out to matter, before the rest are left for other edits.
 const most_that_matter = 16
+
+// If a line drew fewer choices than this, its total is soon moved by pairs of them.
+const fewest_to_gather = 32
 
 // Lowers everything that a line of the generator drew to 0, or else to 1. On a long tape, that does
 // in one try what would take thousands.
@@ -90,6 +93,25 @@ fn nonzero_positions<commands>(shrinker: Shrinker<commands>, line: Int, from: Si
   }
 
   found
+}
+
+// Moves each line's total into its last choices, so that the rest are zeros, which can be deleted
+// in bulk. `lower_pairs` would get there too, but with a try or more for each choice on the way.
+pub fn gather_lines<commands>(edit shrinker: Shrinker<commands>) {
+  claim never panics
+  claim shrinker.follows(old shrinker)
+
+  for line in shrinker.best.lines_that_drew(fewest_to_gather) {
+    positions = shrinker.best.positions_of(line)
+    var edited = copy shrinker.tape()
+    var left = positions.sum(position => i128(edited[position]))
+    for position in reverse positions {
+      edited[position] = Int(min(left, i128(shrinker.best.draws[position].limit)))
+      left -= edited[position]
+    }
+
+    _ = shrinker.attempt(edited)
+  }
 }
 
 pub fn lower_choices<commands>(edit shrinker: Shrinker<commands>) {

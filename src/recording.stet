@@ -208,6 +208,33 @@ fn Recording.record_from_last_save(edit self) {
   _ = end_calls(@draws, edit @calls, 0)
 }
 
+// The generator's lines that drew at least this many choices, in the order of their first.
+pub fn Recording.lines_that_drew(self, fewest: Size) -> List<Int> {
+  claim never panics
+
+  var counts = Map<Int, Int>()
+  for position, draw in @draws {
+    invariant every _, count in counts { count <= position }
+
+    counts.increment(draw.line)
+  }
+
+  counts.filter_map((line, count) => if count >= fewest { line } else { none })
+}
+
+// Where the choices that a line drew are on the tape.
+pub fn Recording.positions_of(self, line: Int) -> List<Size> {
+  claim never panics
+  claim every position in result { position < @draws.size }
+
+  var found = List<Size>()
+  for position, draw in @draws {
+    if draw.line == line { found.push(position) }
+  }
+
+  found
+}
+
 // The index just past a call and all the calls inside it.
 pub fn Recording.after(self, index: Size) -> Size {
   proved require index < @calls.size

@@ -82,8 +82,12 @@ fn edit_once<commands>(edit shrinker: Shrinker<commands>) -> Bool {
 
   kept = shrinker.effort.kept
 
-  // This takes the fewest tries, so even a tape that uses up the limit on edits gets its benefit.
+  // These take the fewest tries, so even a tape that uses up the limit on edits gets their benefit.
+  // A list is shortened first, since a large sum needs nearly all of its items once they're small.
+  deleting.shorten_loops(edit shrinker)
   lowering.lower_lines(edit shrinker)
+  lowering.gather_lines(edit shrinker)
+
   deleting.delete_calls(edit shrinker)
   deleting.delete_choices(edit shrinker)
   lowering.lower_duplicates(edit shrinker)
