@@ -103,3 +103,12 @@ echo 70000,$(copies 70000 1) | expect_tape $simplest shrink numbers.gen sum.chec
 sed s/100000/10000/ numbers.gen > fewer.gen
 sed s/65536/5000/ sum.check > lower.check
 expect_tape 5,$(copies 5 1000) run fewer.gen lower.check --seed 1
+
+# Looking up a command's answers is quick, whatever the example begins with.
+digits='again:\nmore = draw 1000\nif more == 0 goto done\nx = draw 9\nemit x\ngoto again\ndone:\n'
+printf "fn main\nemit 1\n$digits" > version.gen
+expect_tape $(copies 1024 1,0),0 run version.gen '[ $(wc -l) -le 1024 ]' --exec --seed 1
+
+printf "fn main\nv = draw 9\nemit v\n$digits" > drawn.gen
+expect_tape 2,$(copies 1024 1,0),0 shrink drawn.gen 'read v; [ $v != 2 ] || [ $(wc -l) -lt 1024 ]' \
+  2,$(copies 1074 1,5),0 --exec
