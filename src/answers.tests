@@ -70,3 +70,24 @@ test "examples with the same fingerprint each keep their own answer" {
 
   expect Exec.calls.size == tapes.size
 }
+
+// A lookup replays each example that has the same fingerprint, so a crowd of them takes minutes.
+test "the examples that a shrink makes, of few numbers and long runs, have different fingerprints" (
+  first: Int,
+  filler: Int,
+) {
+  var examples = Set<List<Int>>()
+  for size in 0..12 {
+    plain = [first] + List.filled(size, filler)
+    examples.add(plain)
+    for position in 0..=size {
+      for item in [0, 1, 2, first] {
+        var edited = copy plain
+        edited[position] = item
+        examples.add(edited)
+      }
+    }
+  }
+
+  expect Set.of(examples.map(example => fingerprint(example))).size == examples.size
+}
