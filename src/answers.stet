@@ -2,6 +2,7 @@
 //
 // There may be too many long examples to keep. So each is kept as the tape that made it, and is
 // made again to be compared with one that has the same fingerprint.
+import xxh
 import ./patches { Baseline, StoredTape }
 import ./property { Property, Run }
 import ./replaying { replay_gives, tape_fits }
@@ -140,13 +141,10 @@ fn Answers.add(edit self, tape: [Choice], reply: Reply) {
   @by_fingerprint.get_or_insert(fingerprint(reply.example), []).push(answer)
 }
 
-// Different examples may have the same one, which only costs time.
+// Different examples may have the same one, which costs a replay whenever either is looked up.
 fn fingerprint(example: [Int]) -> u64 {
-  var hash = u64(1)
-  for item in example {
-    hash = (hash ^ u64.wrap(item)) *% 0x9e37_79b9_7f4a_7c15
-    hash ^= hash >> 32
-  }
-
-  hash
+  var bytes = List<u8>()
+  bytes.reserve(8 * example.size)
+  for item in example { bytes.put_le64(u64.wrap(item)) }
+  xxh.xxh64(bytes)
 }

@@ -55,10 +55,14 @@ test "answers agree with a plain list of the examples that were asked about" (ed
 test "examples with the same fingerprint each keep their own answer" {
   draw = "x = draw {Int.max_value()}\nemit x"
   property = with_command("fn main\n{draw}\n{draw}")
-  tapes = List
-    .filled_by(20, first => (Choice(first), Choice.of(fingerprint([first]) ^ fingerprint([0]))))
-    .filter_map(((first, second)) => [first, try second])
-  expect tapes.size > 2
+
+  // Each second item undoes what the first did to XXH64's state.
+  tapes: List<List<Choice>> = [
+    [0, 0],
+    [1, 5874564573833467732],
+    [3, 1068203345237497522],
+    [5, 3952338709418774390],
+  ]
   expect tapes.all(tape => fingerprint(property.replay(tape).example) == fingerprint([0, 0]))
 
   var answers = Answers(property, first_failure(property, tapes[0]))
