@@ -112,3 +112,22 @@ expect_tape $(copies 1024 1,0),0 run version.gen '[ $(wc -l) -le 1024 ]' --exec 
 printf "fn main\nv = draw 9\nemit v\n$digits" > drawn.gen
 expect_tape 2,$(copies 1024 1,0),0 shrink drawn.gen 'read v; [ $v != 2 ] || [ $(wc -l) -lt 1024 ]' \
   2,$(copies 1074 1,5),0 --exec
+
+# However 240,000 choices are split into records, they reach the same tape.
+for size in 4 7 8 50; do
+  count=$((240000 / size))
+  cat > records.gen <<END
+fn main
+again:
+  call record
+  i = i + 1
+  if i < $count goto again
+fn record
+again:
+  x = draw 1000
+  emit x
+  i = i + 1
+  if i < $size goto again
+END
+  expect_tape $(copies $((count * size - 1)) 0),900 run records.gen small.check --seed 1
+done
