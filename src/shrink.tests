@@ -261,6 +261,34 @@ test "a long example of a fixed size takes fewer edits than it has choices" (see
   expect shrunk.run.example == expected and shrunk.is_complete
 }
 
+// Shrinks 1,000 records, made of fields, calls and short lists, with fewer edits than that.
+fn expect_records_shrink(seed: Int) {
+  var rng = random.new(seed), record = ""
+  for part in 0..1 + rng.below(3) {
+    size = 1 + rng.below(12)
+    record.add(match rng.below(3) {
+      0 => cell.repeat(size)
+      1 => "call row {size}\n"
+      else => "n = draw 3\nn = n + {size}\n{repeated("i{part}", "n", cell)}"
+    })
+  }
+
+  generator = "fn main\n{repeated("i", "1000", "call record")}fn record\n{record}{row_and_cell}"
+  property = property_of(generator, large_items_check(1), 1_000_000)
+  failure = search.search(property, seed, 100).found else panic("no failure was found")
+  shrunk = shrink(property, failure, 999)
+  expect shrunk.is_complete
+    and shrunk.run.tape == List.filled(shrunk.run.tape.size - 1, Choice(0)) + [Choice(900)]
+}
+
+test "whatever a record holds, a fixed number of them takes few edits" (seed: Int) {
+  expect_records_shrink(seed)
+}
+
+test "so do records whose lists can't be shortened until their items are lowered" {
+  expect_records_shrink(each(13, 17))
+}
+
 // Replaces one word by another from the same text, or by nothing.
 fn damaged(edit rng: random.Rng, source: Str) -> Text {
   var words = source.split(' ').list()
