@@ -66,7 +66,7 @@ pub fn delete_calls<commands>(edit shrinker: Shrinker<commands>) {
   while shrinker.best.calls.get(index) is some(call) {
     decreases (shrinker.edits_left(), max(shrinker.best.calls.size - index, 0))
 
-    if is_amid_zeros(shrinker.tape(), call.start, call.end) {
+    if repeats_zeros(shrinker.tape(), shrinker.best.calls[..index], call) {
       index += 1
       continue
     }
@@ -91,6 +91,17 @@ fn is_amid_zeros(tape: [Choice], start: Size, end: Size) -> Bool {
   end - start <= longest_run
     and tape.slice(start - longest_run, end) is some(choices)
     and choices.all(choice => choice == 0)
+}
+
+// The same goes for a call of any length, if an earlier one in that run of zeros is just as long.
+fn repeats_zeros(tape: [Choice], earlier: [Call], call: Call) -> Bool {
+  claim never panics
+
+  size = call.end - call.start
+  if size <= longest_run { return is_amid_zeros(tape, call.start, call.end) }
+  twin = earlier.last_where(other => other.end <= call.start and other.end - other.start == size)
+    else return false
+  tape.slice(twin.start, call.end) is some(choices) and choices.all(choice => choice == 0)
 }
 
 // Doubles the batch when it works and halves it when it doesn't, so that n things in a row are
@@ -263,8 +274,9 @@ pub fn empty_calls<commands>(edit shrinker: Shrinker<commands>) {
     decreases (shrinker.edits_left(), max(shrinker.best.calls.size - index, 0))
 
     (start, end) = (call.start, call.end)
+    is_repeat = repeats_zeros(shrinker.tape(), shrinker.best.calls[..index], call)
     index += 1
-    if is_amid_zeros(shrinker.tape(), start, end) { continue }
+    if is_repeat { continue }
     for size in 1..=min(end - start, longest_run) {
       if shrinker.attempt(spliced(shrinker.tape(), start, end, zeros[..size])) { break }
     }

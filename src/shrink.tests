@@ -235,7 +235,7 @@ test "a sum that's spread thinly over any shape is gathered into a few items" {
   property = property_of("fn main\nn = draw 99\n{shape.lines}{row_and_cell}", sum_check(1200))
   side = Choice(if shape == :cube { 11 } else { 50 })
   failure = property.replay([side] + List.filled(2500, Choice(1)))
-  expect shrink(property, failure, 5000).run.example
+  expect shrink(property, failure, 1000).run.example
     == List.filled(shape.next_size - 2, 0) + [200, 1000]
 }
 
