@@ -8,7 +8,7 @@ code of its own.
     $ stet build -o out/whittle
     $ out/whittle run samples/counted.gen samples/total.check --seed 1
     seed 1: 2 examples passed
-    shrunk from 85 choices to 7, keeping 21 of 303 edits
+    shrunk from 85 choices to 7, keeping 21 of 305 edits
     resumed 4 of them from saved states, skipping 705 steps
     failed: an assertion failed
       samples/total.check:12: assert total == exact  # the total is right

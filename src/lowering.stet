@@ -37,7 +37,7 @@ pub fn lower_lines<commands>(edit shrinker: Shrinker<commands>) {
     // An edit that changes nothing isn't counted, so the limit on edits wouldn't limit its time.
     line = shrinker.best.draws[position].line
     if choice > 0 and done.add(line) {
-      lower_line(edit shrinker, line)
+      lower_line(edit shrinker, line, position)
       clear_line(edit shrinker, line)
     }
 
@@ -45,7 +45,7 @@ pub fn lower_lines<commands>(edit shrinker: Shrinker<commands>) {
   }
 }
 
-fn lower_line<commands>(edit shrinker: Shrinker<commands>, line: Int) {
+fn lower_line<commands>(edit shrinker: Shrinker<commands>, line: Int, first: Size) {
   claim never panics
   claim shrinker.follows(old shrinker)
 
@@ -55,7 +55,7 @@ fn lower_line<commands>(edit shrinker: Shrinker<commands>, line: Int) {
       if draw.line == line { edited[position] = min(edited[position], ceiling) }
     }
 
-    if shrinker.attempt(edited) { return }
+    if shrinker.attempt(edited) or keep_the_end(edit shrinker, edited, first) { return }
   }
 }
 

@@ -271,7 +271,7 @@ test "a run that finishes prints its first line once, and then the rest" with sc
   with_tool(() => {
     expect run_command("run counted.gen total.check --seed 1") == printed(1, [
       "seed 1: 2 examples passed",
-      "shrunk from 85 choices to 7, keeping 21 of 303 edits",
+      "shrunk from 85 choices to 7, keeping 21 of 305 edits",
       "resumed 4 of them from saved states, skipping 705 steps",
       "failed: an assertion failed",
       "  total.check:12: assert total == exact  # the total is right",

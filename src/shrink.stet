@@ -62,6 +62,10 @@ fn shrink_with<commands>(property: Property, failure: Run, edit_limit: Size) -> 
 fn edit_until_stuck<commands>(edit shrinker: Shrinker<commands>) {
   claim shrinker.follows(old shrinker)
 
+  // A long tape gets these twice before the slower edits, since one line may free an earlier one,
+  // as lists' items do their lengths.
+  if shrinker.tape().size >= lowering.many_choices { edit_in_bulk(edit shrinker) }
+
   // Small changes may come in a cycle of any number of rounds, so the tape that they're measured
   // from is held for twice as many each time.
   var earlier = copy shrinker.tape(), rounds = Size(0)
@@ -81,13 +85,7 @@ fn edit_once<commands>(edit shrinker: Shrinker<commands>) -> Bool {
   claim if succeeds { result == (shrinker.effort.kept > old shrinker.effort.kept) }
 
   kept = shrinker.effort.kept
-
-  // These take the fewest tries, so even a tape that uses up the limit on edits gets their benefit.
-  // A list is shortened first, since a large sum needs nearly all of its items once they're small.
-  deleting.shorten_loops(edit shrinker)
-  lowering.lower_lines(edit shrinker)
-  lowering.gather_lines(edit shrinker)
-
+  edit_in_bulk(edit shrinker)
   deleting.delete_calls(edit shrinker)
   deleting.delete_choices(edit shrinker)
   lowering.lower_duplicates(edit shrinker)
@@ -99,4 +97,14 @@ fn edit_once<commands>(edit shrinker: Shrinker<commands>) -> Bool {
   deleting.empty_calls(edit shrinker)
   lowering.nudge_choices(edit shrinker)
   shrinker.effort.kept > kept
+}
+
+// These take the fewest tries, so even a tape that uses up the limit on edits gets their benefit.
+fn edit_in_bulk<commands>(edit shrinker: Shrinker<commands>) {
+  claim shrinker.follows(old shrinker)
+
+  // A list is shortened first, since a large sum needs nearly all of its items once they're small.
+  deleting.shorten_loops(edit shrinker)
+  lowering.lower_lines(edit shrinker)
+  lowering.gather_lines(edit shrinker)
 }
