@@ -213,11 +213,7 @@ pub fn Recording.lines_that_drew(self, fewest: Size) -> List<Int> {
   claim never panics
 
   var counts = Map<Int, Int>()
-  for position, draw in @draws {
-    invariant every _, count in counts { count <= position }
-
-    counts.increment(draw.line)
-  }
+  for draw in @draws { counts.increment(draw.line) }
 
   counts.filter_map((line, count) => if count >= fewest { line } else { none })
 }
