@@ -231,14 +231,14 @@ registers and arguments. It's the one exception to "nothing crashes it".
 - Edits really are resumed, and don't just start again. The saved states, and the record of calls that
   have returned, count toward a limit on values.
 - How far the edits get, and how soon. The proofs would allow a shrink that changed nothing. The tests
-  have the samples above, large numbers that are tied together, lists in several styles, and long
-  examples of a fixed size.
+  have the samples above, large numbers that are tied together, lists in several styles, long lists with
+  too large a sum, squares, cubes and triangles, and long examples of a fixed number of items or records.
 - With `--exec`, whittle stops waiting at the timeout, so a search or a shrink ends. The command and all
   that it started are killed. A timeout or a signal that's reported is one that really happened.
 - The command gets your environment, and its message is found in any amount of output.
 - Remembering answers doesn't change the report of a command that always answers the same way: it gets
   the same search, edits and result as a sample check that judges alike. An edit that's answered from
-  memory counts as tried, and a remembered example takes little memory.
+  memory counts as tried, and a remembered example takes little memory and is found quickly.
 - What's printed, and the exit codes other than 0.
 - A tape that fits is accepted. Text that isn't a tape is refused, and so is a file or a tape that's too
   large.
@@ -249,4 +249,4 @@ that were tried at the limits took up to 2.6 GB.
 
 With `--exec`, an example is remembered as the changes to the tape that made it, and is generated again
 when it may have come up. So the memory grows with the edits, but slowly: 100,000 edits of a block of
-65,536 bytes took 76 MB in all, and 500 edits of 1.4 million choices took 590 MB.
+65,536 bytes took 76 MB in all, and 500 edits of 1.4 million choices took about 700 MB.
