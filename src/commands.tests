@@ -1,18 +1,19 @@
 // Runs the real main with --exec on a simulated machine. test/exec.sh has the real shell.
 import exec { Exec, Script }
 import io
-import server/scenarios { CommandResult, run_command }
+import server/scenarios { run_command }
 import ./assembler
 import ./helpers { sample }
 import ./machine { Machine, max_space }
-import ./main as whittle
+import ./tool { printed, refused, with_tool }
 
 with scenarios
 
-const pair_gen = "fn main\na = draw 1000\nemit a\nb = draw 1000\nemit b"
-const text_gen = "show text\nfn main\nemit 'h'\nc = draw 300\nc = c - 1\nemit c"
-const tenth_gen = "fn main\na = draw 1000\na = a / 100\nemit a"
-const coin_gen = "fn main\na = draw 1\nemit a"
+const generators: List<(Text, Text)> = [
+  ("text.gen", "show text\nfn main\nemit 'h'\nc = draw 300\nc = c - 1\nemit c"),
+  ("tenth.gen", "fn main\na = draw 1000\na = a / 100\nemit a"),
+  ("coin.gen", "fn main\na = draw 1\nemit a"),
+]
 
 // Stands in for `sh -c NAME`, and judges its input by the sample check of that name. Each fault has
 // a label of its own, in which digits are written as letters.
@@ -41,25 +42,6 @@ fn judge_by_sample() -> u8 {
   }
 }
 
-fn with_tool(scene: fn()) {
-  var files: List<(Str, [u8])> = [
-    ("pair.gen", pair_gen),
-    ("text.gen", text_gen),
-    ("tenth.gen", tenth_gen),
-    ("coin.gen", coin_gen),
-  ]
-  for (name, bytes) in embedded { files.push((name, bytes)) }
-  scenarios.run(
-    whittle.main,
-    autostart: false,
-    files: files,
-    other_programs: _ => judge_by_sample(),
-    scene,
-  )
-}
-
-const embedded = embed "../samples/"
-
 fn exits(code: Int, errors: Str = "") -> Script {
   Script { code, steps: [:read_to_end, :stderr(errors)] }
 }
@@ -70,10 +52,6 @@ fn answer(scripts: [Script]) {
   Exec.register("sh", scripts[scripts.size - 1])
 }
 
-fn printed(exit_code: u8, lines: [Str]) -> CommandResult {
-  CommandResult { exit_code, stdout: lines.join("\n") + "\n" }
-}
-
 fn without_failure(report: Str) -> List<Str> {
   report.lines()
     .filter(line => not ["first message: ", "failed: ", "  "].any(start => line.starts_with(start)))
@@ -81,7 +59,7 @@ fn without_failure(report: Str) -> List<Str> {
 
 test "a command that judges as a check does gets the same search and result" {
   files = each("list.gen sort.check", "counted.gen total.check", "expression.gen calculator.check")
-  with_tool(() => {
+  with_tool(generators, other_programs: _ => judge_by_sample(), () => {
     command = "run {files} --seed 1 --edits 100"
     (expected, found) = (run_command(command), run_command("{command} --exec"))
     expect found.exit_code == 1
@@ -101,7 +79,7 @@ test "replay reports each answer, with a message only for a failure" {
       "failed: the command didn't end within 5,000 ms",
     ),
   )
-  with_tool(() => {
+  with_tool(generators, () => {
     answer([script])
     expect run_command("replay pair.gen check 3,4 --exec")
       == printed(exit_code, [outcome, "example: [3, 4]", "tape: 3,4"])
@@ -110,19 +88,17 @@ test "replay reports each answer, with a message only for a failure" {
 }
 
 test "a command that couldn't be run stops a search, even after a pass" {
-  with_tool(() => {
+  with_tool(generators, () => {
     answer([exits(0), exits(each(126, 127), "check: not found")])
-    expect run_command("run pair.gen check --exec") == CommandResult {
-      exit_code: 2,
-      stderr: "whittle: the command couldn't be run: check: not found\n",
-    }
+    expect run_command("run pair.gen check --exec")
+      == refused("the command couldn't be run: check: not found")
   })
 }
 
 test "an edit is dropped unless it has the same code and label" {
   hangs = Script { steps: [:sleep(1h)] }
   other = each(exits(0), exits(77), exits(127), exits(2, "big: 1"), exits(1, "bigger: 1"), hangs)
-  with_tool(() => {
+  with_tool(generators, () => {
     answer([exits(1, "big: 9"), other, exits(1, "big: 4"), exits(1, "big: 5")])
     result = run_command("shrink pair.gen check 8,9 --exec --edits 2 --timeout 500")
     expect result.exit_code == 1 and result.stderr.is_empty()
@@ -142,7 +118,7 @@ test "the result is run once more, and is flaky unless it fails the same check" 
     (Script { runnable: false }, true),
     (Script { steps: [:sleep(1h)] }, true),
   )
-  with_tool(() => {
+  with_tool(generators, () => {
     answer([exits(1, "lost: 1"), again])
     flaky = if is_flaky { "flaky: it didn't fail this way when it was run again\n" } else { "" }
     expect run_command("shrink pair.gen check 8,9 --exec --edits 0") == printed(1, [
@@ -169,7 +145,7 @@ table Message | written: Str   | shown: Str {
 
 test "the first failure's message is shown, whatever the later runs say" {
   (first, later, last) = (each(Message.all), each(Message.all), each(exits(0), exits(1, "2 lost")))
-  with_tool(() => {
+  with_tool(generators, () => {
     answer([exits(1, first.written), exits(1, later.written), last])
     var expected: List<Text> = ["failed: the command exited with 1"]
     if later != :empty { expected.push("  {later.shown}") }
@@ -187,7 +163,7 @@ test "the first failure's message is shown, whatever the later runs say" {
 }
 
 test "it's the shrunk example that's run again, and timeouts are all one failure" {
-  with_tool(() => {
+  with_tool(generators, () => {
     answer(["a", "b", "c"].map(text => Script { steps: [:read_to_end, :stderr(text), :sleep(1h)] }))
     result = run_command("shrink pair.gen check 8,0 --exec --timeout 100")
     expect result.stdout.ends_with(
@@ -199,7 +175,7 @@ test "it's the shrunk example that's run again, and timeouts are all one failure
 
 test "text that isn't bytes is a bug in the generator, and isn't sent" {
   (tape, item) = each((0, -1), (257, 256))
-  with_tool(() => {
+  with_tool(generators, () => {
     expect run_command("shrink text.gen check {tape} --exec") == printed(3, [
       "the generator has a bug: an item isn't a byte",
       "example: \"h\\({item})\"",
@@ -221,7 +197,7 @@ test "nothing is started for a wrong option or tape, or an example that isn't fi
     ("run pair.gen check --exec --steps 2", 3),
     ("replay pair.gen sort.check 3,4", 0),
   )
-  with_tool(() => {
+  with_tool(generators, () => {
     expect run_command(command).exit_code == exit_code and Exec.calls.is_empty()
   })
 }
@@ -234,7 +210,7 @@ fn inputs() -> List<Text> {
 test "whatever the answer, a shrink asks about an example once, and then runs the result again" {
   hangs = Script { steps: [:read_to_end, :sleep(1h)] }
   other = each(exits(0), exits(77), exits(1, "small"), exits(2, "big"), hangs)
-  with_tool(() => {
+  with_tool(generators, () => {
     answer([exits(1, "big"), other])
     result = run_command("shrink tenth.gen check 987 --exec --timeout 100")
     expect result.stdout.contains("\nflaky: ")
@@ -244,7 +220,7 @@ test "whatever the answer, a shrink asks about an example once, and then runs th
 }
 
 test "an example is asked about again for as long as the command can't be run" {
-  with_tool(() => {
+  with_tool(generators, () => {
     answer([exits(1), exits(each(126, 127)), exits(126), exits(0)])
     expect run_command("shrink tenth.gen check 100 --exec").exit_code == 1
     expect inputs() == ["1\n", "0\n", "0\n", "0\n", "1\n"]
@@ -252,7 +228,7 @@ test "an example is asked about again for as long as the command can't be run" {
 }
 
 test "the search runs its repeats, and a shrink doesn't know its passes or discards" {
-  with_tool(() => {
+  with_tool(generators, () => {
     answer([exits(each(0, 77)), exits(each(0, 77)), exits(1)])
     result = run_command("run coin.gen check --exec --seed 4")
     expect result.stdout.ends_with("example: [0]\ntape: 0\n")
@@ -263,7 +239,7 @@ test "the search runs its repeats, and a shrink doesn't know its passes or disca
 }
 
 test "an edit that's answered from memory counts toward --edits" {
-  with_tool(() => {
+  with_tool(generators, () => {
     answer([exits(1), exits(0)])
     result = run_command("shrink tenth.gen check 987 --exec --edits 5")
     expect result.stdout.contains(" of 5 edits\n") and result.stdout.contains("\nstopped early")

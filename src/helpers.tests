@@ -5,12 +5,20 @@ import ./machine { Space, max_space }
 import ./property { Property }
 import ./tapes { Choice }
 
-const samples = embed "../samples/"
+pub const samples = embed "../samples/"
 
 pub fn sample(name: Str) -> Text {
   (_, bytes) = samples.first_where(file => file.0 == name) else panic("there's no such sample")
   bytes.utf8_lossy()
 }
+
+pub const pair_gen = """
+  fn main
+    a = draw 1000
+    emit a
+    b = draw 1000
+    emit b
+  """
 
 pub fn property_of(
   generator: Str,

@@ -1,15 +1,6 @@
 // These tests run the real main on a simulated machine, which has the samples and a few more files.
-import server/scenarios { CommandResult, run_command, start_command }
-
-const samples = embed "../samples/"
-
-const pair_gen = """
-  fn main
-    a = draw 1000
-    emit a
-    b = draw 1000
-    emit b
-  """
+import server/scenarios { run_command, start_command }
+import ./tool { printed, refused, with_tool }
 
 const two_check = """
   fn main
@@ -70,35 +61,22 @@ const spin_check = """
     goto again
   """
 
-fn with_tool(scene: fn()) {
-  var files: List<(Str, [u8])> = [
-    ("broken.gen", "fn main\nx = draw 3\nx = 6 / x\nemit x"),
-    ("endless.gen", "fn main\nagain:\ngoto again"),
-    ("greedy", "fn main\nx = alloc 900000000000"),
-    ("picky.check", "fn main\nassume 0 == 1"),
-    ("carriage.check", "fn main  # Its lines end with CR.\rassert 0 == 1\r"),
-    ("endless.check", "fn main\nagain:\ngoto again"),
-    ("pair.gen", pair_gen),
-    ("two.check", two_check),
-    ("deep.check", deep_check),
-    ("mutual.check", mutual_check),
-    ("ratio.gen", ratio_gen),
-    ("spin.check", spin_check),
-  ]
-  for (name, bytes) in samples { files.push((name, bytes)) }
-  scenarios.run(main, autostart: false, files: files, scene)
-}
-
-fn printed(exit_code: u8, lines: [Str]) -> CommandResult {
-  CommandResult { exit_code, stdout: lines.join("\n") + "\n" }
-}
-
-fn refused(message: Str) -> CommandResult {
-  CommandResult { exit_code: 2, stderr: "whittle: {message}\n" }
-}
+const programs: List<(Text, Text)> = [
+  ("broken.gen", "fn main\nx = draw 3\nx = 6 / x\nemit x"),
+  ("endless.gen", "fn main\nagain:\ngoto again"),
+  ("greedy", "fn main\nx = alloc 900000000000"),
+  ("picky.check", "fn main\nassume 0 == 1"),
+  ("carriage.check", "fn main  # Its lines end with CR.\rassert 0 == 1\r"),
+  ("endless.check", "fn main\nagain:\ngoto again"),
+  ("two.check", two_check),
+  ("deep.check", deep_check),
+  ("mutual.check", mutual_check),
+  ("ratio.gen", ratio_gen),
+  ("spin.check", spin_check),
+]
 
 test "replay reports each outcome" with scenarios {
-  with_tool(() => {
+  with_tool(programs, () => {
     expect run_command("replay counted.gen zigzag.check 2,5,1,7,0")
       == printed(0, ["passed", "example: [-5, 7]", "tape: 2,5,1,7,0"])
     expect run_command("replay list.gen total.check -", input: "1,1000,1,1000,1,48,0\n")
@@ -127,7 +105,7 @@ test "replay reports each outcome" with scenarios {
 }
 
 test "a failure in a helper stays with its caller, which is listed" with scenarios {
-  with_tool(() => {
+  with_tool(programs, () => {
     expect run_command("shrink pair.gen two.check 800,900") == printed(1, [
       "shrunk from 2 choices to 2, keeping 6 of 62 edits",
       "resumed 0 of them from saved states, skipping 0 steps",
@@ -148,7 +126,7 @@ test "a failure in a helper stays with its caller, which is listed" with scenari
 }
 
 test "a recursion is folded, so a deep failure shrinks to a shallow one" with scenarios {
-  with_tool(() => {
+  with_tool(programs, () => {
     expect run_command("replay pair.gen deep.check 900,0") == printed(1, [
       "failed: a number was divided by zero",
       "  deep.check:13: q = a / b",
@@ -171,7 +149,7 @@ test "a recursion is folded, so a deep failure shrinks to a shallow one" with sc
 }
 
 test "mutual recursion is folded too" with scenarios {
-  with_tool(() => {
+  with_tool(programs, () => {
     expect run_command("replay pair.gen mutual.check 4,0") == printed(1, [
       "failed: an assertion failed",
       "  mutual.check:5: assert n != 0",
@@ -191,7 +169,7 @@ test "mutual recursion is folded too" with scenarios {
 }
 
 test "a generator's bug has callers, and running out of steps has none" with scenarios {
-  with_tool(() => {
+  with_tool(programs, () => {
     expect run_command("replay ratio.gen two.check 0") == printed(3, [
       "the generator has a bug: a number was divided by zero",
       "  ratio.gen:6: q = 10 / a",
@@ -208,7 +186,7 @@ test "a generator's bug has callers, and running out of steps has none" with sce
 }
 
 test "whatever the seed, run shows the caller of the failure that it found" with scenarios {
-  with_tool(() => {
+  with_tool(programs, () => {
     for seed in 1..=30 {
       command = "run pair.gen two.check --seed {seed}"
       found = run_command("{command} --edits 0").stdout
@@ -222,7 +200,7 @@ test "whatever the seed, run shows the caller of the failure that it found" with
 
 test "a high --steps doesn't let a program use up the memory" with scenarios {
   problem = "a run can't hold more than 20,000,000 values\n  greedy:2: x = alloc 900000000000"
-  with_tool(() => {
+  with_tool(programs, () => {
     expect run_command("replay greedy sort.check empty --steps 1000000000000")
       == printed(3, ["the generator has a bug: {problem}", "example: []", "tape: empty"])
     expect run_command("replay list.gen greedy 0 --steps 1000000000000")
@@ -231,7 +209,7 @@ test "a high --steps doesn't let a program use up the memory" with scenarios {
 }
 
 test "--calls lists each choice under its call" with scenarios {
-  with_tool(() => {
+  with_tool(programs, () => {
     expect run_command("replay counted.gen zigzag.check 1,5,1 --calls") == printed(0, [
       "passed",
       "example: [-5]",
@@ -248,14 +226,14 @@ test "--calls lists each choice under its call" with scenarios {
 
 test "--calls lists the calls of the simplest failure" with scenarios {
   command = each("run list.gen endless.check", "shrink list.gen endless.check 1,5,0")
-  with_tool(() => {
+  with_tool(programs, () => {
     expect run_command("{command} --steps 5000 --calls").stdout
       .ends_with("tape: 0\ncalls:\n  main\n    element\n      0 of 19 (line 9)\n")
   })
 }
 
 test "run passes only if something was tested" with scenarios {
-  with_tool(() => {
+  with_tool(programs, () => {
     expect run_command("run counted.gen zigzag.check --seed 1 --runs 20")
       == printed(0, ["seed 1: 20 examples passed"])
     expect run_command("run endless.gen sort.check --seed 1 --runs 2 --steps 50") == printed(3, [
@@ -268,7 +246,7 @@ test "run passes only if something was tested" with scenarios {
 }
 
 test "a run that finishes prints its first line once, and then the rest" with scenarios {
-  with_tool(() => {
+  with_tool(programs, () => {
     expect run_command("run counted.gen total.check --seed 1") == printed(1, [
       "seed 1: 2 examples passed",
       "shrunk from 85 choices to 7, keeping 21 of 305 edits",
@@ -282,7 +260,7 @@ test "a run that finishes prints its first line once, and then the rest" with sc
 }
 
 test "run stops at a bug in the generator" with scenarios {
-  with_tool(() => {
+  with_tool(programs, () => {
     result = run_command("run broken.gen zigzag.check")
     expect result.exit_code == 3 and result.stdout.starts_with("seed ")
     expect result.stdout.ends_with("  broken.gen:3: x = 6 / x\nexample: []\ntape: 0\n")
@@ -290,7 +268,7 @@ test "run stops at a bug in the generator" with scenarios {
 }
 
 test "the seed that run prints repeats it" with scenarios {
-  with_tool(() => {
+  with_tool(programs, () => {
     first = run_command("run list.gen sort.check")
     seed = first.stdout.cut(':').0.trim_prefix("seed ")
     expect first.exit_code == 1 and run_command("run list.gen sort.check --seed {seed}") == first
@@ -304,7 +282,7 @@ test "the tape that run prints replays what it reported" (seed: u16) with scenar
     "expression.gen calculator.check",
     "pair.gen two.check",
   )
-  with_tool(() => {
+  with_tool(programs, () => {
     found = run_command("run {files} --seed {seed}")
     lines = found.stdout.lines()
     expect found.exit_code == 1 and lines[1].starts_with("shrunk from ")
@@ -319,7 +297,7 @@ test "shrink simplifies a tape that fails, and says if it stopped early" with sc
     "failed: an assertion failed",
     "  total.check:12: assert total == exact  # the total is right",
   ].join("\n")
-  with_tool(() => {
+  with_tool(programs, () => {
     tape = "1,5,1,48,1,1000,1,1000,0"
     expect run_command("{command} {tape}").stdout
       .ends_with("steps\n{failure}\nexample: [48, 1000, 1000]\ntape: 1,48,1,1000,1,1000,0\n")
@@ -337,7 +315,7 @@ test "shrink simplifies a tape that fails, and says if it stopped early" with sc
 
 test "a tape that doesn't fit is refused" with scenarios {
   misfit = "the tape doesn't fit the generator"
-  with_tool(() => {
+  with_tool(programs, () => {
     expect run_command("replay list.gen sort.check 1,5")
       == refused("{misfit}: it has too few choices")
     expect run_command("replay list.gen sort.check 0,5")
@@ -354,7 +332,7 @@ test "a tape that doesn't fit is refused" with scenarios {
 }
 
 test "a tape isn't blamed when the generator runs out of steps partway through it" with scenarios {
-  with_tool(() => {
+  with_tool(programs, () => {
     expect run_command("replay list.gen sort.check 1,5,1,6,0 --steps 20") == refused(
       "the generator used up its 20 steps after 3 of the tape's choices: try a higher --steps"
     )
@@ -365,7 +343,7 @@ test "whatever --steps is, a tape that fits is replayed or the steps are blamed"
   (generator, tape) =
     each(("list.gen", "1,5,1,6,0"), ("counted.gen", "2,5,1,7,0"), ("expression.gen", "2,0,4,0,0"))
   command = each("replay", "shrink")
-  with_tool(() => {
+  with_tool(programs, () => {
     for steps in 1..80 by 3 {
       result = run_command("{command} {generator} zigzag.check {tape} --steps {steps}")
       expect result.stderr.is_empty() or result.stderr.ends_with("try a higher --steps\n")
@@ -374,7 +352,7 @@ test "whatever --steps is, a tape that fits is replayed or the steps are blamed"
 }
 
 test "a file that's missing or wrong is refused" with scenarios {
-  with_tool(() => {
+  with_tool(programs, () => {
     expect run_command("replay x sort.check 0") == refused(`"x": no such file or folder`)
     expect run_command("replay sort.check list.gen 0")
       == refused("sort.check:18: only a check can assert")
@@ -382,14 +360,14 @@ test "a file that's missing or wrong is refused" with scenarios {
 }
 
 test "a check whose lines end with CR doesn't pass with its assertion unread" with scenarios {
-  with_tool(() => {
+  with_tool(programs, () => {
     expect run_command("run list.gen carriage.check --seed 1")
       == refused("carriage.check:1: a line has to end with LF or CR LF, and not CR alone")
   })
 }
 
 test "a reader that goes away ends the tool with 141" with scenarios {
-  with_tool(() => {
+  with_tool(programs, () => {
     process = start_command("replay list.gen sort.check 0")
     process.close_output()
     expect process.wait_for_exit(1m) == 141

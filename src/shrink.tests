@@ -1,5 +1,7 @@
 import random
-import ./helpers { Sources, property_of, random_nested_check, random_sources, random_tape, sample }
+import ./helpers {
+  Sources, pair_gen, property_of, random_nested_check, random_sources, random_tape, sample,
+}
 import ./model
 import ./assembler
 import ./search
@@ -136,10 +138,9 @@ test "a generator's bug that an edit runs into isn't reported as the failure" {
 }
 
 test "a failure in a helper isn't swapped for another caller's" {
-  generator = "fn main\na = draw 1000\nemit a\nb = draw 1000\nemit b"
   check = "fn main\na = item 0\nb = item 1\ncall at_least a 1\ncall at_least 499 b\n"
     + "fn at_least x y\nassert x >= y"
-  expect shrunk_tape(generator, check, [800, 900]) == [1, 500]
+  expect shrunk_tape(pair_gen, check, [800, 900]) == [1, 500]
 }
 
 test "a failure that has to be long is flattened before the edits run out" {
