@@ -1,20 +1,6 @@
 #!/bin/sh
-# Kills the built program, $PROGRAM, during a shrink that would take minutes.
-set -eu
-cp "$(dirname "$0")"/../samples/list.gen .
-
-cat > spin.check <<'END'
-fn main
-  left = size
-again:
-  if left == 0 goto done
-  left = left - 1
-  number = item left
-  total = total + number
-  goto again
-done:
-  if total >= 30000 goto done
-END
+# What happens if whittle is killed, or its output is lost. Shrinking for spin.check would take minutes.
+. "$(dirname "$0")"/helpers.sh
 
 # Takes the name of a file or a pipe for the output, which has to end up in the file `out`.
 expect_seed_before_kill() {
@@ -27,28 +13,32 @@ expect_seed_before_kill() {
 
   kill -KILL $whittle
   wait
-  if ! echo 'seed 1: 6 examples passed' | cmp -s - out; then
-    echo "$1: expected just the seed's line before the kill, but got '$(head -n 20 out)'"
-    exit 1
-  fi
+  echo 'seed 1: 6 examples passed' | cmp -s - out || fail "expected just the seed's line"
 }
 
-: > out
+# Takes the arguments, and runs whittle with a full disk for its output, if this machine has one.
+expect_lost_output() {
+  [ -w /dev/full ] || return 0
+  code=0
+  timeout $time_limit "$PROGRAM" "$@" > /dev/full 2> errors || code=$?
+  [ $code = 2 ] || fail "expected exit code 2, but got $code"
+  expect_error 'the output is incomplete'
+}
+
+begin_case 'the seed reaches a file before shrinking begins'
 expect_seed_before_kill out
 
-: > out
+begin_case 'the seed reaches a pipe before shrinking begins'
 mkfifo pipe
 cat pipe > out &
 expect_seed_before_kill pipe
 
-# If the seed can't be written, shrinking doesn't begin.
-if [ -w /dev/full ]; then
-  code=0
-  timeout 30 "$PROGRAM" run list.gen spin.check --seed 1 --steps 200000000 > /dev/full 2> out || code=$?
-  [ $code = 2 ] && grep -qF 'the output is incomplete' out || { echo "lost seed: $code"; exit 1; }
-fi
+begin_case 'the seed and a low --edits get the failure back'
+expect_exit 1 run list.gen spin.check --seed 1 --edits 0
+expect_line "failed: the check didn't end within 10,000,000 steps"
 
-# The seed and a low --edits get the failure back.
-code=0
-"$PROGRAM" run list.gen spin.check --seed 1 --edits 0 > out || code=$?
-[ $code = 1 ] && grep -q "^failed: the check didn't end" out || { echo "no failure: $code"; exit 1; }
+begin_case "if the seed can't be written, shrinking doesn't begin" 30
+expect_lost_output run list.gen spin.check --seed 1 --steps 200000000
+
+begin_case "a report that can't be written isn't a pass"
+expect_lost_output replay list.gen sort.check 0

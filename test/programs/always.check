@@ -1,0 +1,2 @@
+fn main
+  assert 0 == 1
