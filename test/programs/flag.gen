@@ -1,0 +1,3 @@
+fn main
+  a = draw 1
+  emit a

@@ -1,0 +1,5 @@
+fn main
+  a = draw 1000
+  emit a
+  b = draw 1000
+  emit b

@@ -1,0 +1,6 @@
+show text
+fn main
+  emit 'h'
+  emit 'i'
+  c = draw 300
+  emit c
