@@ -68,6 +68,9 @@ const programs: List<(Text, Text)> = [
   ("picky.check", "fn main\nassume 0 == 1"),
   ("carriage.check", "fn main  # Its lines end with CR.\rassert 0 == 1\r"),
   ("endless.check", "fn main\nagain:\ngoto again"),
+  ("range.check", "fn main\na = item 0\nb = item 1\nsum = a + b\nassert sum <= 2000"),
+  ("beyond.check", "fn main\na = item 0\nassume a > 1000"),
+  ("draws.check", "fn main\na = item 0\nb = draw 9\nassert a != b"),
   ("two.check", two_check),
   ("deep.check", deep_check),
   ("mutual.check", mutual_check),
@@ -245,6 +248,15 @@ test "run passes only if something was tested" with scenarios {
   })
 }
 
+test "run makes 1,000 examples by default, and writes its counts with commas" with scenarios {
+  with_tool(programs, () => {
+    expect run_command("run pair.gen range.check --seed 5")
+      == printed(0, ["seed 5: 1,000 examples passed"])
+    expect run_command("run pair.gen beyond.check --seed 5 --runs 1200")
+      == printed(3, ["seed 5: 0 examples passed, 1,200 broke an assumption, so nothing was tested"])
+  })
+}
+
 test "a run that finishes prints its first line once, and then the rest" with scenarios {
   with_tool(programs, () => {
     expect run_command("run counted.gen total.check --seed 1") == printed(1, [
@@ -356,6 +368,8 @@ test "a file that's missing or wrong is refused" with scenarios {
     expect run_command("replay x sort.check 0") == refused(`"x": no such file or folder`)
     expect run_command("replay sort.check list.gen 0")
       == refused("sort.check:18: only a check can assert")
+    expect run_command("run pair.gen draws.check --seed 1")
+      == refused("draws.check:3: only a generator can draw")
   })
 }
 

@@ -47,28 +47,11 @@ expect_exit 1 shrink drawn.gen 'read v; [ $v != 2 ] || [ $(wc -l) -lt 1024 ]' \
   2,$(copies 1074 1,5),0 --exec
 expect_tape 2,$(copies 1024 1,0),0
 
-# Takes how many records there are, and how many choices each has. Prints their generator.
-records_generator() {
-  cat <<END
-fn main
-again:
-  call record
-  i = i + 1
-  if i < $1 goto again
-fn record
-again:
-  x = draw 1000
-  emit x
-  i = i + 1
-  if i < $2 goto again
-END
-}
-
 begin_case 'however 240,000 choices are split into records, they reach the same tape'
 for size in 4 7 8 50; do
   count=$((240000 / size))
-  records_generator $count $size > records.gen
-  expect_exit 1 run records.gen small.check --seed 1
+  sed "s/< 20 /< $count /; s/< 8 /< $size /" records.gen > many.gen
+  expect_exit 1 run many.gen small.check --seed 1
   expect_tape $(copies $((count * size - 1)) 0),900
 done
 
