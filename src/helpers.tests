@@ -3,6 +3,7 @@ import random
 import ./assembler
 import ./machine { Space, max_space }
 import ./property { Property }
+import ./shrink
 import ./tapes { Choice }
 
 pub const samples = embed "../samples/"
@@ -32,6 +33,14 @@ pub fn property_of(
     step_limit,
     space,
   )
+}
+
+// Shrinks a tape that fits its generator and fails the check.
+pub fn shrunk_tape(generator: Str, check: Str, tape: [Choice]) -> List<Choice> {
+  property = property_of(generator, check)
+  failure = property.replay(tape)
+  expect failure.tape == tape and failure.outcome is :failed(_)
+  shrink.shrink(property, failure, 5000).run.tape
 }
 
 // A generator and a check that were made up at random, as source text.
