@@ -60,8 +60,8 @@ fn without_failure(report: Str) -> List<Str> {
 test "a command that judges as a check does gets the same search and result" {
   files = each("list.gen sort.check", "counted.gen total.check", "expression.gen calculator.check")
   with_tool(generators, other_programs: _ => judge_by_sample(), () => {
-    command = "run {files} --seed 1 --edits 100"
-    (expected, found) = (run_command(command), run_command("{command} --exec"))
+    arguments = "run {files} --seed 1 --edits 100"
+    (expected, found) = (run_command(arguments), run_command("{arguments} --exec"))
     expect found.exit_code == 1
       and without_failure(found.stdout) == without_failure(expected.stdout)
   })
@@ -190,7 +190,7 @@ test "text that isn't bytes is a bug in the generator, and isn't sent" {
 }
 
 test "nothing is started for a wrong option or tape, or an example that isn't finished" {
-  (command, exit_code) = each(
+  (arguments, exit_code) = each(
     ("replay pair.gen sort.check 3,4 --timeout 5000", 2),
     ("replay pair.gen check 3,4 --exec --timeout 0", 2),
     ("replay pair.gen check 3,4,5 --exec", 2),
@@ -198,7 +198,7 @@ test "nothing is started for a wrong option or tape, or an example that isn't fi
     ("replay pair.gen sort.check 3,4", 0),
   )
   with_tool(generators, () => {
-    expect run_command(command).exit_code == exit_code and Exec.calls.is_empty()
+    expect run_command(arguments).exit_code == exit_code and Exec.calls.is_empty()
   })
 }
 

@@ -1,4 +1,6 @@
-// The command: it reads the files, and prints a report.
+// Reads whittle's options and files, runs a subcommand, and prints its report.
+//
+// Throughout src/, a "command" is the user's check under --exec.
 import cli
 import io
 import system
@@ -21,12 +23,12 @@ data Options {
   calls: Bool,                   // list each choice under the call that made it
   exec: Bool,                    // run CHECK as a command line, with the example as its input
   timeout: Positive?,            // how many milliseconds that command may take (5000 by default)
-  command: Command,
+  subcommand: Subcommand,
 } where exec or timeout is none, "--timeout needs --exec"
 
 const default_timeout_ms = 5000
 
-type Command =
+type Subcommand =
   | run(generator: cli.File, check: cli.File, SearchOptions)  // try random examples
   | shrink(generator: cli.File, check: cli.File, tape: Text)  // simplify a tape that fails
   | replay(generator: cli.File, check: cli.File, tape: Text)  // run a tape (- reads standard input)
@@ -36,9 +38,9 @@ data SearchOptions {
   runs: Positive = 1000,  // how many examples to generate
 }
 
-Options is cli.Cli { command as "COMMAND" }
+Options is cli.Cli { subcommand as "COMMAND" }
 
-// The command can't do what it was asked to.
+// Whittle can't do what it was asked to.
 data Refusal { message: Text }
 
 data Report { text: Text, exit_code: u8 }
@@ -131,7 +133,7 @@ fn report_run(subject: Subject, run: Run, heading: Str, shows_calls: Bool) -> Re
   Report { text, exit_code: exit_code(run.outcome) }
 }
 
-// Shrinks the run first, if it failed the check. The command may be stopped while it shrinks, so in
+// Shrinks the run first, if it failed the check. Whittle may be stopped while it shrinks, so in
 // that case the heading is printed beforehand, and isn't in the report.
 fn report_simplest(subject: Subject, run: Run, heading: Str, options: Options) -> Report {
   proved require subject.property.makes(run) and run.outcome is not :awaits_command
@@ -149,7 +151,7 @@ fn report_simplest(subject: Subject, run: Run, heading: Str, options: Options) -
   claim if succeeds { (result.exit_code == 1) == (run.outcome is :failed(_)) }
 
   // Whatever it shrinks to, the report has the first failure's message.
-  claim if succeeds and run.failure_message() is some(message) {
+  claim if succeeds and report.failure_message(run) is some(message) {
     result.text.contains(report.show_message(message))
   }
 
@@ -182,18 +184,18 @@ fn run_search(subject: Subject, search_options: SearchOptions, options: Options)
   report_simplest(subject, found, summary, options)
 }
 
-fn run_command_line(options: Options) -> Report {
-  // No generator, check, tape or option crashes the command.
+fn run_subcommand(options: Options) -> Report {
+  // No generator, check, tape or option crashes whittle.
   claim never panics except [assembler.as_index]
 
-  // No command succeeds unless the check has passed on one of the generator's examples.
+  // No subcommand succeeds unless the check has passed on one of the generator's examples.
   claim if succeeds and result.exit_code == 0 {
     any read_subject returned subject {
       any run: Run { subject.property.is_pass(run) }
     }
   }
 
-  match options.command {
+  match options.subcommand {
     :run(generator, check, search_options) =>
       run_search(read_subject(generator, check, options), search_options, options)
     :shrink(generator, check, tape) => {
@@ -210,7 +212,7 @@ fn run_command_line(options: Options) -> Report {
 fn main() -> u8 {
   // Apart from --help, the exit code is only 0 if the report's is.
   claim if result == 0 {
-    cli.read failed _ or any run_command_line returned made { made.exit_code == 0 }
+    cli.read failed _ or any run_subcommand returned made { made.exit_code == 0 }
   }
 
   // Only a check that's a command is ever run, and only --exec makes one.
@@ -219,7 +221,7 @@ fn main() -> u8 {
 
   options = cli.read<Options>("whittle") catch e { return cli.report(e) }
   {
-    result = run_command_line(options)
+    result = run_subcommand(options)
     print(result.text)
     result.exit_code
   } catch e {

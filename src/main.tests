@@ -191,12 +191,12 @@ test "a generator's bug has callers, and running out of steps has none" with sce
 test "whatever the seed, run shows the caller of the failure that it found" with scenarios {
   with_tool(programs, () => {
     for seed in 1..=30 {
-      command = "run pair.gen two.check --seed {seed}"
-      found = run_command("{command} --edits 0").stdout
+      arguments = "run pair.gen two.check --seed {seed}"
+      found = run_command("{arguments} --edits 0").stdout
       caller = found.lines().first_where(line => line.starts_with("  called from "))
         else panic("the failure has a caller")
       example = if caller.contains("at_least a 1") { "[0, 0]" } else { "[1, 500]" }
-      expect run_command(command).stdout.contains("\n{caller}\nexample: {example}\n")
+      expect run_command(arguments).stdout.contains("\n{caller}\nexample: {example}\n")
     }
   })
 }
@@ -228,9 +228,9 @@ test "--calls lists each choice under its call" with scenarios {
 }
 
 test "--calls lists the calls of the simplest failure" with scenarios {
-  command = each("run list.gen endless.check", "shrink list.gen endless.check 1,5,0")
+  arguments = each("run list.gen endless.check", "shrink list.gen endless.check 1,5,0")
   with_tool(programs, () => {
-    expect run_command("{command} --steps 5000 --calls").stdout
+    expect run_command("{arguments} --steps 5000 --calls").stdout
       .ends_with("tape: 0\ncalls:\n  main\n    element\n      0 of 19 (line 9)\n")
   })
 }
@@ -304,16 +304,16 @@ test "the tape that run prints replays what it reported" (seed: u16) with scenar
 }
 
 test "shrink simplifies a tape that fails, and says if it stopped early" with scenarios {
-  command = "shrink list.gen total.check"
+  arguments = "shrink list.gen total.check"
   failure = [
     "failed: an assertion failed",
     "  total.check:12: assert total == exact  # the total is right",
   ].join("\n")
   with_tool(programs, () => {
     tape = "1,5,1,48,1,1000,1,1000,0"
-    expect run_command("{command} {tape}").stdout
+    expect run_command("{arguments} {tape}").stdout
       .ends_with("steps\n{failure}\nexample: [48, 1000, 1000]\ntape: 1,48,1,1000,1,1000,0\n")
-    expect run_command("{command} {tape} --edits 0") == printed(1, [
+    expect run_command("{arguments} {tape} --edits 0") == printed(1, [
       "shrunk from 9 choices to 9, keeping 0 of 0 edits",
       "resumed 0 of them from saved states, skipping 0 steps",
       "stopped early: a higher --edits may shrink it further",
@@ -321,7 +321,7 @@ test "shrink simplifies a tape that fails, and says if it stopped early" with sc
       "example: [5, 48, 1000, 1000]",
       "tape: {tape}",
     ])
-    expect run_command("{command} 1,5,0") == printed(0, ["passed", "example: [5]", "tape: 1,5,0"])
+    expect run_command("{arguments} 1,5,0") == printed(0, ["passed", "example: [5]", "tape: 1,5,0"])
   })
 }
 
@@ -354,10 +354,10 @@ test "a tape isn't blamed when the generator runs out of steps partway through i
 test "whatever --steps is, a tape that fits is replayed or the steps are blamed" with scenarios {
   (generator, tape) =
     each(("list.gen", "1,5,1,6,0"), ("counted.gen", "2,5,1,7,0"), ("expression.gen", "2,0,4,0,0"))
-  command = each("replay", "shrink")
+  subcommand = each("replay", "shrink")
   with_tool(programs, () => {
     for steps in 1..80 by 3 {
-      result = run_command("{command} {generator} zigzag.check {tape} --steps {steps}")
+      result = run_command("{subcommand} {generator} zigzag.check {tape} --steps {steps}")
       expect result.stderr.is_empty() or result.stderr.ends_with("try a higher --steps\n")
     }
   })

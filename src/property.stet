@@ -140,12 +140,6 @@ pub data Run {
   reply: Reply? = none,  // What the command said, once it has been run.
 }
 
-// What the command said as it failed, if anything.
-pub spec fn Run.failure_message(self) -> [u8]? {
-  reply = try @reply
-  if @outcome is :failed(_) and not reply.message.is_empty() { reply.message } else { none }
-}
-
 pub fn Property.new_generator(self) -> Machine { Machine(@generator, @step_limit, @space) }
 
 // A full replay. The result's tape has the choices that were really made, so it equals `tape` only

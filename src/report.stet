@@ -31,11 +31,17 @@ pub fn Subject.new(
   Subject { property, generator, check }
 }
 
+// What the command said as it failed, if anything.
+pub spec fn failure_message(run: Run) -> [u8]? {
+  reply = try run.reply
+  if run.outcome is :failed(_) and not reply.message.is_empty() { reply.message } else { none }
+}
+
 // The outcome, the example and the tape, each on a line of its own.
 pub fn Subject.describe(self, run: Run) -> Text {
   // No example is shown unless the generator makes it from this tape, with this outcome.
   proved require @property.makes(run) and run.outcome is not :awaits_command
-  claim if run.failure_message() is some(message) { result.contains(show_message(message)) }
+  claim if failure_message(run) is some(message) { result.contains(show_message(message)) }
 
   proof faults_have_lines(@property, run)
   steps = @property.step_limit.with_noun("step")
@@ -117,7 +123,7 @@ pub fn Subject.describe_search(self, search: Search, seed: Int) -> Text {
 }
 
 pub fn describe_shrinking(original: Run, shrunk: Shrunk) -> Text {
-  claim if original.failure_message() is some(first) and shrunk.run.reply is some(shown) {
+  claim if failure_message(original) is some(first) and shrunk.run.reply is some(shown) {
     shown.message == first or result.contains(show_message(first))
   }
 

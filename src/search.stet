@@ -104,15 +104,15 @@ spec fn commands_that_passed() -> Int {
 // The counts are those of the seed's first runs.
 spec fn Search.counts(self, property: Property, seed: Int, run_count: Int) -> Bool {
   numbers = range_list(0, run_count)
-  @passed == numbers.count(number => outcome_of(property, seed, number) is some(:passed))
+  @passed == numbers.count(number => random_outcome(property, seed, number) is some(:passed))
     and @discarded
-      == numbers.count(number => outcome_of(property, seed, number) is some(:discarded))
+      == numbers.count(number => random_outcome(property, seed, number) is some(:discarded))
     and @unfinished
-      == numbers.count(number => outcome_of(property, seed, number) is some(:unfinished))
+      == numbers.count(number => random_outcome(property, seed, number) is some(:unfinished))
 }
 
 // This is for claims. To a proof, it's none if the run doesn't return.
-fn outcome_of(property: Property, seed: Int, number: Int) -> Outcome? {
+fn random_outcome(property: Property, seed: Int, number: Int) -> Outcome? {
   random_run(property, seed, number).outcome
 }
 
