@@ -3,6 +3,7 @@
 // There may be too many long examples to keep. So each is kept as the tape that made it, and is
 // made again to be compared with one that has the same fingerprint.
 import xxh
+import ./command_check
 import ./patches { Baseline, StoredTape }
 import ./property { Property, Run }
 import ./replaying { replay_gives, tape_fits }
@@ -57,7 +58,7 @@ pub fn Answers.new(property: Property, failure: Run) -> Answers {
   answers
 }
 
-// This is `property.ask_command` for the run that `edited` made, except that the command isn't run
+// This is `command_check.ask` for the run that `edited` made, except that the command isn't run
 // if it has already answered.
 pub fn Answers.ask(edit self, property: Property, edited: [Choice], take run: Run) -> Run
     fails NotRun {
@@ -94,8 +95,8 @@ pub fn Answers.ask(edit self, property: Property, edited: [Choice], take run: Ru
   }
 
   if run.outcome is not :awaits_command { return run }
-  if @recall(property, run.example) is some(reply) { return run.with_reply(reply) }
-  answered = property.ask_command(run)
+  if @recall(property, run.example) is some(reply) { return command_check.with_reply(run, reply) }
+  answered = command_check.ask(property, run)
   reply = answered.reply else panic("the command has been asked")
   @add(edited, reply)
   answered

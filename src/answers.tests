@@ -23,7 +23,7 @@ fn ask(edit answers: Answers, property: Property, edited: [Choice]) -> Run {
 
 fn first_failure(property: Property, tape: [Choice]) -> Run {
   prepare_next_run()
-  property.ask_command(property.replay(tape))
+  command_check.ask(property, property.replay(tape))
 }
 
 type Small = Choice where it <= 4

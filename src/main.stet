@@ -6,6 +6,7 @@ import io
 import system
 import ./assembler
 import ./bytecode { Program, Role }
+import ./command_check
 import ./machine { max_space }
 import ./property { Outcome, Property, Run }
 import ./report { Source, Subject }
@@ -98,7 +99,7 @@ fn replay_argument(property: Property, argument: Str) -> Run {
   text: Text = if argument == "-" { io.read_stdin(max_tape_bytes).utf8_lossy() } else { argument }
   tape = tapes.parse(text) else fail Refusal { message: "expected a tape such as 3,0,12 or empty" }
   run = property.replay(tape)
-  if run.tape == tape { return property.ask_command(run) }
+  if run.tape == tape { return command_check.ask(property, run) }
 
   at = tape.common_prefix(run.tape).size
   if at == run.tape.size and run.outcome is :unfinished {
@@ -216,7 +217,7 @@ fn main() -> u8 {
   }
 
   // Only a check that's a command is ever run, and only --exec makes one.
-  claim never uses programs except [Property.ask_command, Property.confirms]
+  claim never uses programs except [command_check.ask, command_check.confirms]
   claim never uses Property.new except [read_subject]
 
   options = cli.read<Options>("whittle") catch e { return cli.report(e) }

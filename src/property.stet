@@ -3,7 +3,7 @@ import ./bytecode { Program }
 import ./generation { Generation }
 import ./machine { Ending, Machine, Paused, Problem, Space, Steps, max_space }
 import ./messages { label }
-import ./shell { CommandLine, NotRun, Reply, are_bytes }
+import ./shell { CommandLine, Reply, are_bytes }
 import ./tapes { Choice }
 
 pub type Check = bytecode(Program) | command(CommandLine)
@@ -131,7 +131,7 @@ pub type Outcome =
   | unfinished  // The generator ran out of steps.
   | generator_fault(Fault)
   | not_a_byte      // A bug in the generator: its text can't be sent to the command.
-  | awaits_command  // The example is ready, and `ask_command` will give its real outcome.
+  | awaits_command  // The example is ready, and `command_check.ask` will give its real outcome.
 
 pub data Run {
   tape: List<Choice>,
@@ -248,70 +248,6 @@ pub fn Property.verdict(
 // commands, which leaves out the code that runs one, and for 1.
 pub spec fn Property.needs_at_most(self, commands: Int) -> Bool {
   commands > 0 or @check is :bytecode(_)
-}
-
-// Runs the command, if the example awaits it. Any other run is left as it is.
-pub fn Property.ask_command(self, take run: Run) -> Run fails NotRun {
-  proved require @makes(run)
-  claim never panics
-  claim if old run.outcome is not :awaits_command { succeeds and result == old run }
-  claim if succeeds {
-    @makes(result)
-      and result.tape == old run.tape
-      and result.example == old run.example
-      and result.outcome is not :awaits_command
-  }
-
-  claim if @check is :bytecode(_) { CommandLine.run never called }
-
-  // The reply is from a run that's made just for this call.
-  claim if old run.outcome is :awaits_command {
-    CommandLine.run.calls.size == 1
-  } else {
-    CommandLine.run never called
-  }
-
-  claim if succeeds and old run.outcome is :awaits_command {
-    any CommandLine.run returned reply { result.reply == reply }
-  }
-
-  if run.outcome is not :awaits_command { return run }
-  :command(command) = @check else panic("only a command is awaited")
-  reply = command.run(run.example, @generator.shows_text)
-  run.with_reply(reply)
-}
-
-pub fn Run.with_reply(take self, take reply: Reply) -> Run {
-  proved require reply.example == @example
-
-  Run { ..self, outcome: outcome_of(reply), reply }
-}
-
-// Runs the command once more, and returns whether it gives this example the same outcome. A
-// remembered answer won't do here, since it would always agree.
-pub fn Property.confirms(self, run: Run) -> Bool {
-  proved require @makes(run) and run.reply is not none
-  claim @check is :command(_) and CommandLine.run.calls.size == 1
-  claim result
-    == any CommandLine.run(_, example, _) returned again {
-      example == run.example and is_meant(run.outcome, again)
-    }
-
-  :command(command) = @check else panic("only a command replies")
-  again = command.run(run.example, @generator.shows_text) catch _ { return false }
-  outcome_of(again) == run.outcome
-}
-
-fn outcome_of(reply: Reply) -> Outcome {
-  claim is_meant(result, reply)
-
-  match reply.status {
-    :exited(0) => :passed
-    :exited(77) => :discarded
-    :exited(code) => :failed(:exited(code, label(reply.message)))
-    :killed(signal) => :failed(:killed(signal, label(reply.message)))
-    :timed_out => :failed(:timed_out)
-  }
 }
 
 // Only an exit with 0 is a pass, and only one with 77 is a discard. Anything else is a failure.

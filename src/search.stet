@@ -1,5 +1,6 @@
 // Looks for a failure by giving the generator random choices.
 import random
+import ./command_check
 import ./generation { Generation }
 import ./property { Outcome, Property, Run }
 import ./replaying { tape_replays }
@@ -81,7 +82,7 @@ fn search_with<commands>(property: Property, seed: Int, run_count: Int) -> Searc
     }
 
     var run = random_run(property, seed, number)
-    if commands > 0 { run = property.ask_command(run) }
+    if commands > 0 { run = command_check.ask(property, run) }
     proof tape_replays(property, run)
     match run.outcome {
       :passed => tally.passed += 1

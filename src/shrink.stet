@@ -1,4 +1,5 @@
 // Simplifies a failure, by trying each kind of edit until none of them helps.
+import ./command_check
 import ./deleting
 import ./lowering
 import ./property { Property, Run }
@@ -30,7 +31,7 @@ pub fn shrink(property: Property, failure: Run, edit_limit: Size) -> Shrunk {
       and result.run.outcome is :failed(_)
       and not result.is_flaky {
     result.run.reply is not none
-      and last Property.confirms(_, confirmed) returned true
+      and last command_check.confirms(_, confirmed) returned true
       and confirmed == result.run
   }
 
@@ -38,7 +39,7 @@ pub fn shrink(property: Property, failure: Run, edit_limit: Size) -> Shrunk {
 
   if property.check is :bytecode(_) { return shrink_with_bytecode(property, failure, edit_limit) }
   shrunk = shrink_with<1>(property, failure, edit_limit)
-  is_flaky = shrunk.run.reply is not none and not property.confirms(shrunk.run)
+  is_flaky = shrunk.run.reply is not none and not command_check.confirms(property, shrunk.run)
   Shrunk { ..shrunk, is_flaky }
 }
 
