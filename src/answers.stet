@@ -4,8 +4,9 @@
 // made again to be compared with one that has the same fingerprint.
 import xxh
 import ./command_check
+import ./generation { generate }
 import ./patches { Baseline, StoredTape }
-import ./property { Property, Run }
+import ./property { Generated, Property, Run }
 import ./replaying { replay_gives, tape_fits }
 import ./shell { CommandLine, NotRun, Reply, StoredReply }
 import ./tapes { Choice }
@@ -58,32 +59,34 @@ pub fn Answers.new(property: Property, failure: Run) -> Answers {
   answers
 }
 
-// This is `command_check.ask` for the run that `edited` made, except that the command isn't run
+// This is `command_check.ask` for what `edited` generated, except that the command isn't run
 // if it has already answered.
-pub fn Answers.ask(edit self, property: Property, edited: [Choice], take run: Run) -> Run
-    fails NotRun {
+pub fn Answers.ask(
+  edit self,
+  property: Property,
+  edited: [Choice],
+  take generated: Generated,
+) -> Run fails NotRun {
   proved require @are_for(property)
-    and property.makes(run)
-    and property.leads_to(edited, run.example)
+    and property.check is :command(_)
+    and property.generates(generated)
+    and property.leads_to(edited, generated.example)
   claim never panics
   claim @are_for(property)
-  claim if old run.outcome is not :awaits_command { succeeds and result == old run }
-  claim if succeeds {
-    property.makes(result)
-      and result.tape == old run.tape
-      and result.example == old run.example
-      and result.outcome is not :awaits_command
+  claim if succeeds { property.makes(result) and result.is_of(old generated) }
+  claim if old generated.early_outcome is some(outcome) {
+    succeeds and result.outcome == outcome and result.reply is none
   }
 
-  // The command is run just if the example awaits it, and has no answer yet.
-  spec earlier = (old self).known(old run.example)
-  spec is_new = old run.outcome is :awaits_command and earlier is none
+  // The command is run just if the example gets as far as the check, and has no answer yet.
+  spec earlier = (old self).known(old generated.example)
+  spec is_new = old generated.early_outcome is none and earlier is none
   claim CommandLine.run.calls.size == if is_new { 1 } else { 0 }
   claim if succeeds and is_new {
     any CommandLine.run returned reply { result.reply == reply }
   }
 
-  claim if old run.outcome is :awaits_command and earlier is some(stored) {
+  claim if old generated.early_outcome is none and earlier is some(stored) {
     succeeds and result.reply is some(reply) and StoredReply(reply) == stored
   }
 
@@ -94,12 +97,13 @@ pub fn Answers.ask(edit self, property: Property, edited: [Choice], take run: Ru
     identical(self, old self)
   }
 
-  if run.outcome is not :awaits_command { return run }
-  if @recall(property, run.example) is some(reply) { return command_check.with_reply(run, reply) }
-  answered = command_check.ask(property, run)
-  reply = answered.reply else panic("the command has been asked")
-  @add(edited, reply)
-  answered
+  if generated.early_outcome is none and @recall(property, generated.example) is some(reply) {
+    return command_check.with_reply(generated, reply)
+  }
+
+  run = command_check.ask(property, generated)
+  if run.reply is some(reply) { @add(edited, reply) }
+  run
 }
 
 // Later edits start from the tape that a kept edit made. The generator may have filled that edit up
@@ -123,7 +127,7 @@ fn Answers.recall(self, property: Property, example: [Int]) -> Reply? {
   for answer in try @by_fingerprint.get(fingerprint(example)) {
     tape = answer.tape.unpack()
     proof replay_gives(property, tape, answer.reply.example)
-    if property.replay(tape).example == example { return answer.reply.restore(example) }
+    if generate(property, tape).example == example { return answer.reply.restore(example) }
   }
 
   none

@@ -18,12 +18,12 @@ fn prepare_next_run() {
 
 fn ask(edit answers: Answers, property: Property, edited: [Choice]) -> Run {
   prepare_next_run()
-  answers.ask(property, edited, property.replay(edited))
+  answers.ask(property, edited, generate(property, edited))
 }
 
 fn first_failure(property: Property, tape: [Choice]) -> Run {
   prepare_next_run()
-  command_check.ask(property, property.replay(tape))
+  command_check.ask(property, generate(property, tape))
 }
 
 type Small = Choice where it <= 4
@@ -41,7 +41,7 @@ test "answers agree with a plain list of the examples that were asked about" (ed
   var answers = Answers(property, failure), model: List<List<Int>> = [failure.example]
   for change in edits {
     edited = change.tape.map(choice => Choice(choice))
-    (run, made) = (ask(edit answers, property, edited), property.replay(edited))
+    (run, made) = (ask(edit answers, property, edited), generate(property, edited))
     model.push_unique(made.example)
     number = (model.find(made.example) else panic("it was just added")) + 1
     expect run.tape == made.tape and run.example == made.example
@@ -63,7 +63,7 @@ test "examples with the same fingerprint each keep their own answer" {
     [3, 1068203345237497522],
     [5, 3952338709418774390],
   ]
-  expect tapes.all(tape => fingerprint(property.replay(tape).example) == fingerprint([0, 0]))
+  expect tapes.all(tape => fingerprint(generate(property, tape).example) == fingerprint([0, 0]))
 
   var answers = Answers(property, first_failure(property, tapes[0]))
   for _ in 0..2 {

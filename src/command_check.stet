@@ -1,43 +1,34 @@
 // Judges an example by running the user's command on it.
 import ./messages { label }
-import ./property { Outcome, Property, Run, is_meant }
+import ./property { Generated, Outcome, Property, Run, is_meant }
 import ./shell { CommandLine, NotRun, Reply }
 
-// Runs the command, if the example awaits it. Any other run is left as it is.
-pub fn ask(property: Property, take run: Run) -> Run fails NotRun {
-  proved require property.makes(run)
+pub fn ask(property: Property, take generated: Generated) -> Run fails NotRun {
+  proved require property.check is :command(_) and property.generates(generated)
   claim never panics
-  claim if old run.outcome is not :awaits_command { succeeds and result == old run }
-  claim if succeeds {
-    property.makes(result)
-      and result.tape == old run.tape
-      and result.example == old run.example
-      and result.outcome is not :awaits_command
+  claim if succeeds { property.makes(result) and result.is_of(old generated) }
+
+  // An example that already has an outcome keeps it, and isn't sent.
+  claim if old generated.early_outcome is some(outcome) {
+    succeeds and result.outcome == outcome and result.reply is none and CommandLine.run never called
   }
 
-  claim if property.check is :bytecode(_) { CommandLine.run never called }
-
-  // The reply is from a run that's made just for this call.
-  claim if old run.outcome is :awaits_command {
-    CommandLine.run.calls.size == 1
-  } else {
-    CommandLine.run never called
-  }
-
-  claim if succeeds and old run.outcome is :awaits_command {
+  // Any other gets the reply from a run that's made just for this call.
+  claim if old generated.early_outcome is none { CommandLine.run.calls.size == 1 }
+  claim if succeeds and old generated.early_outcome is none {
     any CommandLine.run returned reply { result.reply == reply }
   }
 
-  if run.outcome is not :awaits_command { return run }
-  :command(command) = property.check else panic("only a command is awaited")
-  reply = command.run(run.example, property.generator.shows_text)
-  with_reply(run, reply)
+  if generated.early_outcome.take() is some(outcome) { return generated.into_run(outcome) }
+  :command(command) = property.check else panic("the check is a command")
+  reply = command.run(generated.example, property.generator.shows_text)
+  with_reply(generated, reply)
 }
 
-pub fn with_reply(take run: Run, take reply: Reply) -> Run {
-  proved require reply.example == run.example
+pub fn with_reply(take generated: Generated, take reply: Reply) -> Run {
+  proved require reply.example == generated.example
 
-  Run { ..run, outcome: outcome_of(reply), reply }
+  generated.into_run(outcome_of(reply), reply)
 }
 
 // Runs the command once more, and returns whether it gives this example the same outcome. A

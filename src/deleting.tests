@@ -1,4 +1,5 @@
 import ./helpers { property_of, sample }
+import ./property { bytecode_kind }
 
 const no_sevens = """
   fn main
@@ -17,12 +18,12 @@ const no_sevens = """
 fn after(
   generator: Str,
   tape: [Choice],
-  pass: fn(edit Shrinker<0>) fails OutOfEdits,
-) -> Shrinker<0> {
+  pass: fn(edit Shrinker<bytecode_kind>) fails OutOfEdits,
+) -> Shrinker<bytecode_kind> {
   property = property_of(generator, no_sevens)
   failure = property.replay(tape)
   expect failure.tape == tape and failure.outcome is :failed(_)
-  var shrinker = Shrinker.new<0>(property, failure, 1000)
+  var shrinker = Shrinker.new<bytecode_kind>(property, failure, 1000)
   pass(edit shrinker)
   shrinker
 }

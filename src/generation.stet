@@ -1,6 +1,7 @@
 // One run of a generator, taken a draw at a time.
-import ./machine { Machine, Paused, Stop }
-import ./property { Property, Run }
+import ./machine { Ending, Machine, Paused, Stop }
+import ./property { Fault, Generated, Outcome, Property }
+import ./shell { are_bytes }
 import ./tapes { Choice }
 
 // It's always waiting at a draw, or at its end.
@@ -45,13 +46,78 @@ pub fn Generation.choose(edit self, choice: Choice) {
   @stop = @machine.run(@property.generator, edit @example)
 }
 
-// Gives the example to the check, unless that's a command.
-pub fn Generation.finish(take self) -> Run {
+pub fn Generation.finish(take self) -> Generated {
   proved require @stop is :ended(_)
-  claim @property.makes(result) and result.tape == @tape and result.reply is none
+  claim @property.generates(result) and result.tape == @tape
 
   :ended(ending) = @stop else panic("the generator has ended")
-  var example = take @example
-  outcome = @property.judge(@machine, ending, edit example)
-  Run { tape: take @tape, example, outcome }
+  outcome = early_outcome(@property, @machine, ending, @example)
+  Generated { tape: take @tape, example: take @example, early_outcome: outcome }
+}
+
+// The outcome of an example that doesn't get as far as the check.
+pub fn early_outcome(
+  property: Property,
+  generator: Machine,
+  ending: Ending,
+  example: [Int],
+) -> Outcome? {
+  proved require if ending is :fault(_, _) { generator.is_running(property.generator) }
+  claim never panics
+  claim terminates
+
+  // Only the check can pass an example or fail it.
+  claim result is not some(:passed | :failed(_))
+
+  // The check gets each example that's finished, unless a command's text has more than bytes.
+  spec can_be_sent =
+    property.check is :bytecode(_) or not property.generator.shows_text or are_bytes(example)
+  claim (result is none) == (ending is :returned and can_be_sent)
+  claim (result is some(:not_a_byte)) == (ending is :returned and not can_be_sent)
+
+  // A bug in the generator is never passed over as a discarded example.
+  claim if ending is :fault(problem, line) {
+    result
+      == :generator_fault(Fault { problem, line, callers: generator.callers(property.generator) })
+  }
+
+  match ending {
+    :returned => {
+      needs_bytes = property.check is :command(_) and property.generator.shows_text
+      if needs_bytes and example.any(item => u8.of(item) is none) { :not_a_byte } else { none }
+    }
+    :discarded => :discarded
+    :out_of_steps => :unfinished
+    :fault(problem, line) =>
+      :generator_fault(Fault { problem, line, callers: generator.callers(property.generator) })
+  }
+}
+
+// Runs the generator from its start. The result's tape has the choices that were really made, so it
+// equals `tape` only if that fits the generator.
+pub fn generate(property: Property, tape: [Choice]) -> Generated {
+  // No generator or tape crashes it or hangs it.
+  claim never panics
+  claim terminates
+  claim property.generates(result) and property.fits(tape, result.tape)
+
+  var generation = Generation(property)
+  while generation.stop is :draw(limit) {
+    invariant generation.property == property and property.fits(tape, generation.tape)
+    decreases generation.machine.steps_left
+
+    generation.choose(fitted_choice(tape, generation.tape.size, limit))
+  }
+
+  generation.finish()
+}
+
+// After an edit, a choice may be read by a draw that it wasn't made for. So one that's too large is
+// lowered to the draw's limit, and a tape that ends early goes on with zeros.
+pub fn fitted_choice(tape: [Choice], position: Size, limit: Choice) -> Choice {
+  // A generator is never given a choice that a random draw couldn't have given it.
+  claim result <= limit
+  claim if position < tape.size and tape[position] <= limit { result == tape[position] }
+
+  if position < tape.size { min(tape[position], limit) } else { 0 }
 }

@@ -6,7 +6,9 @@ import io
 import system
 import ./assembler
 import ./bytecode { Program, Role }
+import ./bytecode_check
 import ./command_check
+import ./generation { generate }
 import ./machine { max_space }
 import ./property { Outcome, Property, Run }
 import ./report { Source, Subject }
@@ -51,7 +53,6 @@ fn exit_code(outcome: Outcome) -> u8 {
     :passed => 0
     :failed(_) => 1
     :discarded | :unfinished | :generator_fault(_) | :not_a_byte => 3
-    :awaits_command => panic("the command has been asked")
   }
 }
 
@@ -87,9 +88,7 @@ const max_tape_bytes = 20 * max_space
 // Replays a tape that the user gave. One that doesn't fit was probably made by another generator,
 // so it's refused and not repaired.
 fn replay_argument(property: Property, argument: Str) -> Run {
-  claim if succeeds {
-    property.makes(result) and result.outcome is not :awaits_command
-  }
+  claim if succeeds { property.makes(result) }
 
   // What's run is the very tape that was read.
   claim if succeeds {
@@ -98,11 +97,16 @@ fn replay_argument(property: Property, argument: Str) -> Run {
 
   text: Text = if argument == "-" { io.read_stdin(max_tape_bytes).utf8_lossy() } else { argument }
   tape = tapes.parse(text) else fail Refusal { message: "expected a tape such as 3,0,12 or empty" }
-  run = property.replay(tape)
-  if run.tape == tape { return command_check.ask(property, run) }
+  generated = generate(property, tape)
+  if generated.tape == tape {
+    return match property.check {
+      :bytecode(_) => bytecode_check.judge(property, generated)
+      :command(_) => command_check.ask(property, generated)
+    }
+  }
 
-  at = tape.common_prefix(run.tape).size
-  if at == run.tape.size and run.outcome is :unfinished {
+  at = tape.common_prefix(generated.tape).size
+  if at == generated.tape.size and generated.early_outcome is some(:unfinished) {
     steps = property.step_limit.with_noun("step")
     used = "the generator used up its {steps} after {at} of the tape's choices"
     fail Refusal { message: "{used}: try a higher --steps" }
@@ -110,10 +114,10 @@ fn replay_argument(property: Property, argument: Str) -> Run {
 
   reason: Text = if at == tape.size {
     "it has too few choices"
-  } else if at == run.tape.size {
+  } else if at == generated.tape.size {
     "only {at} of its choices {if at == 1 { "is" } else { "are" }} used"
   } else {
-    "choice {at + 1} is {tape[at]}, but its limit is {run.tape[at]}"
+    "choice {at + 1} is {tape[at]}, but its limit is {generated.tape[at]}"
   }
 
   fail Refusal { message: "the tape doesn't fit the generator: {reason}" }
@@ -127,7 +131,7 @@ fn print(text: Str) {
 }
 
 fn report_run(subject: Subject, run: Run, heading: Str, shows_calls: Bool) -> Report {
-  proved require subject.property.makes(run) and run.outcome is not :awaits_command
+  proved require subject.property.makes(run)
 
   var text = heading + subject.describe(run)
   if shows_calls { text.add(subject.describe_calls(run)) }
@@ -137,7 +141,7 @@ fn report_run(subject: Subject, run: Run, heading: Str, shows_calls: Bool) -> Re
 // Shrinks the run first, if it failed the check. Whittle may be stopped while it shrinks, so in
 // that case the heading is printed beforehand, and isn't in the report.
 fn report_simplest(subject: Subject, run: Run, heading: Str, options: Options) -> Report {
-  proved require subject.property.makes(run) and run.outcome is not :awaits_command
+  proved require subject.property.makes(run)
 
   // What's shown is the shrinker's result, so it's the same failure, and the exit code says so.
   claim before Subject.describe(_, shown) {

@@ -1,8 +1,8 @@
 // A run, with the call that made each of its choices and saved states to resume it from.
 import ./bytecode { Address }
-import ./generation { Generation }
+import ./generation { Generation, fitted_choice, generate }
 import ./machine { Machine, Space }
-import ./property { Property, Run, fitted_choice }
+import ./property { Generated, Property, Run }
 import ./replaying { is_partway, passes_through }
 import ./tapes { Choice }
 
@@ -91,21 +91,25 @@ fn Recording.nearest_save(self, tape: [Choice]) -> Size {
 }
 
 pub data Resumed {
-  run: Run?,  // It's none if the generator made more choices than the recorded run has.
+  generated: Generated?,  // It's none if the generator made more choices than the recorded run has.
   steps_skipped: Int,
 }
 
-// Gives the result of `property.replay(edited)`, but starts from the nearest save.
+// Gives the result of `generate(property, edited)`, but starts from the nearest save.
 pub fn Recording.resume(self, edited: [Choice]) -> Resumed {
   claim never panics
   claim terminates
-  claim if result.run is some(run) {
-    @property.makes(run) and @property.leads_to(edited, run.example) and run.reply is none
+  claim if result.generated is some(generated) {
+    @property.generates(generated) and @property.leads_to(edited, generated.example)
   }
 
   // Resuming gives exactly the result of a full replay, unless that has a longer tape.
-  spec full = @property.replay(edited)
-  claim if full.tape.size <= @run.tape.size { result.run == full } else { result.run is none }
+  spec full = generate(@property, edited)
+  claim if full.tape.size <= @run.tape.size {
+    result.generated == full
+  } else {
+    result.generated is none
+  }
 
   save = @saves[@nearest_save(edited)]
   steps_skipped = @property.step_limit - save.generator.steps_left
@@ -122,12 +126,12 @@ pub fn Recording.resume(self, edited: [Choice]) -> Resumed {
     decreases generation.machine.steps_left
 
     proof is_partway(@property, edited, generation.tape)
-    if generation.tape.size == @run.tape.size { return Resumed { run: none, steps_skipped } }
+    if generation.tape.size == @run.tape.size { return Resumed { generated: none, steps_skipped } }
     generation.choose(fitted_choice(edited, generation.tape.size, limit))
   }
 
   proof is_partway(@property, edited, generation.tape)
-  Resumed { run: generation.finish(), steps_skipped }
+  Resumed { generated: generation.finish(), steps_skipped }
 }
 
 fn Save.restore(self, property: read Property, run: Run) -> Generation {

@@ -51,13 +51,15 @@ fn compare_resumed_edits(edit rng: random.Rng) -> Int {
   var recording = Recording(property, property.replay(random_tape(edit rng))), resumed_count = 0
   for _ in 0..30 {
     edited = random_edit(edit rng, recording.run.tape)
-    full = property.replay(edited)
+    full = generate(property, edited)
     resumed = recording.resume(edited)
-    expect resumed.run == if full.tape.size <= recording.run.tape.size { some(full) } else { none }
+    expect resumed.generated
+      == if full.tape.size <= recording.run.tape.size { some(full) } else { none }
     resumed_count += Int(resumed.steps_skipped > 0)
     if rng.below(4) == 0 {
-      recording.switch_to(full)
-      expect recording == Recording(property, full)
+      run = property.replay(edited)
+      recording.switch_to(run)
+      expect recording == Recording(property, run)
     }
   }
 
@@ -75,14 +77,14 @@ test "many of those edits really are resumed" {
   expect resumed_count > 1000
 }
 
-test "a resumed run runs out of steps just where a full replay does" {
+test "a resumed.generated runs out of steps just where a full replay does" {
   tape = [Choice(1), Choice(5)].repeat(20) + [Choice(0)]
   edited = tape[..39] + [Choice(4), Choice(0)]
   var outcomes = List<Outcome>()
   for step_limit in 250..330 {
     property = property_of(sample("list.gen"), "fn main", step_limit)
     resumed = Recording(property, property.replay(tape)).resume(edited)
-    expect resumed.run == property.replay(edited) and resumed.steps_skipped > 0
+    expect resumed.generated == generate(property, edited) and resumed.steps_skipped > 0
     outcomes.push_unique(property.replay(edited).outcome)
   }
 
@@ -93,7 +95,7 @@ test "slow work before a draw is skipped when that draw is edited" {
   generator = "fn main\nagain:\ni = i + 1\nif i < 1000 goto again\nx = draw 9\nemit x"
   property = property_of(generator, "fn main")
   expect Recording(property, property.replay([5])).resume([2])
-    == Resumed { run: property.replay([2]), steps_skipped: 2000 }
+    == Resumed { generated: generate(property, [2]), steps_skipped: 2000 }
 }
 
 test "the saves of a deep recursion take no more room than its steps" {
@@ -114,5 +116,5 @@ test "the saves fit in a run's space, however many steps it takes" {
 
   // An edit that's far past the last save is resumed from that one.
   resumed = recording.resume(tape[..90])
-  expect resumed.run == property.replay(tape[..90]) and resumed.steps_skipped > 0
+  expect resumed.generated == generate(property, tape[..90]) and resumed.steps_skipped > 0
 }

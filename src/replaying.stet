@@ -1,4 +1,5 @@
 // Lemmas about replays. Nothing here is compiled.
+import ./generation { generate }
 import ./property { Property, Run }
 import ./tapes { Choice }
 
@@ -30,13 +31,13 @@ proof fn choices_agree(
 // Whoever gives the generator an offered tape's choices is partway through that tape's replay.
 pub proof fn is_partway(property: Property, offered: [Choice], made: [Choice]) {
   require property.state_after(made) is not none, property.fits(offered, made)
-  claim if property.replay(offered) returns full {
+  claim if generate(property, offered) returns full {
     made.is_prefix_of(full.tape)
       and property.state_after(made) is some(state)
       and (state.stop is :ended(_)) == (made.size == full.tape.size)
   }
 
-  full = property.replay(offered)
+  full = generate(property, offered)
   choices_agree(property, offered, made, full.tape, min(made.size, full.tape.size))
 }
 
@@ -70,15 +71,15 @@ pub proof fn tape_fits(property: Property, run: Run) {
 // Offered choices lead to just one example, which is the one that their replay has.
 pub proof fn replay_gives(property: Property, offered: [Choice], example: [Int]) {
   require property.leads_to(offered, example), offered.size <= Size.max_items()
-  claim property.replay(offered).example == example
+  claim generate(property, offered).example == example
 
-  prove every run: Run {
-    if property.makes(run) and property.fits(offered, run.tape) {
-      property.replay(offered).example == run.example
+  prove every made: List<Choice> {
+    if property.emits(made, example) and property.fits(offered, made) {
+      generate(property, offered).example == example
     }
   } by {
-    if property.makes(run) and property.fits(offered, run.tape) {
-      is_partway(property, offered, run.tape)
+    if property.emits(made, example) and property.fits(offered, made) {
+      is_partway(property, offered, made)
     }
   }
 }

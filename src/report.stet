@@ -40,7 +40,7 @@ pub spec fn failure_message(run: Run) -> [u8]? {
 // The outcome, the example and the tape, each on a line of its own.
 pub fn Subject.describe(self, run: Run) -> Text {
   // No example is shown unless the generator makes it from this tape, with this outcome.
-  proved require @property.makes(run) and run.outcome is not :awaits_command
+  proved require @property.makes(run)
   claim if failure_message(run) is some(message) { result.contains(show_message(message)) }
 
   proof faults_have_lines(@property, run)
@@ -63,7 +63,6 @@ pub fn Subject.describe(self, run: Run) -> Text {
     :unfinished => "discarded: the generator didn't end within {steps}"
     :generator_fault(fault) => "the generator has a bug: {@generator.locate(fault)}"
     :not_a_byte => "the generator has a bug: an item isn't a byte"
-    :awaits_command => panic("the command has been asked")
   }
 
   example = if @property.generator.shows_text { quote(run.example) } else { "{run.example}" }

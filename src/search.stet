@@ -1,8 +1,9 @@
 // Looks for a failure by giving the generator random choices.
 import random
+import ./bytecode_check
 import ./command_check
 import ./generation { Generation }
-import ./property { Outcome, Property, Run }
+import ./property { Generated, Property, Run, bytecode_kind, command_kind }
 import ./replaying { tape_replays }
 import ./shell { CommandLine }
 import ./tapes { Choice }
@@ -53,7 +54,7 @@ pub fn search(property: Property, seed: Int, run_count: Int) -> Search {
 
   match property.check {
     :bytecode(_) => search_with_bytecode(property, seed, run_count)
-    :command(_) => search_with<1>(property, seed, run_count)
+    :command(_) => search_with<command_kind>(property, seed, run_count)
   }
 }
 
@@ -62,11 +63,11 @@ fn search_with_bytecode(property: Property, seed: Int, run_count: Int) -> Search
   proved require property.check is :bytecode(_)
   claim terminates
 
-  search_with<0>(property, seed, run_count)
+  search_with<bytecode_kind>(property, seed, run_count)
 }
 
-fn search_with<commands>(property: Property, seed: Int, run_count: Int) -> Search {
-  proved require property.needs_at_most(commands)
+fn search_with<check_kind>(property: Property, seed: Int, run_count: Int) -> Search {
+  proved require property.check.kind() == check_kind
   require run_count >= 0
 
   var tally = Search {}
@@ -81,15 +82,19 @@ fn search_with<commands>(property: Property, seed: Int, run_count: Int) -> Searc
       any run: Run { property.is_pass(run) }
     }
 
-    var run = random_run(property, seed, number)
-    if commands > 0 { run = command_check.ask(property, run) }
+    generated = generate_at_random(property, seed, number)
+    run = if check_kind == command_kind {
+      command_check.ask(property, generated)
+    } else {
+      bytecode_check.judge(property, generated)
+    }
+
     proof tape_replays(property, run)
     match run.outcome {
       :passed => tally.passed += 1
       :discarded => tally.discarded += 1
       :unfinished => tally.unfinished += 1
       :failed(_) | :generator_fault(_) | :not_a_byte => return Search { ..tally, found: run }
-      :awaits_command => panic("the command has been asked")
     }
   }
 
@@ -104,17 +109,21 @@ spec fn commands_that_passed() -> Int {
 
 // The counts are those of the seed's first runs.
 spec fn Search.counts(self, property: Property, seed: Int, run_count: Int) -> Bool {
+  require property.check is :bytecode(_)
+
   numbers = range_list(0, run_count)
-  @passed == numbers.count(number => random_outcome(property, seed, number) is some(:passed))
+  @passed == numbers.count(number => random_run(property, seed, number)?.outcome is some(:passed))
     and @discarded
-      == numbers.count(number => random_outcome(property, seed, number) is some(:discarded))
+      == numbers.count(number => random_run(property, seed, number)?.outcome is some(:discarded))
     and @unfinished
-      == numbers.count(number => random_outcome(property, seed, number) is some(:unfinished))
+      == numbers.count(number => random_run(property, seed, number)?.outcome is some(:unfinished))
 }
 
 // This is for claims. To a proof, it's none if the run doesn't return.
-fn random_outcome(property: Property, seed: Int, number: Int) -> Outcome? {
-  random_run(property, seed, number).outcome
+fn random_run(property: Property, seed: Int, number: Int) -> Run? {
+  proved require property.check is :bytecode(_)
+
+  bytecode_check.judge(property, generate_at_random(property, seed, number))
 }
 
 // A draw with a lower limit than this is always even, since generators use those as weighted coins.
@@ -122,8 +131,8 @@ const wide_limit = 256
 
 // Even choices from a wide range hardly ever hit an edge or repeat each other, which is where bugs
 // are. So every second run makes a quarter of its wide choices that way.
-fn random_run(property: Property, seed: Int, number: Int) -> Run {
-  claim property.makes(result) and result.reply is none
+fn generate_at_random(property: Property, seed: Int, number: Int) -> Generated {
+  claim property.generates(result)
 
   var rng = random.stream(seed, number), earlier = List<Choice>(), generation = Generation(property)
   while generation.stop is :draw(limit) {

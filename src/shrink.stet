@@ -2,7 +2,7 @@
 import ./command_check
 import ./deleting
 import ./lowering
-import ./property { Property, Run }
+import ./property { Property, Run, bytecode_kind, command_kind }
 import ./replaying { tape_replays }
 import ./shrinker { Effort, Shrinker }
 import ./tapes { precedes }
@@ -23,7 +23,7 @@ pub fn shrink(property: Property, failure: Run, edit_limit: Size) -> Shrunk {
   claim property.makes(result.run)
   claim result.run.outcome == failure.outcome
   claim result.run.tape == failure.tape or precedes(result.run.tape, failure.tape)
-  claim if property.replay(result.run.tape) returns _ { property.replays(result.run) }
+  claim property.replays(result.run)
 
   // Unless it's flaky, the command gave this outcome in the run that the result's reply is from,
   // and then in another.
@@ -38,7 +38,7 @@ pub fn shrink(property: Property, failure: Run, edit_limit: Size) -> Shrunk {
   claim if property.check is :bytecode(_) { not result.is_flaky }
 
   if property.check is :bytecode(_) { return shrink_with_bytecode(property, failure, edit_limit) }
-  shrunk = shrink_with<1>(property, failure, edit_limit)
+  shrunk = shrink_with<command_kind>(property, failure, edit_limit)
   is_flaky = shrunk.run.reply is not none and not command_check.confirms(property, shrunk.run)
   Shrunk { ..shrunk, is_flaky }
 }
@@ -47,20 +47,20 @@ fn shrink_with_bytecode(property: Property, failure: Run, edit_limit: Size) -> S
   proved require property.check is :bytecode(_) and property.makes(failure)
   claim terminates
 
-  shrink_with<0>(property, failure, edit_limit)
+  shrink_with<bytecode_kind>(property, failure, edit_limit)
 }
 
-fn shrink_with<commands>(property: Property, failure: Run, edit_limit: Size) -> Shrunk {
-  proved require property.needs_at_most(commands) and property.makes(failure)
+fn shrink_with<check_kind>(property: Property, failure: Run, edit_limit: Size) -> Shrunk {
+  proved require property.check.kind() == check_kind and property.makes(failure)
 
-  var shrinker = Shrinker.new<commands>(property, failure, edit_limit), is_complete = true
+  var shrinker = Shrinker.new<check_kind>(property, failure, edit_limit), is_complete = true
   edit_until_stuck(edit shrinker) catch _ { is_complete = false }
 
   proof tape_replays(property, shrinker.best.run)
   Shrunk { run: shrinker.best.run, effort: shrinker.effort, is_complete }
 }
 
-fn edit_until_stuck<commands>(edit shrinker: Shrinker<commands>) {
+fn edit_until_stuck<check_kind>(edit shrinker: Shrinker<check_kind>) {
   claim shrinker.follows(old shrinker)
 
   // A long tape gets these twice before the slower edits, since one line may free an earlier one,
@@ -81,7 +81,7 @@ fn edit_until_stuck<commands>(edit shrinker: Shrinker<commands>) {
 }
 
 // One round of edits. It returns whether any was kept.
-fn edit_once<commands>(edit shrinker: Shrinker<commands>) -> Bool {
+fn edit_once<check_kind>(edit shrinker: Shrinker<check_kind>) -> Bool {
   claim shrinker.follows(old shrinker)
   claim if succeeds { result == (shrinker.effort.kept > old shrinker.effort.kept) }
 
@@ -101,7 +101,7 @@ fn edit_once<commands>(edit shrinker: Shrinker<commands>) -> Bool {
 }
 
 // These take the fewest tries, so even a tape that uses up the limit on edits gets their benefit.
-fn edit_in_bulk<commands>(edit shrinker: Shrinker<commands>) {
+fn edit_in_bulk<check_kind>(edit shrinker: Shrinker<check_kind>) {
   claim shrinker.follows(old shrinker)
 
   // A list is shortened first, since a large sum needs nearly all of its items once they're small.

@@ -2,7 +2,9 @@
 //
 // `attempt` is the only way to change it, so the code that proposes edits can't break its rules.
 import ./answers { Answers }
-import ./property { Property, Run }
+import ./bytecode_check
+import ./generation { generate }
+import ./property { Property, Run, command_kind }
 import ./recording { Recording }
 import ./shell { NotRun, StoredReply }
 import ./tapes { Choice, is_simpler, precedes }
@@ -16,7 +18,7 @@ pub data Effort {
 
 pub data OutOfEdits {}
 
-pub type Shrinker<commands> {
+pub type Shrinker<check_kind> {
   edit_limit: Size,
   answers: Answers,
   pub readonly original: Run,
@@ -24,7 +26,7 @@ pub type Shrinker<commands> {
   pub readonly effort: Effort = Effort {},
   pub readonly left_over: Size = 0,  // How many choices of the last edit the generator didn't take.
 }
-  claim @best.property.needs_at_most(commands)
+  claim @best.property.check.kind() == check_kind
   claim @answers.are_for(@best.property)
   claim if @original.reply is some(reply) {
     @answers.known(@original.example) == StoredReply(reply)
@@ -34,12 +36,12 @@ pub type Shrinker<commands> {
   claim @best.run.tape == @original.tape or precedes(@best.run.tape, @original.tape)
   claim @effort.kept <= @effort.tried <= @edit_limit and @effort.resumed <= @effort.tried
 
-pub fn Shrinker.new<commands>(
+pub fn Shrinker.new<check_kind>(
   property: Property,
   failure: Run,
   edit_limit: Size,
-) -> Shrinker<commands> {
-  proved require property.needs_at_most(commands) and property.makes(failure)
+) -> Shrinker<check_kind> {
+  proved require property.check.kind() == check_kind and property.makes(failure)
 
   Shrinker {
     edit_limit,
@@ -55,7 +57,7 @@ pub fn Shrinker.tape(self) -> [Choice] { @best.run.tape }
 pub spec fn Shrinker.edits_left(self) -> Int { @edit_limit - @effort.kept }
 
 // It's a later state of the same shrinker. Its tape is no longer, and only a kept edit changes it.
-pub spec fn Shrinker.follows(self, earlier: Shrinker<commands>) -> Bool {
+pub spec fn Shrinker.follows(self, earlier: Shrinker<check_kind>) -> Bool {
   identical(@best.property, earlier.best.property)
     and identical(@original, earlier.original)
     and @edit_limit == earlier.edit_limit
@@ -74,27 +76,21 @@ pub fn Shrinker.attempt(edit self, edited: [Choice]) -> Bool fails OutOfEdits {
   }
 
   // No good edit is dropped: it's judged just as its full replay would be.
-  spec full = (old @best.property).replay(edited)
+  spec full = generate(old @best.property, edited)
   spec is_better = precedes(edited, old @best.run.tape) and precedes(full.tape, old @best.run.tape)
+  claim if succeeds and result { @best.run.is_of(full) }
   claim if succeeds and @best.property.check is :bytecode(_) {
-    result == (is_better and full.outcome == @original.outcome)
-      and (not result or @best.run == full)
+    judged = bytecode_check.judge(old @best.property, full)
+    result == (is_better and judged.outcome == @original.outcome)
+      and (not result or @best.run == judged)
   }
 
   // It's the full replay's example that a command's answer is needed for, and that answer decides.
   claim if succeeds and @best.property.check is :command(_) {
-    if (old @best.property).replay(edited) returns replayed {
-      is_wanted =
-        precedes(edited, old @best.run.tape) and precedes(replayed.tape, old @best.run.tape)
-      (not is_wanted or Answers.ask called)
-        and (every Answers.ask(_, _, _, generated) returned _ { generated == replayed })
-        and result
-          == (is_wanted and any Answers.ask returned run { run.outcome == @original.outcome })
-    }
-  }
-
-  claim if succeeds and result {
-    @best.run.tape == full.tape and @best.run.example == full.example
+    (not is_better or Answers.ask called)
+      and (every Answers.ask(_, _, _, asked) returned _ { asked == full })
+      and result
+        == (is_better and any Answers.ask returned run { run.outcome == @original.outcome })
   }
 
   // No answer is forgotten or changed, and the command is only run through the memory of them.
@@ -122,15 +118,17 @@ pub fn Shrinker.attempt(edit self, edited: [Choice]) -> Bool fails OutOfEdits {
   @effort.resumed += Int(resumed.steps_skipped > 0)
   @effort.steps_skipped = @effort.steps_skipped.saturating_add(resumed.steps_skipped)
 
-  var run = take resumed.run else return false
-  @left_over = max(edited.size - run.tape.size, 0)
-  if commands > 0 {
-    run = @answers.ask(@best.property, edited, run) catch NotRun(_) { return false }
+  generated = take resumed.generated else return false
+  @left_over = max(edited.size - generated.tape.size, 0)
+  run = if check_kind == command_kind {
+    @answers.ask(@best.property, edited, generated) catch NotRun(_) { return false }
+  } else {
+    bytecode_check.judge(@best.property, generated)
   }
 
   if run.outcome != @best.run.outcome or not is_simpler(run.tape, @tape()) { return false }
   @effort.kept += 1
-  if commands > 0 { @answers.follow_edit(edited, run.tape) }
+  if check_kind == command_kind { @answers.follow_edit(edited, run.tape) }
   @best.switch_to(run)
   true
 }

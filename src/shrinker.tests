@@ -1,11 +1,12 @@
 import ./helpers { property_of, sample }
+import ./property { bytecode_kind }
 
 // Fails one check if the first item is over 9, and another if it's 5.
 const two_checks = "fn main\nx = item 0\nassert x <= 9\nassert x != 5"
 
-fn shrinker_of(generator: Str, tape: [Choice], edit_limit: Size = 100) -> Shrinker<0> {
+fn shrinker_of(generator: Str, tape: [Choice], edit_limit: Size = 100) -> Shrinker<bytecode_kind> {
   property = property_of(generator, two_checks)
-  Shrinker.new<0>(property, property.replay(tape), edit_limit)
+  Shrinker.new<bytecode_kind>(property, property.replay(tape), edit_limit)
 }
 
 test "an edit is kept only if it's simpler and fails the same check" {
