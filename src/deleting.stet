@@ -2,10 +2,7 @@
 //
 // A kept edit replaces the shrinker's tape and recording, so these hold on to indexes and look them
 // up again after each attempt.
-import ./lowering { many_choices }
-import ./recording { Call }
-import ./shrinker { OutOfEdits, Shrinker }
-import ./tapes { Choice }
+part of editor
 
 // How many earlier choices are tried as the length of the list that's being shortened.
 const length_guesses = 2
@@ -14,73 +11,66 @@ const length_guesses = 2
 const longest_run = 6
 
 // Deletes as many iterations as can go from the start of each long loop or recursion.
-pub fn shorten_loops<commands>(edit shrinker: Shrinker<commands>) {
+fn Editor.shorten_loops(edit self) {
   claim never panics
-  claim shrinker.follows(old shrinker)
+  claim @follows(old self)
 
-  for line in shrinker.best.lines_that_drew(many_choices) {
+  for line in @shrinker.best.lines_that_drew(many_choices) {
     // These don't take turns, as in `delete_items`. If a list's length stays, the generator makes
     // up for a batch with zeros, and a large batch would flatten the list.
     for has_length in [true, false] {
-      in_batches(
-        edit shrinker,
-        (edit trying, count) => delete_first_iterations(edit trying, line, count, has_length),
-      )
+      @in_batches((edit trying, count) => trying.delete_first_iterations(line, count, has_length))
     }
   }
 }
 
 // An iteration goes from one of the line's draws to the next. A length is just before the first.
-fn delete_first_iterations<commands>(
-  edit shrinker: Shrinker<commands>,
-  line: Int,
-  count: Int,
-  has_length: Bool,
-) -> Bool {
+fn Editor.delete_first_iterations(edit self, line: Int, count: Int, has_length: Bool) -> Bool {
   proved require count >= 1
-  claim if succeeds and result { count <= old shrinker.tape().size }
+  claim if succeeds and result { count <= old @tape().size }
   claim never panics
-  claim shrinker.follows(old shrinker)
+  claim @follows(old self)
 
-  positions = shrinker.best.positions_of(line)
+  positions = @shrinker.best.positions_of(line)
   end = positions.get(count) else return false
   start = positions[0]
-  var edited = spliced(shrinker.tape(), start, end)
+  var edited = spliced(@tape(), start, end)
   if has_length {
     length = edited.get(start - 1) else return false
     edited[start - 1] = Choice.of(length - count) else return false
   }
 
-  shrinker.attempt(edited)
+  @shrinker.attempt(edited)
 }
 
 // Deletes each call along with as many of its later siblings as can go, then whole iterations of
 // the loop that made it, and then the calls between it and a recursive call inside it. All are
 // tried on a call before any is on the next, or a kind that doesn't suit a long tape could use up
 // the edits.
-pub fn delete_calls<commands>(edit shrinker: Shrinker<commands>) {
+fn Editor.delete_calls(edit self) {
   claim never panics
-  claim shrinker.follows(old shrinker)
+  claim @follows(old self)
 
   var index = 0
-  while shrinker.best.calls.get(index) is some(call) {
-    decreases (shrinker.edits_left(), max(shrinker.best.calls.size - index, 0))
+  while @shrinker.best.calls.get(index) is some(call) {
+    decreases (@shrinker.edits_left(), max(@shrinker.best.calls.size - index, 0))
 
-    if repeats_zeros(shrinker.tape(), shrinker.best.calls[..index], call) {
+    if repeats_zeros(@tape(), @shrinker.best.calls[..index], call) {
       index += 1
       continue
     }
 
-    in_batches(edit shrinker, (edit trying, count) => delete_siblings(edit trying, index, count))
-    in_batches(edit shrinker, (edit trying, count) => delete_iterations(edit trying, index, count))
+    @in_batches((edit trying, count) => trying.delete_siblings(index, count))
+    @in_batches((edit trying, count) => trying.delete_iterations(index, count))
 
     // A recursive list is a chain of calls, of which many can go at once.
-    in_batches(edit shrinker, (edit trying, count) => {
-      inner = trying.best.recursive_call(index, index + 1, skipping: count - 1) else return false
-      hoist(edit trying, index, inner)
+    @in_batches((edit trying, count) => {
+      inner =
+        trying.shrinker.best.recursive_call(index, index + 1, skipping: count - 1) else return false
+      trying.hoist(index, inner)
     })
 
-    if not hoist_later_branch(edit shrinker, index) { index += 1 }
+    if not @hoist_later_branch(index) { index += 1 }
   }
 }
 
@@ -106,77 +96,81 @@ fn repeats_zeros(tape: [Choice], earlier: [Call], call: Call) -> Bool {
 
 // Doubles the batch when it works and halves it when it doesn't, so that n things in a row are
 // deleted in about log n tries.
-fn in_batches<commands>(
-  edit shrinker: Shrinker<commands>,
-  attempt: fn(edit Shrinker<commands>, Int) -> Bool fails OutOfEdits,
+fn Editor.in_batches(
+  edit self,
+  attempt: fn(edit Editor<check_kind>, Int) -> Bool fails OutOfEdits,
 ) {
   var count = 1
   while count > 0 {
-    invariant shrinker.follows(old shrinker)
+    invariant @follows(old self)
 
     // It's the tape's length that ends this, so it can't creep on until the edits run out.
-    decreases (shrinker.tape().size, count)
+    decreases (@tape().size, count)
 
     // An edit can be kept and delete nothing, if the generator fills the gap with zeros.
-    size = shrinker.tape().size
-    is_shorter = attempt(edit shrinker, count) and shrinker.tape().size < size
+    size = @tape().size
+    is_shorter = attempt(edit self, count) and @tape().size < size
     count = if is_shorter { count * 2 } else { count / 2 }
   }
 }
 
-fn delete_siblings<commands>(edit shrinker: Shrinker<commands>, index: Size, count: Int) -> Bool {
+fn Editor.delete_siblings(edit self, index: Size, count: Int) -> Bool {
   proved require count >= 1
-  claim if succeeds and result { count <= old shrinker.best.calls.size }
+  claim if succeeds and result { count <= old @shrinker.best.calls.size }
   claim never panics
-  claim shrinker.follows(old shrinker)
-  claim if succeeds { result == (shrinker.effort.kept > old shrinker.effort.kept) }
-
-  first = shrinker.best.calls.get(index) else return false
-  var last = index
-  for found in 1..count {
-    invariant index + found - 1 <= last < shrinker.best.calls.size
-
-    last = shrinker.best.next_sibling(last) else return false
+  claim @follows(old self)
+  claim if succeeds {
+    result == (@shrinker.effort.kept > old @shrinker.effort.kept)
   }
 
-  end = shrinker.best.calls[last].end
+  first = @shrinker.best.calls.get(index) else return false
+  var last = index
+  for found in 1..count {
+    invariant index + found - 1 <= last < @shrinker.best.calls.size
+
+    last = @shrinker.best.next_sibling(last) else return false
+  }
+
+  end = @shrinker.best.calls[last].end
 
   // The caller may make choices between its calls, such as whether to go on.
-  next_start = shrinker.best.next_sibling(last).map(next => shrinker.best.calls[next].start)
+  next_start = @shrinker.best.next_sibling(last).map(next => @shrinker.best.calls[next].start)
   if next_start is some(start)
       and start > end
-      and shrinker.attempt(spliced(shrinker.tape(), first.start, start)) {
+      and @shrinker.attempt(spliced(@tape(), first.start, start)) {
     return true
   }
 
-  lengths = lengths_before_siblings(shrinker.best.calls[..=index], call => call.site == first.site)
-  delete_items(edit shrinker, first.start, end, count, lengths)
+  lengths = lengths_before_siblings(@shrinker.best.calls[..=index], call => call.site == first.site)
+  @delete_items(first.start, end, count, lengths)
 }
 
 // A loop may make each item by several calls, such as one for whether to go on, and none of them
 // can go without the others.
-fn delete_iterations<commands>(edit shrinker: Shrinker<commands>, index: Size, count: Int) -> Bool {
+fn Editor.delete_iterations(edit self, index: Size, count: Int) -> Bool {
   proved require count >= 1
-  claim if succeeds and result { count <= old shrinker.best.calls.size }
+  claim if succeeds and result { count <= old @shrinker.best.calls.size }
   claim never panics
-  claim shrinker.follows(old shrinker)
-  claim if succeeds { result == (shrinker.effort.kept > old shrinker.effort.kept) }
+  claim @follows(old self)
+  claim if succeeds {
+    result == (@shrinker.effort.kept > old @shrinker.effort.kept)
+  }
 
-  calls = shrinker.best.calls[..]
+  calls = @shrinker.best.calls[..]
   first = calls.get(index) else return false
-  second = shrinker.best.next_iteration(index) else return false
+  second = @shrinker.best.next_iteration(index) else return false
   if calls[second].start == first.end { return false }  // `delete_siblings` has tried this.
 
   var next = second
   for found in 1..count {
     invariant index + found <= next < calls.size
 
-    next = shrinker.best.next_iteration(next) else return false
+    next = @shrinker.best.next_iteration(next) else return false
   }
 
   sites = Set.of(calls[index..second].map(call => call.site))
   lengths = lengths_before_siblings(calls[..=index], call => sites.has(call.site))
-  delete_items(edit shrinker, first.start, calls[next].start, count, lengths)
+  @delete_items(first.start, calls[next].start, count, lengths)
 }
 
 // The positions that may hold the length of the list that the last of these calls is an item of.
@@ -204,101 +198,93 @@ fn lengths_before_siblings(calls: [Call], is_for_item: fn(Call) -> Bool) -> List
 
 // Deletes the choices `start..end`, which made `count` items of a list. If the list's length was
 // drawn first, that has to go down too, so each of the positions in `lengths` is tried as it.
-fn delete_items<commands>(
-  edit shrinker: Shrinker<commands>,
-  start: Int,
-  end: Int,
-  count: Int,
-  lengths: [Int],
-) -> Bool {
-  proved require 0 <= start <= shrinker.tape().size
-    and 0 <= end <= shrinker.tape().size
-    and count >= 1
+fn Editor.delete_items(edit self, start: Int, end: Int, count: Int, lengths: [Int]) -> Bool {
+  proved require 0 <= start <= @tape().size and 0 <= end <= @tape().size and count >= 1
   proved require every position in lengths { 0 <= position < start }
   claim never panics
-  claim shrinker.follows(old shrinker)
-  claim if succeeds { result == (shrinker.effort.kept > old shrinker.effort.kept) }
+  claim @follows(old self)
+  claim if succeeds {
+    result == (@shrinker.effort.kept > old @shrinker.effort.kept)
+  }
 
-  size = shrinker.tape().size
-  var edited = spliced(shrinker.tape(), start, end)
-  var is_kept = shrinker.attempt(edited)
+  size = @tape().size
+  var edited = spliced(@tape(), start, end)
+  var is_kept = @shrinker.attempt(edited)
   for position in lengths {
-    if shrinker.tape().size < size { break }
+    if @tape().size < size { break }
     length = edited[position]
     if length < count { continue }
     edited[position] = length - count
-    if shrinker.attempt(edited) { is_kept = true }
+    if @shrinker.attempt(edited) { is_kept = true }
     edited[position] = length
   }
 
   is_kept
 }
 
-fn hoist_later_branch<commands>(edit shrinker: Shrinker<commands>, index: Size) -> Bool {
+fn Editor.hoist_later_branch(edit self, index: Size) -> Bool {
   proved require index < 1 << 56  // So `index + 1` is a Size too.
   claim never panics
-  claim shrinker.follows(old shrinker)
-  claim if succeeds { result == (shrinker.effort.kept > old shrinker.effort.kept) }
+  claim @follows(old self)
+  claim if succeeds {
+    result == (@shrinker.effort.kept > old @shrinker.effort.kept)
+  }
 
-  var inner = shrinker.best.recursive_call(index, index + 1) else return false
+  var inner = @shrinker.best.recursive_call(index, index + 1) else return false
   loop {
-    decreases shrinker.best.calls.size - inner
+    decreases @shrinker.best.calls.size - inner
 
-    inner = shrinker.best.recursive_call(index, shrinker.best.after(inner)) else return false
-    if hoist(edit shrinker, index, inner) { return true }
+    inner = @shrinker.best.recursive_call(index, @shrinker.best.after(inner)) else return false
+    if @hoist(index, inner) { return true }
   }
 }
 
 // Replaces a call by one inside it, as a tree is replaced by a subtree.
-fn hoist<commands>(
-  edit shrinker: Shrinker<commands>,
-  outer_index: Size,
-  inner_index: Size,
-) -> Bool {
-  outer = shrinker.best.calls[outer_index]
-  inner = shrinker.best.calls[inner_index]
-  tape = shrinker.tape()
+fn Editor.hoist(edit self, outer_index: Size, inner_index: Size) -> Bool {
+  outer = @shrinker.best.calls[outer_index]
+  inner = @shrinker.best.calls[inner_index]
+  tape = @tape()
   edited = spliced(tape, outer.start, outer.end, tape[inner.start..inner.end])
-  shrinker.attempt(edited)
+  @shrinker.attempt(edited)
 }
 
 // Replaces a call's choices by a few zeros, which make the simplest thing that it can.
-pub fn empty_calls<commands>(edit shrinker: Shrinker<commands>) {
+fn Editor.empty_calls(edit self) {
   claim never panics
-  claim shrinker.follows(old shrinker)
+  claim @follows(old self)
 
   zeros = [Choice(0); longest_run]
   var index = 0
-  while shrinker.best.calls.get(index) is some(call) {
-    invariant shrinker.follows(old shrinker)
-    decreases (shrinker.edits_left(), max(shrinker.best.calls.size - index, 0))
+  while @shrinker.best.calls.get(index) is some(call) {
+    invariant @follows(old self)
+    decreases (@shrinker.edits_left(), max(@shrinker.best.calls.size - index, 0))
 
     (start, end) = (call.start, call.end)
-    is_repeat = repeats_zeros(shrinker.tape(), shrinker.best.calls[..index], call)
+    is_repeat = repeats_zeros(@tape(), @shrinker.best.calls[..index], call)
     index += 1
     if is_repeat { continue }
     for size in 1..=min(end - start, longest_run) {
-      if shrinker.attempt(spliced(shrinker.tape(), start, end, zeros[..size])) { break }
+      if @shrinker.attempt(spliced(@tape(), start, end, zeros[..size])) { break }
     }
   }
 }
 
 // Deletes short runs of choices wherever they are. That shortens a list whose items aren't made by
 // calls, and joins two lists by deleting the end of one and the start of the next.
-pub fn delete_choices<commands>(edit shrinker: Shrinker<commands>) {
+fn Editor.delete_choices(edit self) {
   claim never panics
-  claim shrinker.follows(old shrinker)
+  claim @follows(old self)
 
   var start = 0
-  while start < shrinker.tape().size {
-    decreases max(shrinker.tape().size - start, 0)
+  while start < @tape().size {
+    decreases max(@tape().size - start, 0)
 
     for size in 1..=longest_run {
-      if is_amid_zeros(shrinker.tape(), start, start + size) { continue }
-      in_batches(edit shrinker, (edit trying, count) => {
+      if is_amid_zeros(@tape(), start, start + size) { continue }
+      @in_batches((edit trying, count) => {
         end = start + size * count
         if end > trying.tape().size { return false }
-        delete_items(edit trying, start, end, count, length_before_run(trying, start, size))
+        trying.delete_items(start, end, count, trying.length_before_run(start, size))
       })
     }
 
@@ -307,8 +293,8 @@ pub fn delete_choices<commands>(edit shrinker: Shrinker<commands>) {
 }
 
 // A loop draws each item on the same lines, so its length is the last choice from any other line.
-fn length_before_run<commands>(shrinker: Shrinker<commands>, start: Int, size: Int) -> List<Int> {
-  draws = shrinker.best.draws[..]
+fn Editor.length_before_run(self, start: Int, size: Int) -> List<Int> {
+  draws = @shrinker.best.draws[..]
   item = draws[start..start + size]
   found = draws[..start].find_last_where(earlier => item.all(draw => draw.line != earlier.line))
   if found is some(position) { [position] } else { [] }

@@ -2,8 +2,7 @@
 //
 // Lowering a choice can change what the generator does next, so the tape may get shorter, and its
 // choices may move, whenever an edit is kept.
-import ./shrinker { OutOfEdits, Shrinker }
-import ./tapes { Choice }
+part of editor
 
 // How many of the choices after one are tried as its partner, of each kind.
 const partner_count = 3
@@ -16,7 +15,7 @@ const nudge_reach = 8
 const fewest_repeats = 16
 
 // A line that drew fewer choices than this can afford a try for each of them.
-pub const many_choices = 128
+const many_choices = 128
 
 // How many of a line's choices may turn out to matter, before the rest are left for other edits.
 const most_that_matter = 16
@@ -26,68 +25,68 @@ const fewest_to_gather = 32
 
 // Lowers everything that a line of the generator drew to 0, or else to 1. On a long tape, that does
 // in one try what would take thousands.
-pub fn lower_lines<commands>(edit shrinker: Shrinker<commands>) {
+fn Editor.lower_lines(edit self) {
   claim never panics
-  claim shrinker.follows(old shrinker)
+  claim @follows(old self)
 
   var done = Set<Int>(), position = 0
-  while shrinker.tape().get(position) is some(choice) {
-    decreases max(shrinker.tape().size - position, 0)
+  while @tape().get(position) is some(choice) {
+    decreases max(@tape().size - position, 0)
 
     // An edit that changes nothing isn't counted, so the limit on edits wouldn't limit its time.
-    line = shrinker.best.draws[position].line
+    line = @shrinker.best.draws[position].line
     if choice > 0 and done.add(line) {
-      lower_line(edit shrinker, line, position)
-      clear_line(edit shrinker, line)
+      @lower_line(line, position)
+      @clear_line(line)
     }
 
     position += 1
   }
 }
 
-fn lower_line<commands>(edit shrinker: Shrinker<commands>, line: Int, first: Size) {
+fn Editor.lower_line(edit self, line: Int, first: Size) {
   claim never panics
-  claim shrinker.follows(old shrinker)
+  claim @follows(old self)
 
   for ceiling in [Choice(0), Choice(1)] {
-    var edited = copy shrinker.tape()
-    for position, draw in shrinker.best.draws {
+    var edited = copy @tape()
+    for position, draw in @shrinker.best.draws {
       if draw.line == line { edited[position] = min(edited[position], ceiling) }
     }
 
-    if shrinker.attempt(edited) or keep_the_end(edit shrinker, edited, first) { return }
+    if @shrinker.attempt(edited) or @keep_the_end(edited, first) { return }
   }
 }
 
 // Sets a line's choices to 0 in bulk, around the few that matter, which a binary search finds.
-fn clear_line<commands>(edit shrinker: Shrinker<commands>, line: Int) {
+fn Editor.clear_line(edit self, line: Int) {
   claim never panics
-  claim shrinker.follows(old shrinker)
+  claim @follows(old self)
 
-  var positions = nonzero_positions(shrinker, line, 0)
+  var positions = @nonzero_positions(line, 0)
   if positions.size < many_choices { return }
   for _ in 0..most_that_matter {
     first = positions.first() else return
-    before = copy shrinker.tape()
+    before = copy @tape()
     find_largest_amount(positions.size, count => {
       var edited = copy before
       for position in positions[..count] { edited[position] = 0 }
-      shrinker.attempt(edited)
+      @shrinker.attempt(edited)
     })
 
     // The first one that's left is the one that matters.
-    positions = nonzero_positions(shrinker, line, first)
+    positions = @nonzero_positions(line, first)
     if not positions.is_empty() { _ = positions.remove(0) }
   }
 }
 
-fn nonzero_positions<commands>(shrinker: Shrinker<commands>, line: Int, from: Size) -> List<Size> {
+fn Editor.nonzero_positions(self, line: Int, from: Size) -> List<Size> {
   claim never panics
-  claim every position in result { position < shrinker.tape().size }
+  claim every position in result { position < @tape().size }
 
   var found = List<Size>()
-  for position in from..shrinker.tape().size {
-    if shrinker.tape()[position] > 0 and shrinker.best.draws[position].line == line {
+  for position in from..@tape().size {
+    if @tape()[position] > 0 and @shrinker.best.draws[position].line == line {
       found.push(position)
     }
   }
@@ -97,87 +96,87 @@ fn nonzero_positions<commands>(shrinker: Shrinker<commands>, line: Int, from: Si
 
 // Moves each line's total into its last choices, so that the rest are zeros, which can be deleted
 // in bulk. `lower_pairs` would get there too, but with a try or more for each choice on the way.
-pub fn gather_lines<commands>(edit shrinker: Shrinker<commands>) {
+fn Editor.gather_lines(edit self) {
   claim never panics
-  claim shrinker.follows(old shrinker)
+  claim @follows(old self)
 
-  for line in shrinker.best.lines_that_drew(fewest_to_gather) {
-    positions = shrinker.best.positions_of(line)
-    var edited = copy shrinker.tape()
+  for line in @shrinker.best.lines_that_drew(fewest_to_gather) {
+    positions = @shrinker.best.positions_of(line)
+    var edited = copy @tape()
     var left = positions.sum(position => i128(edited[position]))
     for position in reverse positions {
-      edited[position] = Int(min(left, i128(shrinker.best.draws[position].limit)))
+      edited[position] = Int(min(left, i128(@shrinker.best.draws[position].limit)))
       left -= edited[position]
     }
 
-    _ = shrinker.attempt(edited)
+    _ = @shrinker.attempt(edited)
   }
 }
 
-pub fn lower_choices<commands>(edit shrinker: Shrinker<commands>) {
+fn Editor.lower_choices(edit self) {
   claim never panics
-  claim shrinker.follows(old shrinker)
+  claim @follows(old self)
 
   var position = 0
-  while position < shrinker.tape().size {
-    decreases max(shrinker.tape().size - position, 0)
+  while position < @tape().size {
+    decreases max(@tape().size - position, 0)
 
-    lower_together(edit shrinker, [position])
+    @lower_together([position])
     position += 1
   }
 }
 
 // Lowers equal choices together, for a failure that needs them to stay equal.
-pub fn lower_duplicates<commands>(edit shrinker: Shrinker<commands>) {
+fn Editor.lower_duplicates(edit self) {
   claim never panics
-  claim shrinker.follows(old shrinker)
+  claim @follows(old self)
 
   var groups = Map<(Choice, Choice), List<Int>>()
-  for position, choice in shrinker.tape() {
+  for position, choice in @tape() {
     invariant every _, positions in groups {
       every each in positions { 0 <= each < position }
     }
 
-    groups.get_or_insert((choice, shrinker.best.draws[position].limit), []).push(position)
+    groups.get_or_insert((choice, @shrinker.best.draws[position].limit), []).push(position)
   }
 
-  size = shrinker.tape().size
+  size = @tape().size
   for _, positions in groups {
-    invariant shrinker.follows(old shrinker)
+    invariant @follows(old self)
 
-    if shrinker.tape().size != size { return }
-    if positions.size > 1 { lower_together(edit shrinker, positions) }
+    if @tape().size != size { return }
+    if positions.size > 1 { @lower_together(positions) }
   }
 }
 
 // Lowers two choices by the same amount, for a failure that depends on their difference. Then moves
 // an amount from the first to the second, for one that depends on their sum.
-pub fn lower_pairs<commands>(edit shrinker: Shrinker<commands>) {
+fn Editor.lower_pairs(edit self) {
   claim never panics
-  claim shrinker.follows(old shrinker)
+  claim @follows(old self)
 
-  size = shrinker.tape().size
+  size = @tape().size
   for first in 0..size {
-    if shrinker.tape()[first] == 0 { continue }
-    for second in partners(shrinker, first) {
-      lower_together(edit shrinker, [first, second])
-      if shrinker.tape().size == size { move_amount(edit shrinker, first, second) }
-      if shrinker.tape().size != size { return }
+    if @tape()[first] == 0 { continue }
+    for second in @partners(first) {
+      @lower_together([first, second])
+      if @tape().size == size { @move_amount(first, second) }
+      if @tape().size != size { return }
     }
   }
 }
 
 // The next few choices that aren't 0, and the next few that have the same limit.
-fn partners<commands>(shrinker: Shrinker<commands>, first: Int) -> List<Int> {
-  proved require 0 <= first < shrinker.tape().size
+fn Editor.partners(self, first: Int) -> List<Int> {
+  proved require 0 <= first < @tape().size
   claim never panics
-  claim every position in result { first < position < shrinker.tape().size }
+  claim every position in result { first < position < @tape().size }
 
-  draws = shrinker.best.draws[..]
+  draws = @shrinker.best.draws[..]
   var found = List<Int>(), nonzero = 0, alike = 0
   for position in first + 1..draws.size {
     if nonzero == partner_count and alike == partner_count { break }
-    is_nonzero = nonzero < partner_count and shrinker.tape()[position] > 0
+    is_nonzero = nonzero < partner_count and @tape()[position] > 0
     is_alike = alike < partner_count and draws[position].limit == draws[first].limit
     nonzero += Int(is_nonzero)
     alike += Int(is_alike)
@@ -189,18 +188,18 @@ fn partners<commands>(shrinker: Shrinker<commands>, first: Int) -> List<Int> {
 
 // Tries values that a binary search passes over, for a failure that comes and goes as a number
 // falls, such as one that needs it to be odd.
-pub fn nudge_choices<commands>(edit shrinker: Shrinker<commands>) {
+fn Editor.nudge_choices(edit self) {
   claim never panics
-  claim shrinker.follows(old shrinker)
+  claim @follows(old self)
 
   var position = 0
-  while shrinker.tape().get(position) is some(choice) {
-    decreases max(shrinker.tape().size - position, 0)
+  while @tape().get(position) is some(choice) {
+    decreases max(@tape().size - position, 0)
 
     for value in guesses_below(choice) {
-      var edited = copy shrinker.tape()
+      var edited = copy @tape()
       edited[position] = value
-      if shrinker.attempt(edited) or keep_the_end(edit shrinker, edited, position) { break }
+      if @shrinker.attempt(edited) or @keep_the_end(edited, position) { break }
     }
 
     position += 1
@@ -210,22 +209,20 @@ pub fn nudge_choices<commands>(edit shrinker: Shrinker<commands>) {
 // If the choice that was just lowered is a size, such as a square's side, the generator stopped
 // short of the tape's end, where the other edits leave what matters. So this tries again, with as
 // many choices deleted further up as were left over.
-fn keep_the_end<commands>(
-  edit shrinker: Shrinker<commands>,
-  take edited: List<Choice>,
-  lowered: Size,
-) -> Bool {
+fn Editor.keep_the_end(edit self, take edited: List<Choice>, lowered: Size) -> Bool {
   claim never panics
-  claim shrinker.follows(old shrinker)
-  claim if succeeds { result == (shrinker.effort.kept > old shrinker.effort.kept) }
+  claim @follows(old self)
+  claim if succeeds {
+    result == (@shrinker.effort.kept > old @shrinker.effort.kept)
+  }
 
-  (next, count) = (lowered + 1, shrinker.left_over)
+  (next, count) = (lowered + 1, @shrinker.left_over)
   if count == 0 or next + count >= edited.size { return false }
 
   // Choices that are all alike are the least likely to matter.
   start = next + (first_equal_run(edited[next..], count) else 0)
   edited.remove_range(start, start + count)
-  shrinker.attempt(edited)
+  @shrinker.attempt(edited)
 }
 
 // Where there are first this many equal choices in a row.
@@ -260,25 +257,25 @@ fn guesses_below(choice: Choice) -> List<Choice> {
 // Repeats the change from an earlier tape to this one, as often as works, and returns whether it
 // did. Numbers that are tied together, or have to stay a multiple of 3, may fall by little in each
 // round.
-pub fn repeat_change<commands>(edit shrinker: Shrinker<commands>, earlier: [Choice]) -> Bool {
+fn Editor.repeat_change(edit self, earlier: [Choice]) -> Bool {
   claim never panics
-  claim shrinker.follows(old shrinker)
+  claim @follows(old self)
 
-  if earlier.size != shrinker.tape().size { return false }
-  tape = copy shrinker.tape()
+  if earlier.size != @tape().size { return false }
+  tape = copy @tape()
   var most = Int.max_value()
   for position, choice in tape {
     if choice < earlier[position] { most = min(most, choice / (earlier[position] - choice)) }
   }
 
   if most < fewest_repeats { return false }
-  kept = shrinker.effort.kept
+  kept = @shrinker.effort.kept
   find_largest_amount(most - fewest_repeats + 1, amount => {
     edited = extrapolated(earlier, tape, fewest_repeats - 1 + amount) else return false
-    shrinker.attempt(edited)
+    @shrinker.attempt(edited)
   })
 
-  shrinker.effort.kept > kept
+  @shrinker.effort.kept > kept
 }
 
 // It's none if a choice would be negative, or too large for any draw.
@@ -295,40 +292,40 @@ fn extrapolated(earlier: [Choice], tape: [Choice], times: Int) -> List<Choice>? 
 }
 
 // Subtracts the same amount from the choices at these positions.
-fn lower_together<commands>(edit shrinker: Shrinker<commands>, positions: [Int]) {
-  proved require every position in positions { 0 <= position < shrinker.tape().size }
+fn Editor.lower_together(edit self, positions: [Int]) {
+  proved require every position in positions { 0 <= position < @tape().size }
   claim never panics
-  claim shrinker.follows(old shrinker)
+  claim @follows(old self)
 
-  most = positions.map(position => shrinker.tape()[position]).min() else return
+  most = positions.map(position => @tape()[position]).min() else return
   if most == 0 { return }
-  before = copy shrinker.tape()
+  before = copy @tape()
   var edited = copy before
   find_largest_amount(most, amount => {
     for position in positions { edited[position] = before[position] - amount }
-    shrinker.attempt(edited)
+    @shrinker.attempt(edited)
   })
 }
 
-fn move_amount<commands>(edit shrinker: Shrinker<commands>, first: Int, second: Int) {
-  proved require 0 <= first < second < shrinker.tape().size
+fn Editor.move_amount(edit self, first: Int, second: Int) {
+  proved require 0 <= first < second < @tape().size
   claim never panics
-  claim shrinker.follows(old shrinker)
+  claim @follows(old self)
 
-  (from, to) = (shrinker.tape()[first], shrinker.tape()[second])
-  most = min(from, shrinker.best.draws[second].limit - to)
+  (from, to) = (@tape()[first], @tape()[second])
+  most = min(from, @shrinker.best.draws[second].limit - to)
   if most == 0 { return }
-  var edited = copy shrinker.tape()
+  var edited = copy @tape()
 
   // Swapping them comes first, for a failure that doesn't depend on their order.
   if 0 < from - to < most {
     (edited[first], edited[second]) = (to, from)
-    if shrinker.attempt(edited) { return }
+    if @shrinker.attempt(edited) { return }
   }
 
   find_largest_amount(most, amount => {
     (edited[first], edited[second]) = (from - amount, to + amount)
-    shrinker.attempt(edited)
+    @shrinker.attempt(edited)
   })
 }
 

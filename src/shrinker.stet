@@ -18,6 +18,7 @@ pub data Effort {
 
 pub data OutOfEdits {}
 
+// `check_kind` is `bytecode_kind` or `command_kind`, and picks how `attempt` has an edit judged.
 pub type Shrinker<check_kind> {
   edit_limit: Size,
   answers: Answers,
