@@ -40,7 +40,7 @@ fn Editor.delete_first_iterations(edit self, line: Int, count: Int, has_length: 
     edited[start - 1] = Choice.of(length - count) else return false
   }
 
-  @shrinker.attempt(edited)
+  @try_edit(edited)
 }
 
 // Deletes each call along with as many of its later siblings as can go, then whole iterations of
@@ -135,9 +135,7 @@ fn Editor.delete_siblings(edit self, index: Size, count: Int) -> Bool {
 
   // The caller may make choices between its calls, such as whether to go on.
   next_start = @shrinker.best.next_sibling(last).map(next => @shrinker.best.calls[next].start)
-  if next_start is some(start)
-      and start > end
-      and @shrinker.attempt(spliced(@tape(), first.start, start)) {
+  if next_start is some(start) and start > end and @try_edit(spliced(@tape(), first.start, start)) {
     return true
   }
 
@@ -209,13 +207,13 @@ fn Editor.delete_items(edit self, start: Int, end: Int, count: Int, lengths: [In
 
   size = @tape().size
   var edited = spliced(@tape(), start, end)
-  var is_kept = @shrinker.attempt(edited)
+  var is_kept = @try_edit(edited)
   for position in lengths {
     if @tape().size < size { break }
     length = edited[position]
     if length < count { continue }
     edited[position] = length - count
-    if @shrinker.attempt(edited) { is_kept = true }
+    if @try_edit(edited) { is_kept = true }
     edited[position] = length
   }
 
@@ -245,7 +243,7 @@ fn Editor.hoist(edit self, outer_index: Size, inner_index: Size) -> Bool {
   inner = @shrinker.best.calls[inner_index]
   tape = @tape()
   edited = spliced(tape, outer.start, outer.end, tape[inner.start..inner.end])
-  @shrinker.attempt(edited)
+  @try_edit(edited)
 }
 
 // Replaces a call's choices by a few zeros, which make the simplest thing that it can.
@@ -264,7 +262,7 @@ fn Editor.empty_calls(edit self) {
     index += 1
     if is_repeat { continue }
     for size in 1..=min(end - start, longest_run) {
-      if @shrinker.attempt(spliced(@tape(), start, end, zeros[..size])) { break }
+      if @try_edit(spliced(@tape(), start, end, zeros[..size])) { break }
     }
   }
 }
@@ -299,6 +297,39 @@ fn Editor.length_before_run(self, start: Int, size: Int) -> List<Int> {
   found = draws[..start].find_last_where(earlier => item.all(draw => draw.line != earlier.line))
   if found is some(position) { [position] } else { [] }
 }
+
+// The generator stopped `count` choices short of this tape's end, where the other edits leave what
+// matters. So this deletes that many further up, somewhere past the position `after`.
+fn Editor.keep_the_end(edit self, take edited: List<Choice>, after: Size, count: Size) -> Bool {
+  claim never panics
+  claim @follows(old self)
+  claim if succeeds {
+    result == (@shrinker.effort.kept > old @shrinker.effort.kept)
+  }
+
+  next = after + 1
+  if count == 0 or next + count >= edited.size { return false }
+
+  // Choices that are all alike are the least likely to matter.
+  start = next + (first_equal_run(edited[next..], count) else 0)
+  edited.remove_range(start, start + count)
+  @try_edit(edited)
+}
+
+// Where there are first this many equal choices in a row.
+fn first_equal_run(choices: [Choice], count: Size) -> Size? {
+  claim if result is some(start) { start + count <= choices.size }
+
+  var start = 0
+  for position, choice in choices {
+    if choice != choices[start] { start = position }
+    if position + 1 - start == count { return start }
+  }
+
+  none
+}
+
+expect first_equal_run([0, 0, 5, 1, 1, 1], 3) == 3 and first_equal_run([0, 0, 5, 0], 3) is none
 
 fn spliced(tape: [Choice], start: Int, end: Int, middle: [Choice] = []) -> List<Choice> {
   var edited = List<Choice>()

@@ -11,6 +11,9 @@ pub data Editor<check_kind> { shrinker: Shrinker<check_kind> }
 
 fn Editor.tape(self) -> [Choice] { @shrinker.tape() }
 
+// Returns whether it was kept.
+fn Editor.try_edit(edit self, edited: [Choice]) -> Bool { @shrinker.attempt(edited) is :kept }
+
 pub spec fn Editor.follows(self, earlier: Editor<check_kind>) -> Bool {
   @shrinker.follows(earlier.shrinker)
 }

@@ -54,7 +54,7 @@ fn Editor.lower_line(edit self, line: Int, first: Size) {
       if draw.line == line { edited[position] = min(edited[position], ceiling) }
     }
 
-    if @shrinker.attempt(edited) or @keep_the_end(edited, first) { return }
+    if @try_lowered_size(edited, first) { return }
   }
 }
 
@@ -71,7 +71,7 @@ fn Editor.clear_line(edit self, line: Int) {
     find_largest_amount(positions.size, count => {
       var edited = copy before
       for position in positions[..count] { edited[position] = 0 }
-      @shrinker.attempt(edited)
+      @try_edit(edited)
     })
 
     // The first one that's left is the one that matters.
@@ -109,7 +109,7 @@ fn Editor.gather_lines(edit self) {
       left -= edited[position]
     }
 
-    _ = @shrinker.attempt(edited)
+    _ = @try_edit(edited)
   }
 }
 
@@ -199,46 +199,25 @@ fn Editor.nudge_choices(edit self) {
     for value in guesses_below(choice) {
       var edited = copy @tape()
       edited[position] = value
-      if @shrinker.attempt(edited) or @keep_the_end(edited, position) { break }
+      if @try_lowered_size(edited, position) { break }
     }
 
     position += 1
   }
 }
 
-// If the choice that was just lowered is a size, such as a square's side, the generator stopped
-// short of the tape's end, where the other edits leave what matters. So this tries again, with as
-// many choices deleted further up as were left over.
-fn Editor.keep_the_end(edit self, take edited: List<Choice>, lowered: Size) -> Bool {
+// Tries an edit whose first lowered choice may be a size, such as a square's side. If it is, the
+// generator leaves some choices over.
+fn Editor.try_lowered_size(edit self, take edited: List<Choice>, lowered: Size) -> Bool {
   claim never panics
   claim @follows(old self)
   claim if succeeds {
     result == (@shrinker.effort.kept > old @shrinker.effort.kept)
   }
 
-  (next, count) = (lowered + 1, @shrinker.left_over)
-  if count == 0 or next + count >= edited.size { return false }
-
-  // Choices that are all alike are the least likely to matter.
-  start = next + (first_equal_run(edited[next..], count) else 0)
-  edited.remove_range(start, start + count)
-  @shrinker.attempt(edited)
+  :dropped(left_over) = @shrinker.attempt(edited) else return true
+  @keep_the_end(edited, lowered, left_over)
 }
-
-// Where there are first this many equal choices in a row.
-fn first_equal_run(choices: [Choice], count: Size) -> Size? {
-  claim if result is some(start) { start + count <= choices.size }
-
-  var start = 0
-  for position, choice in choices {
-    if choice != choices[start] { start = position }
-    if position + 1 - start == count { return start }
-  }
-
-  none
-}
-
-expect first_equal_run([0, 0, 5, 1, 1, 1], 3) == 3 and first_equal_run([0, 0, 5, 0], 3) is none
 
 // The smallest values, the choice with each of its bits cleared, and the values just under it. They
 // come lowest first.
@@ -272,7 +251,7 @@ fn Editor.repeat_change(edit self, earlier: [Choice]) -> Bool {
   kept = @shrinker.effort.kept
   find_largest_amount(most - fewest_repeats + 1, amount => {
     edited = extrapolated(earlier, tape, fewest_repeats - 1 + amount) else return false
-    @shrinker.attempt(edited)
+    @try_edit(edited)
   })
 
   @shrinker.effort.kept > kept
@@ -303,7 +282,7 @@ fn Editor.lower_together(edit self, positions: [Int]) {
   var edited = copy before
   find_largest_amount(most, amount => {
     for position in positions { edited[position] = before[position] - amount }
-    @shrinker.attempt(edited)
+    @try_edit(edited)
   })
 }
 
@@ -320,12 +299,12 @@ fn Editor.move_amount(edit self, first: Int, second: Int) {
   // Swapping them comes first, for a failure that doesn't depend on their order.
   if 0 < from - to < most {
     (edited[first], edited[second]) = (to, from)
-    if @shrinker.attempt(edited) { return }
+    if @try_edit(edited) { return }
   }
 
   find_largest_amount(most, amount => {
     (edited[first], edited[second]) = (from - amount, to + amount)
-    @shrinker.attempt(edited)
+    @try_edit(edited)
   })
 }
 

@@ -16,6 +16,9 @@ pub data Effort {
   steps_skipped: Int = 0,
 }
 
+// `left_over` is how many of the edit's choices the generator didn't take, or 0 if it wasn't run.
+pub type Decision = kept | dropped(left_over: Size)
+
 pub data OutOfEdits {}
 
 // `check_kind` is `bytecode_kind` or `command_kind`, and picks how `attempt` has an edit judged.
@@ -25,7 +28,6 @@ pub type Shrinker<check_kind> {
   pub readonly original: Run,
   pub readonly best: Recording,
   pub readonly effort: Effort = Effort {},
-  pub readonly left_over: Size = 0,  // How many choices of the last edit the generator didn't take.
 }
   claim @best.property.check.kind() == check_kind
   claim @answers.are_for(@best.property)
@@ -67,10 +69,10 @@ pub spec fn Shrinker.follows(self, earlier: Shrinker<check_kind>) -> Bool {
     and (@effort.kept > earlier.effort.kept or identical(@best, earlier.best))
 }
 
-// Runs an edited tape, and returns whether it was kept. What's compared and kept is the choices
+// Runs an edited tape, and decides whether to keep it. What's compared and kept is the choices
 // that the generator really made, which differ from the edit's if that doesn't quite fit.
-pub fn Shrinker.attempt(edit self, edited: [Choice]) -> Bool fails OutOfEdits {
-  claim if succeeds and result {
+pub fn Shrinker.attempt(edit self, edited: [Choice]) -> Decision fails OutOfEdits {
+  claim if succeeds and result is :kept {
     precedes(@best.run.tape, old @best.run.tape)
   } else {
     @best.run == old @best.run
@@ -79,18 +81,18 @@ pub fn Shrinker.attempt(edit self, edited: [Choice]) -> Bool fails OutOfEdits {
   // No good edit is dropped: it's judged just as its full replay would be.
   spec full = generate(old @best.property, edited)
   spec is_better = precedes(edited, old @best.run.tape) and precedes(full.tape, old @best.run.tape)
-  claim if succeeds and result { @best.run.is_of(full) }
+  claim if succeeds and result is :kept { @best.run.is_of(full) }
   claim if succeeds and @best.property.check is :bytecode(_) {
     judged = bytecode_check.judge(old @best.property, full)
-    result == (is_better and judged.outcome == @original.outcome)
-      and (not result or @best.run == judged)
+    (result is :kept) == (is_better and judged.outcome == @original.outcome)
+      and (result is not :kept or @best.run == judged)
   }
 
   // It's the full replay's example that a command's answer is needed for, and that answer decides.
   claim if succeeds and @best.property.check is :command(_) {
     (not is_better or Answers.ask called)
       and (every Answers.ask(_, _, _, asked) returned _ { asked == full })
-      and result
+      and (result is :kept)
         == (is_better and any Answers.ask returned run { run.outcome == @original.outcome })
   }
 
@@ -108,10 +110,10 @@ pub fn Shrinker.attempt(edit self, edited: [Choice]) -> Bool fails OutOfEdits {
   // It only gives up at the limit on edits.
   claim if fails { @effort.tried == @edit_limit }
 
-  claim @follows(old self) and if succeeds { result == (@effort.kept > old @effort.kept) }
+  claim @follows(old self)
+    and if succeeds { (result is :kept) == (@effort.kept > old @effort.kept) }
 
-  @left_over = 0
-  if not is_simpler(edited, @tape()) { return false }
+  if not is_simpler(edited, @tape()) { return :dropped(0) }
   if @effort.tried >= @edit_limit { fail OutOfEdits {} }
 
   resumed = @best.resume(edited)
@@ -119,17 +121,20 @@ pub fn Shrinker.attempt(edit self, edited: [Choice]) -> Bool fails OutOfEdits {
   @effort.resumed += Int(resumed.steps_skipped > 0)
   @effort.steps_skipped = @effort.steps_skipped.saturating_add(resumed.steps_skipped)
 
-  generated = take resumed.generated else return false
-  @left_over = max(edited.size - generated.tape.size, 0)
+  generated = take resumed.generated else return :dropped(0)
+  left_over = max(edited.size - generated.tape.size, 0)
   run = if check_kind == command_kind {
-    @answers.ask(@best.property, edited, generated) catch NotRun(_) { return false }
+    @answers.ask(@best.property, edited, generated) catch NotRun(_) { return :dropped(left_over) }
   } else {
     bytecode_check.judge(@best.property, generated)
   }
 
-  if run.outcome != @best.run.outcome or not is_simpler(run.tape, @tape()) { return false }
+  if run.outcome != @best.run.outcome or not is_simpler(run.tape, @tape()) {
+    return :dropped(left_over)
+  }
+
   @effort.kept += 1
   if check_kind == command_kind { @answers.follow_edit(edited, run.tape) }
   @best.switch_to(run)
-  true
+  :kept
 }
