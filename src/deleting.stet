@@ -7,7 +7,9 @@ part of editor
 // How many earlier choices are tried as the length of the list that's being shortened.
 const length_guesses = 2
 
-// The longest run of choices that's deleted without regard to calls, or put in place of a call.
+// The longest run of choices that's deleted at every position, without regard to calls. So it's
+// also how far back `repeats_zeros` looks for such a run, and the most zeros that are put in place
+// of a call.
 const longest_run = 6
 
 // Deletes as many iterations as can go from the start of each long loop or recursion.
@@ -55,7 +57,7 @@ fn Editor.delete_calls(edit self) {
   while @shrinker.best.calls.get(index) is some(call) {
     decreases (@shrinker.edits_left(), max(@shrinker.best.calls.size - index, 0))
 
-    if repeats_zeros(@tape(), @shrinker.best.calls[..index], call) {
+    if repeats_zeros(@tape(), call.start, call.end, @shrinker.best.calls[..index]) {
       index += 1
       continue
     }
@@ -74,24 +76,22 @@ fn Editor.delete_calls(edit self) {
   }
 }
 
-// Deleting a few choices well inside a run of zeros gives the same tape as it does at the run's
-// start. A long example that can't get shorter is mostly zeros, and would use up the edits that
-// way.
-fn is_amid_zeros(tape: [Choice], start: Size, end: Size) -> Bool {
-  end - start <= longest_run
-    and tape.slice(start - longest_run, end) is some(choices)
-    and choices.all(choice => choice == 0)
-}
-
-// The same goes for a call of any length, if an earlier one in that run of zeros is just as long.
-fn repeats_zeros(tape: [Choice], earlier: [Call], call: Call) -> Bool {
+// Whether the choices `start..end` are in one stretch of zeros with earlier ones that have had the
+// same edits, which would give the same tapes. A long example that can't get shorter is mostly
+// zeros, and would use up the edits that way.
+fn repeats_zeros(tape: [Choice], start: Size, end: Size, earlier_calls: [Call] = []) -> Bool {
   claim never panics
 
-  size = call.end - call.start
-  if size <= longest_run { return is_amid_zeros(tape, call.start, call.end) }
-  twin = earlier.last_where(other => other.end <= call.start and other.end - other.start == size)
-    else return false
-  tape.slice(twin.start, call.end) is some(choices) and choices.all(choice => choice == 0)
+  from = start_of_twin(start, end, earlier_calls) else return false
+  tape.slice(from, end) is some(choices) and choices.all(choice => choice == 0)
+}
+
+// An earlier position at which just as many choices have had their edits. A short run has had them
+// at every position, but a longer one only if a call made it.
+fn start_of_twin(start: Size, end: Size, earlier_calls: [Call]) -> Int? {
+  size = end - start
+  if size <= longest_run { return start - longest_run }
+  earlier_calls.last_where(call => call.end <= start and call.end - call.start == size)?.start
 }
 
 // Doubles the batch when it works and halves it when it doesn't, so that n things in a row are
@@ -258,7 +258,7 @@ fn Editor.empty_calls(edit self) {
     decreases (@shrinker.edits_left(), max(@shrinker.best.calls.size - index, 0))
 
     (start, end) = (call.start, call.end)
-    is_repeat = repeats_zeros(@tape(), @shrinker.best.calls[..index], call)
+    is_repeat = repeats_zeros(@tape(), start, end, @shrinker.best.calls[..index])
     index += 1
     if is_repeat { continue }
     for size in 1..=min(end - start, longest_run) {
@@ -278,7 +278,7 @@ fn Editor.delete_choices(edit self) {
     decreases max(@tape().size - start, 0)
 
     for size in 1..=longest_run {
-      if is_amid_zeros(@tape(), start, start + size) { continue }
+      if repeats_zeros(@tape(), start, start + size) { continue }
       @in_batches((edit trying, count) => {
         end = start + size * count
         if end > trying.tape().size { return false }
