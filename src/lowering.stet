@@ -48,11 +48,10 @@ fn Editor.lower_line(edit self, line: Int, first: Size) {
   claim never panics
   claim @follows(old self)
 
+  positions = @shrinker.best.positions_of(line)
   for ceiling in [Choice(0), Choice(1)] {
     var edited = copy @tape()
-    for position, draw in @shrinker.best.draws {
-      if draw.line == line { edited[position] = min(edited[position], ceiling) }
-    }
+    for position in positions { edited[position] = min(edited[position], ceiling) }
 
     if @try_lowered_size(edited, first) { return }
   }
@@ -84,14 +83,7 @@ fn Editor.nonzero_positions(self, line: Int, from: Size) -> List<Size> {
   claim never panics
   claim every position in result { position < @tape().size }
 
-  var found = List<Size>()
-  for position in from..@tape().size {
-    if @tape()[position] > 0 and @shrinker.best.draws[position].line == line {
-      found.push(position)
-    }
-  }
-
-  found
+  @shrinker.best.positions_of(line).filter(position => position >= from and @tape()[position] > 0)
 }
 
 // Moves each line's total into its last choices, so that the rest are zeros, which can be deleted
