@@ -6,6 +6,9 @@ import ./recording { Call }
 import ./shrinker { OutOfEdits, Shrinker }
 import ./tapes { Choice }
 
+// A tape with this many choices can't afford a round of the slower edits that it doesn't need.
+const long_tape_size = 128
+
 // The edits are the same for either kind of check.
 pub data Editor<check_kind> { shrinker: Shrinker<check_kind> }
 
@@ -21,9 +24,9 @@ pub spec fn Editor.follows(self, earlier: Editor<check_kind>) -> Bool {
 pub fn Editor.edit_until_stuck(edit self) {
   claim @follows(old self)
 
-  // A long tape gets these twice before the slower edits, since one line may free an earlier one,
-  // as lists' items do their lengths.
-  if @tape().size >= many_choices { @edit_in_bulk() }
+  // One line's bulk edits may free an earlier line's, as lists' items do their lengths. So a long
+  // tape gets an extra pass of them, ahead of the one that the first round begins with.
+  if @tape().size >= long_tape_size { @edit_in_bulk() }
 
   // Small changes may come in a cycle of any number of rounds, so the tape that they're measured
   // from is held for twice as many each time.
