@@ -15,7 +15,14 @@ pub data Editor<check_kind> { shrinker: Shrinker<check_kind> }
 fn Editor.tape(self) -> [Choice] { @shrinker.tape() }
 
 // Returns whether it was kept.
-fn Editor.try_edit(edit self, edited: [Choice]) -> Bool { @shrinker.attempt(edited) is :kept }
+fn Editor.try_edit(edit self, edited: [Choice]) -> Bool {
+  claim @follows(old self)
+  claim if succeeds {
+    result == (@shrinker.effort.kept > old @shrinker.effort.kept)
+  }
+
+  @shrinker.attempt(edited) is :kept
+}
 
 pub spec fn Editor.follows(self, earlier: Editor<check_kind>) -> Bool {
   @shrinker.follows(earlier.shrinker)

@@ -1,7 +1,6 @@
 // One run of a generator, taken a draw at a time.
 import ./machine { Ending, Machine, Paused, Stop }
 import ./property { Fault, Generated, Outcome, Property }
-import ./shell { are_bytes }
 import ./tapes { Choice }
 
 // It's always waiting at a draw, or at its end.
@@ -68,12 +67,8 @@ pub fn early_outcome(
 
   // Only the check can pass an example or fail it.
   claim result is not some(:passed | :failed(_))
-
-  // The check gets each example that's finished, unless a command's text has more than bytes.
-  spec can_be_sent =
-    property.check is :bytecode(_) or not property.generator.shows_text or are_bytes(example)
-  claim (result is none) == (ending is :returned and can_be_sent)
-  claim (result is some(:not_a_byte)) == (ending is :returned and not can_be_sent)
+  claim (result is none) == property.reaches_check(ending, example)
+  claim (result is some(:not_a_byte)) == (ending is :returned and result is not none)
 
   // A bug in the generator is never passed over as a discarded example.
   claim if ending is :fault(problem, line) {

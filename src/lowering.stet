@@ -188,7 +188,10 @@ fn Editor.nudge_choices(edit self) {
   while @tape().get(position) is some(choice) {
     decreases max(@tape().size - position, 0)
 
+    spec size = @tape().size
     for value in guesses_below(choice) {
+      invariant @tape().size == size
+
       var edited = copy @tape()
       edited[position] = value
       if @try_lowered_size(edited, position) { break }

@@ -5,9 +5,9 @@
 import ./bytecode { Program }
 import ./bytecode_check
 import ./generation { early_outcome, generate }
-import ./machine { Machine, Paused, Problem, Space, Steps, max_space }
+import ./machine { Ending, Machine, Paused, Problem, Space, Steps, max_space }
 import ./messages { label }
-import ./shell { CommandLine, Reply }
+import ./shell { CommandLine, Reply, are_bytes }
 import ./tapes { Choice }
 
 pub type Check = bytecode(Program) | command(CommandLine)
@@ -137,12 +137,19 @@ pub spec fn Property.emits(self, tape: [Choice], example: [Int]) -> Bool {
   @state_after(tape) is some(state) and state.stop is :ended(_) and state.example == example
 }
 
+// The check gets each example that's finished, unless it's a command's text with more than bytes.
+pub spec fn Property.reaches_check(self, ending: Ending, example: [Int]) -> Bool {
+  ending is :returned
+    and (@check is :bytecode(_) or not @generator.shows_text or are_bytes(example))
+}
+
 // The generator really makes this example from exactly this tape, with this early outcome.
 pub spec fn Property.generates(self, generated: Generated) -> Bool {
   opaque
   state = @state_after(generated.tape) else return false
   state.stop is :ended(ending)
     and state.example == generated.example
+    and (generated.early_outcome is none) == @reaches_check(ending, state.example)
     and early_outcome(self, state.machine, ending, state.example) == generated.early_outcome
 }
 
@@ -153,8 +160,9 @@ pub spec fn Property.makes(self, run: Run) -> Bool {
   state = @state_after(run.tape) else return false
   :ended(ending) = state.stop else return false
   if state.example != run.example { return false }
-  if early_outcome(self, state.machine, ending, state.example) is some(outcome) {
-    return run.outcome == outcome and run.reply is none
+  if not @reaches_check(ending, state.example) {
+    return early_outcome(self, state.machine, ending, state.example) == run.outcome
+      and run.reply is none
   }
 
   match @check {

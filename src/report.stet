@@ -65,6 +65,7 @@ pub fn Subject.describe(self, run: Run) -> Text {
     :not_a_byte => "the generator has a bug: an item isn't a byte"
   }
 
+  prove if failure_message(run) is some(message) { outcome.contains(show_message(message)) }
   example = if @property.generator.shows_text { quote(run.example) } else { "{run.example}" }
   "{outcome}\nexample: {example}\ntape: {tapes.format(run.tape)}\n"
 }

@@ -79,21 +79,24 @@ pub fn Shrinker.attempt(edit self, edited: [Choice]) -> Decision fails OutOfEdit
   }
 
   // No good edit is dropped: it's judged just as its full replay would be.
-  spec full = generate(old @best.property, edited)
-  spec is_better = precedes(edited, old @best.run.tape) and precedes(full.tape, old @best.run.tape)
-  claim if succeeds and result is :kept { @best.run.is_of(full) }
-  claim if succeeds and @best.property.check is :bytecode(_) {
-    judged = bytecode_check.judge(old @best.property, full)
-    (result is :kept) == (is_better and judged.outcome == @original.outcome)
-      and (result is not :kept or @best.run == judged)
-  }
+  claim if generate(old @best.property, edited) returns full {
+    is_better = precedes(edited, old @best.run.tape) and precedes(full.tape, old @best.run.tape)
+    if succeeds {
+      is_kept = result is :kept
+      match @best.property.check {
+        :bytecode(_) => if bytecode_check.judge(old @best.property, full) returns run {
+          is_kept == (is_better and run.outcome == @original.outcome)
+            and (not is_kept or @best.run == run)
+        }
 
-  // It's the full replay's example that a command's answer is needed for, and that answer decides.
-  claim if succeeds and @best.property.check is :command(_) {
-    (not is_better or Answers.ask called)
-      and (every Answers.ask(_, _, _, asked) returned _ { asked == full })
-      and (result is :kept)
-        == (is_better and any Answers.ask returned run { run.outcome == @original.outcome })
+        // The answer for that replay's example decides, whether it's new or remembered.
+        :command(_) => (not is_better or Answers.ask called)
+          and (every Answers.ask(_, _, _, asked) returned _ { asked == full })
+          and is_kept
+            == (is_better and any Answers.ask returned run { run.outcome == @original.outcome })
+          and (not is_kept or @best.run.is_of(full))
+      }
+    }
   }
 
   // No answer is forgotten or changed, and the command is only run through the memory of them.
