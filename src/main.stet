@@ -153,6 +153,7 @@ fn report_simplest(subject: Subject, run: Run, heading: Str, options: Options) -
       }
   }
 
+  claim if succeeds { (result.exit_code == 0) == (run.outcome is :passed) }
   claim if succeeds { (result.exit_code == 1) == (run.outcome is :failed(_)) }
 
   // Whatever it shrinks to, the report has the first failure's message.
@@ -186,7 +187,10 @@ fn run_search(subject: Subject, search_options: SearchOptions, options: Options)
   summary = subject.describe_search(tally, seed)
   found = tally.found
     else return Report { text: summary, exit_code: if tally.passed > 0 { 0 } else { 3 } }
-  report_simplest(subject, found, summary, options)
+  prove found.outcome is not :passed
+  simplest = report_simplest(subject, found, summary, options)
+  prove simplest.exit_code != 0
+  simplest
 }
 
 fn run_subcommand(options: Options) -> Report {
