@@ -1,9 +1,23 @@
 # whittle
 
-Runs a test generator on random choices until a check fails, and then shrinks the failure. It records
-the choices on a tape, with the call that made each one. It deletes whole calls' choices and lowers
-numbers, trying each edit from the nearest saved machine state. So a generator needs no shrinking
-code of its own.
+Whittle finds a small example that makes your code fail, so that you don't have to study a huge one. It
+tries random examples until one fails, and then *shrinks* it, which means making it simpler for as long
+as it still fails in the same way.
+
+You give it two things:
+- A **generator** is a short program that makes an example, which is a list of numbers, from random
+  choices. You write it in whittle's own small language, which is called *bytecode* below.
+- A **check** reads an example, and passes or fails it. It's either bytecode too, or a shell command
+  that runs your real program.
+
+The choices that made an example are its **tape**. Whittle shrinks an example by editing its tape and
+running the generator again, so you write no shrinking code. It's proved that the result is an example
+that your generator really makes, and that it fails as the first one did. How small it gets is only
+tested. "What's proved, and what isn't" has the details.
+
+## Finding a small failure
+Run these two commands in this folder. The generator makes lists of up to 100 numbers, and the check
+tests a running total that has a bug: it wraps around at 2,048.
 
     $ stet build -o out/whittle
     $ out/whittle run samples/counted.gen samples/total.check --seed 1
@@ -15,7 +29,11 @@ code of its own.
     example: [48, 1000, 1000]
     tape: 3,48,0,1000,0,1000,0
 
-| Command | What it does |
+The third example failed, and whittle shrank it to three numbers that add up to just 2,048. The report
+shows the line of the check that failed, the example, and a tape that replays it. The line that begins
+"resumed" says how much work was saved by trying edits from a saved state of the generator.
+
+| Subcommand | What it does |
 |-|-|
 | `run GENERATOR CHECK` | Tries `--runs` random examples (1,000), and shrinks the first failure. `--seed` repeats a search. |
 | `shrink GENERATOR CHECK TAPE` | Shrinks a tape that fails. |
@@ -41,6 +59,60 @@ the same `--seed` with a low `--edits` gets the failure back quickly.
 
 The exit code is 0 if the check passed, and 1 if it failed. It's 2 for a wrong option, file or tape,
 and 3 if the generator has a bug or nothing was tested.
+
+## Writing a generator or a check
+A generator draws choices and emits items, and a check reads those items and asserts things. Each is a
+file of functions that starts at `main`, with one instruction to a line and comments after `#`.
+
+    # pair.gen                 # pair.check
+    fn main                    fn main
+      call number                a = item 0
+      call number                b = item 1
+    fn number                    sum = a + b
+      x = draw 1000              assert sum < 1500
+      emit x
+
+That shrinks to `[500, 1000]`. Values are 64-bit signed integers. An operand is a variable, a decimal
+number or an ASCII character such as `'+'`. Each call has its own variables, which start at 0.
+
+| Line | Meaning |
+|-|-|
+| `fn name a b` | Begins a function, with its parameters. |
+| `x = a` | Copies a value. |
+| `x = a + b` | Also `- * / % & \| ^ << >>`. Division rounds toward 0, and `>>` keeps the sign. |
+| `label:`, `goto label` | Jumps within a function. |
+| `if a < b goto label` | Also `== != <= > >=`. |
+| `x = call name a b`, `call name a b` | Calls a function. |
+| `return a`, `return` | Returns a value, or 0. So does the end of a function. |
+| `x = draw a` | Takes a choice from 0 to `a`. Only in a generator. |
+| `emit a` | Adds an item to the example. Only in a generator. |
+| `x = size`, `x = item a` | Reads the example's size, or an item counted from 0. |
+| `x = alloc a` | Adds `a` cells of zeros to this program's memory, and gives the first one's address. |
+| `x = load a`, `store a b` | Reads or writes the cell at address `a`. |
+| `assume a < b` | Discards the example unless the comparison holds. |
+| `assert a < b` | Fails unless the comparison holds. Only in a check. |
+| `show text` | Prints examples as characters. Only in a generator. |
+
+A check also fails if it overflows, divides by zero, shifts by less than 0 or more than 63, uses an
+item or a cell that isn't there, allocates a negative size, holds more than 20,000,000 values, or
+runs out of steps.
+
+Generators shrink best if 0 is the simplest choice at each draw, and each part of the example is made
+by a call of its own. The result is the simplest that the edits reach, and a simpler one may exist.
+For example, a large number that only fails as a multiple of 10 may stay large.
+
+## Which failure you're shown
+Shrinking keeps to the failure that was first found: the same line, going wrong in the same way, with
+the same callers. They're listed under the failing line, innermost first, for a generator's bug too:
+
+    failed: an assertion failed
+      two.check:7: assert x >= y
+      called from two.check:5: call at_least 499 b  # b is small
+
+To find the callers, start at `main`. Note the line that this function's innermost running call has
+reached, and go on likewise with the function that's called there, until you come to the failing line.
+So recursion is folded, no function counts twice, and a deep failure can shrink to a shallow one. A
+failure in `main` itself has no callers.
 
 ## Checking a real program
 With `--exec`, CHECK is a command line. `sh -c` runs it afresh, in your folder and with your
@@ -100,23 +172,19 @@ So that you always hear of the bug that was found, a shrink's report has a `firs
 first failure's message differs by any byte from the one that's shown. An empty one is shown as `(none)`.
 Two bugs with the very same message still look alike.
 
-**A shell may replace a crashed program's message with its own,** such as "Aborted", and then all such
-crashes look alike. To avoid that, write the command as `exec ./program`.
-
-## Which failure you're shown
-Shrinking keeps to the failure that was first found: the same line, going wrong in the same way, with
-the same callers. They're listed under the failing line, innermost first, for a generator's bug too:
-
-    failed: an assertion failed
-      two.check:7: assert x >= y
-      called from two.check:5: call at_least 499 b  # b is small
-
-To find the callers, start at `main`. Note the line that this function's innermost running call has
-reached, and go on likewise with the function that's called there, until you come to the failing line.
-So recursion is folded, no function counts twice, and a deep failure can shrink to a shallow one. A
-failure in `main` itself has no callers.
+### Things to watch for
+- **A shell may replace a crashed program's message with its own,** such as "Aborted", and then all such
+  crashes look alike. To avoid that, write the command as `exec ./program`.
+- A mistyped script, as in `sh nosuch.sh`, may exit with 2, and is then reported as a failing example.
+- The command doesn't get whittle's other open files, such as one from `3>log`.
+- A command that leaves a process behind may cause a line on standard error that begins
+  "Exec: a child started".
+- Time that whittle spends suspended, as after Ctrl-Z, counts toward the command's timeout.
+- One lucky pass of a flaky command is remembered for the rest of that shrink.
 
 ## Samples
+Each sample check but one has a bug, which `whittle run` finds.
+
 | Generator | Check | Simplest failure |
 |-|-|-|
 | samples/list.gen | samples/sort.check | `[1, 1, 1, 1, 0]` |
@@ -125,49 +193,9 @@ failure in `main` itself has no callers.
 | samples/counted.gen | samples/zigzag.check | none, since it passes |
 | samples/list.gen | `'sh samples/sort.sh' --exec` | `[0, 0]` |
 
-## Writing a generator or a check
-A generator emits an example, which is a list of numbers. A check reads it and asserts things. Each is
-a file of functions that starts at `main`, with one instruction to a line and comments after `#`.
-
-    # pair.gen                 # pair.check
-    fn main                    fn main
-      call number                a = item 0
-      call number                b = item 1
-    fn number                    sum = a + b
-      x = draw 1000              assert sum < 1500
-      emit x
-
-That shrinks to `[500, 1000]`. Values are 64-bit signed integers. An operand is a variable, a decimal
-number or an ASCII character such as `'+'`. Each call has its own variables, which start at 0.
-
-| Line | Meaning |
-|-|-|
-| `fn name a b` | Begins a function, with its parameters. |
-| `x = a` | Copies a value. |
-| `x = a + b` | Also `- * / % & \| ^ << >>`. Division rounds toward 0, and `>>` keeps the sign. |
-| `label:`, `goto label` | Jumps within a function. |
-| `if a < b goto label` | Also `== != <= > >=`. |
-| `x = call name a b`, `call name a b` | Calls a function. |
-| `return a`, `return` | Returns a value, or 0. So does the end of a function. |
-| `x = draw a` | Takes a choice from 0 to `a`. Only in a generator. |
-| `emit a` | Adds an item to the example. Only in a generator. |
-| `x = size`, `x = item a` | Reads the example's size, or an item counted from 0. |
-| `x = alloc a` | Adds `a` cells of zeros to this program's memory, and gives the first one's address. |
-| `x = load a`, `store a b` | Reads or writes the cell at address `a`. |
-| `assume a < b` | Discards the example unless the comparison holds. |
-| `assert a < b` | Fails unless the comparison holds. Only in a check. |
-| `show text` | Prints examples as characters. Only in a generator. |
-
-A check also fails if it overflows, divides by zero, shifts by less than 0 or more than 63, uses an
-item or a cell that isn't there, allocates a negative size, holds more than 20,000,000 values, or
-runs out of steps.
-
-Generators shrink best if 0 is the simplest choice at each draw, and each part of the example is made
-by a call of its own. The result is the simplest that the edits reach, and a simpler one may exist.
-For example, a large number that only fails as a multiple of 10 may stay large.
-
 ## What's proved, and what isn't
-**Proved,** for every generator, bytecode check, tape and option, as long as the computer's memory lasts:
+### Proved with a bytecode check
+These hold for every generator, check, tape and option, as long as the computer's memory lasts.
 - **The example is real.** Any example that's shown is the one that the generator makes from the tape
   beside it, with no choice over its draw's limit, and the outcome is the one that the check gives it.
 - **The tape replays it.** With the same `--steps`, the tape that a search or a shrink prints gives that
@@ -196,8 +224,9 @@ For example, a large number that only fails as a multiple of 10 may stay large.
   cells, variables outside `main`, and the generator's items and choices. It doesn't limit whittle's own
   memory, such as its saved states or a command's remembered answers.
 
-**Proved with `--exec`,** whatever the command answers. Its answers may differ from run to run, so a
-tape is only proved to replay the example, and not the outcome.
+### Proved with `--exec`
+These hold whatever the command answers. Its answers may differ from run to run, so a tape is only
+proved to replay the example, and not the outcome.
 - **The example is real,** and a pass or a failure that's shown is from a run of the command on that
   very example. How an example is written to the command's input is only tested.
 - **A remembered answer is only used for the very example that it was given for,** with the code or
@@ -221,28 +250,31 @@ These proofs take the machine as the meaning of a program. They don't say that a
 what the table above says, or that a fault or a caller names the right line. Nor do they say how long
 anything takes.
 
-**Checked as it runs:** that a file within the limit on size has fewer than 2^32 instructions,
-registers and arguments. It's the one exception to "nothing crashes it".
+### Checked as it runs
+Whittle checks that a file within the limit on size has fewer than 2^32 instructions, registers and
+arguments. That's the one exception to "nothing crashes it".
 
-**Only tested:**
+### Only tested
 - The assembler, the machine, a fault's line and callers, and the record of calls agree with a plain
   interpreter of the source, on random programs and at the limits on steps and values. Damaged programs
   are refused, or agree too.
 - Edits really are resumed, and don't just start again. The saved states, and the record of calls that
   have returned, count toward a limit on values.
-- How far the edits get, and how soon. The proofs would allow a shrink that changed nothing. The tests
-  have the samples above, large numbers that are tied together, lists in several styles, long lists with
-  too large a sum, squares, cubes and triangles, and long examples of a fixed number of items or records.
+- The edits reach a small example, and do so quickly. The proofs would allow a shrink that changed
+  nothing. The tests have the samples above, large numbers that are tied together, lists in several
+  styles, long lists with too large a sum, squares, cubes and triangles, and long examples of a fixed
+  number of items or records.
 - With `--exec`, whittle stops waiting at the timeout, so a search or a shrink ends. The command and all
   that it started are killed. A timeout or a signal that's reported is one that really happened.
 - The command gets your environment, and its message is found in any amount of output.
 - Remembering answers doesn't change the report of a command that always answers the same way: it gets
   the same search, edits and result as a sample check that judges alike. An edit that's answered from
   memory counts as tried, and a remembered example takes little memory and is found quickly.
-- What's printed, and the exit codes other than 0.
+- Reports are worded as shown here, and the exit codes other than 0 are right.
 - A tape that fits is accepted. Text that isn't a tape is refused, and so is a file or a tape that's too
   large.
 
+## Time and memory
 On one core, a tape of 1.4 million choices, about the most that the default steps allow for
 samples/list.gen, shrinks to five choices in about 10 seconds and 250 MB. The largest runs and inputs
 that were tried at the limits took up to 2.6 GB.
@@ -250,3 +282,10 @@ that were tried at the limits took up to 2.6 GB.
 With `--exec`, an example is remembered as the changes to the tape that made it, and is generated again
 when it may have come up. So the memory grows with the edits, but slowly: 100,000 edits of a block of
 65,536 bytes took 76 MB in all, and 500 edits of 1.4 million choices took about 700 MB.
+
+## Working on whittle
+`stet prove --thorough` checks the proofs, and `stet test --thorough --scripts` runs every test.
+
+Start reading at src/main.stet, and then src/property.stet, which says what a run is and which files
+make one. In a shrink, src/editor.stet proposes the edits, and src/shrinker.stet decides which are kept.
+Each script in test/ begins by saying which cases belong in it, and they all use test/helpers.sh.
