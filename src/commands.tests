@@ -1,4 +1,4 @@
-// Runs the real main with --exec on a simulated machine. test/exec.sh has the real shell.
+// Runs the real main with --exec on a simulated machine. test/exec*.sh have the real shell.
 import exec { Exec, Script }
 import io
 import server/scenarios { run_command }
